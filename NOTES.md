@@ -1,0 +1,28 @@
+# Notes
+
+## Open questions
+The spec is a brief, so these were decided here. The owner may want another answer.
+
+- **Whose raise is the headroom?** A program may disregard one member's earnings and count
+  another's, so one figure for a group could be wrong. Each job gets its own, in the period that
+  it's paid by, and it holds if nobody else's income changes.
+- **Can a group be over the limit while an income is unknown?** Yes, if what's known is already
+  over, since no income is negative. A loss from self-employment can't be entered.
+- **Does an unknown income always hold up the answer?** Not if the program disregards all of it,
+  since then no amount could change the answer.
+- **How is weekly pay compared with a monthly limit?** Exactly, over a year of 52 weeks. An agency
+  that multiplies by 4.3, or rounds to dollars, will differ near the limit.
+- **What if the rules put someone in two groups,** such as a young mother with both her parent and
+  her baby? The two become one group.
+
+## Rules that must always hold
+1. Within one program, nobody is in two assessed groups.
+2. People are assessed together if the program's rules join them, directly or through others, and
+   never otherwise.
+3. An income that we don't know is never taken for zero. Nobody is told that they may qualify, or
+   that they don't, if the missing amount could change that.
+4. If I earn exactly the headroom that I was told, my group is still eligible. One cent more, and
+   it isn't.
+5. A group is within the limit just when its income, less what the program disregards, is at most
+   the limit for its size.
+6. A slip in what I typed, such as a misspelled name or rule, is refused and never guessed at.
