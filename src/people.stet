@@ -1,0 +1,66 @@
+// What a caseworker enters about one person, and how a program's rules pick people out.
+import ./money { Cents, Period, Usd }
+
+pub type Name = Text where not it.is_blank(), "can't be blank"
+pub type Age = Int where it >= 0, "can't be negative"
+pub type Status = lodger | student | disabled | pregnant | foster_child | not_applying
+
+// The kinds are a fixed list, so that a misspelled one can't slip past the rule that disregards it.
+pub table Kind    | is_earned: Bool {
+  wages           | true
+  self_employment | true
+  pension         | false
+  social_security | false
+  disability      | false
+  veterans        | false
+  unemployment    | false
+  child_support   | false
+  alimony         | false
+  cash_assistance | false
+  foster_care     | false
+  student_aid     | false
+  rent            | false
+  investment      | false
+  gifts           | false
+  other           | false
+}
+
+// An income with no amount is one that the person has, but whose amount isn't known.
+pub data Income { kind: Kind, amount: Usd? = none, per: Period? = none }
+  where amount is none or per is not none, "has an amount, so it needs `per`"
+
+// Returns none if the amount isn't known.
+pub fn Income.yearly(self) -> Cents? {
+  claim (result is none) == (@amount is none)
+
+  money.yearly(try @amount, try @per)
+}
+
+// A relationship between equals may be entered on either person, or on both.
+pub data Person {
+  name: Name,
+  age: Age,
+  statuses: List<Status> = [],
+  spouse: Name? = none,
+  partner: Name? = none,
+  parents: List<Name> = [],
+  guardians: List<Name> = [],
+  siblings: List<Name> = [],
+  incomes: List<Income>? = none,  // This is none until they've been asked, and empty for no income.
+}
+
+// Whether the person may have income of this kind whose amount isn't known.
+pub fn Person.has_unknown(self, kind: Kind) -> Bool {
+  incomes = @incomes else return true
+  incomes.any(income => income.kind == kind and income.amount is none)
+}
+
+// Describes the people who meet all of its conditions. With no conditions, that's everyone.
+pub data Who { from_age: Age = 0, under_age: Age? = none, status: Status? = none }
+  where under_age is not some(end) or from_age < end, "describes nobody, since no age fits"
+
+pub fn Who.describes(self, person: Person) -> Bool {
+  if person.age < @from_age { return false }
+  if @under_age is some(end) and person.age >= end { return false }
+  if @status is some(status) { person.statuses.has(status) } else { true }
+}
