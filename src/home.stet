@@ -1,0 +1,100 @@
+// The people who live at one address, checked so that what's said of them makes sense.
+import graph
+import unicode
+import ./people { Name, Person }
+
+// A person's position in their home's `people`.
+pub type PersonId = Size
+
+pub type Home {
+  pub readonly people: List<Person>,
+  // For each person, which of the lists of people who buy food together they're in, if any.
+  food_lists: List<Size?>,
+} where food_lists.size == people.size
+
+pub type Problem =
+  | nobody
+  | same_name(Name)
+  | no_such_person(Name)
+  | related_to_self(Name)
+  | two_spouses(Name)
+  | own_ancestor(Name)
+  | buys_food_twice(Name)
+
+pub Problem is Shown {
+  fn text(self) -> Text {
+    match self {
+      :nobody => "nobody lives in the home"
+      :same_name(name) => "two people are named {name}"
+      :no_such_person(name) => "nobody in the home is named {name}"
+      :related_to_self(name) => "{name} is entered as their own relative"
+      :two_spouses(name) => "{name} has two spouses"
+      :own_ancestor(name) => "{name} is their own ancestor"
+      :buys_food_twice(name) => "{name} is entered twice among those who buy food together"
+    }
+  }
+}
+
+// Anyone who isn't in one of the lists buys food alone.
+pub fn Home.new(take people: List<Person>, buy_food_together: [List<Name>]) -> Home fails Problem {
+  if people.is_empty() { fail :nobody }
+  ids = ids_by_name(people)
+  for person in people { check_relatives(person, ids) }
+  check_marriages(people)
+  check_ancestry(people)
+
+  var food_lists = List<Size?>.filled(people.size, none)
+  for index, names in buy_food_together {
+    for name in names {
+      id = ids.get(name) else fail :no_such_person(name)
+      if food_lists[id] is not none { fail :buys_food_twice(name) }
+      food_lists[id] = index
+    }
+  }
+
+  Home { people, food_lists }
+}
+
+pub fn Home.buy_food_together(self, a: PersonId, b: PersonId) -> Bool {
+  require a < @people.size, b < @people.size
+
+  @food_lists[a] is not none and @food_lists[a] == @food_lists[b]
+}
+
+// Names that differ only in case or in the spaces around them would be mixed up in a report.
+fn ids_by_name(people: [Person]) -> Map<Text, PersonId> fails Problem {
+  var ids = Map<Text, PersonId>(), keys = Set<Text>()
+  for id, person in people {
+    if not keys.add(unicode.name_key(person.name)) { fail :same_name(person.name) }
+    ids[person.name] = id
+  }
+
+  ids
+}
+
+fn check_relatives(person: Person, ids: Map<Text, PersonId>) fails Problem {
+  var relatives = person.parents + person.guardians + person.siblings
+  if person.spouse is some(spouse) { relatives.push(spouse) }
+  if person.partner is some(partner) { relatives.push(partner) }
+  for name in relatives {
+    if not ids.has(name) { fail :no_such_person(name) }
+    if name == person.name { fail :related_to_self(name) }
+  }
+}
+
+fn check_marriages(people: [Person]) fails Problem {
+  var spouses = Map<Name, Name>()
+  for person in people {
+    spouse = person.spouse else continue
+    for (one, other) in [(person.name, spouse), (spouse, person.name)] {
+      if spouses.get_or_insert(one, other) != other { fail :two_spouses(one) }
+    }
+  }
+}
+
+fn check_ancestry(people: [Person]) fails Problem {
+  edges = people.flat_map(child => child.parents.map(parent => (child.name, parent)))
+  if graph.dependency_order(people.map(person => person.name), edges) is :cycle(names) {
+    fail :own_ancestor(names[0])
+  }
+}
