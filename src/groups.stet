@@ -62,22 +62,106 @@ fn has_sibling(one: Person, other: Person) -> Bool {
 
 // Returns the groups, in the order of their first members. Each lists its members in order.
 pub fn Definition.form_groups(self, home: Home) -> List<List<PersonId>> {
-  count = home.people.size
-  leaders = find_leaders(count, (a, b) => @joins_pair(home, a, b))
-  included = List<PersonId>.filled_by(count, id => id).filter(id => @includes(home.people[id]))
-  included.group_by(id => leaders[id]).values()
+  spec count = home.people.size
+
+  // Nobody is in two groups, or twice in one.
+  claim every i in 0..result.size, j in 0..i, id in result[i] { not result[j].has(id) }
+  claim every group in result, i in 0..group.size, j in 0..i { group[j] < group[i] }
+
+  // The groups have everyone whom the program doesn't leave out, and nobody else.
+  claim every group in result { group.size > 0 }
+  claim every group in result, id in group { id < count and @includes(home.people[id]) }
+  claim every id in 0..count {
+    if @includes(home.people[id]) {
+      any group in result { group.has(id) }
+    }
+  }
+
+  // People whom a rule joins are together.
+  claim every group in result, a in group, b in 0..count {
+    if @joins_pair(home, a, b) { group.has(b) }
+  }
+
+  // No group could be split in two without parting people whom a rule joins.
+  claim every side: Set<Int> {
+    if @can_split_off(home, side) {
+      every group in result, a in group, b in group { side.has(a) == side.has(b) }
+    }
+  }
+
+  leaders = @find_leaders(home)
+  var included = List<PersonId>()
+  for id, person in home.people {
+    invariant every done in 0..id {
+      if @includes(home.people[done]) { included.has(done) }
+    }
+
+    if @includes(person) { included.push(id) }
+  }
+
+  gather(included, leaders)
+}
+
+// Puts those who have the same leader together.
+fn gather(ids: [PersonId], leaders: [PersonId]) -> List<List<PersonId>> {
+  proved require every id in ids { id < leaders.size }
+  proved require every i in 0..ids.size, j in 0..i { ids[j] < ids[i] }
+
+  claim every group in result, i in 0..group.size, j in 0..i { group[j] < group[i] }
+  claim every group in result { group.size > 0 }
+  claim every group in result, id in group { ids.has(id) }
+  claim every id in ids {
+    any group in result { group.has(id) }
+  }
+
+  claim every group in result, a in group, b in ids { group.has(b) == (leaders[a] == leaders[b]) }
+  claim every i in 0..result.size, j in 0..i, id in result[i] { not result[j].has(id) }
+
+  ids.group_by(id => leaders[id]).values()
 }
 
 // Gives two people the same leader just when a chain of joins runs between them.
-fn find_leaders(count: Size, are_joined: pure fn(PersonId, PersonId) -> Bool) -> List<PersonId> {
-  var leaders = List<PersonId>.filled_by(count, id => id)
-  for a in 0..count {
+fn Definition.find_leaders(self, home: Home) -> List<PersonId> {
+  spec count = home.people.size
+
+  claim result.size == count
+  claim every a in 0..count, b in 0..a {
+    if @joins_pair(home, a, b) { result[a] == result[b] }
+  }
+
+  claim every side: Set<Int> {
+    if @can_split_off(home, side) {
+      every a in 0..count { side.has(a) == side.has(result[a]) }
+    }
+  }
+
+  var leaders = List<PersonId>.filled_by(home.people.size, id => id)
+  for a in 0..home.people.size {
+    invariant every x in 0..a, y in 0..x {
+      if @joins_pair(home, x, y) { leaders[x] == leaders[y] }
+    }
+
     for b in 0..a {
-      if leaders[a] != leaders[b] and are_joined(a, b) {
+      invariant every x in 0..a, y in 0..x {
+        if @joins_pair(home, x, y) { leaders[x] == leaders[y] }
+      }
+
+      invariant every y in 0..b {
+        if @joins_pair(home, a, y) { leaders[a] == leaders[y] }
+      }
+
+      if leaders[a] != leaders[b] and @joins_pair(home, a, b) {
         leaders = leaders.map(leader => if leader == leaders[a] { leaders[b] } else { leader })
       }
     }
   }
 
   leaders
+}
+
+// Whether no rule joins someone on this side to someone who isn't.
+pub spec fn Definition.can_split_off(self, home: Home, side: Set<Int>) -> Bool {
+  every a in 0..home.people.size, b in 0..home.people.size {
+    if @joins_pair(home, a, b) { side.has(a) == side.has(b) }
+  }
 }
