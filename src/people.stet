@@ -49,6 +49,11 @@ pub data Person {
   incomes: List<Income>? = none,  // This is none until they've been asked, and empty for no income.
 }
 
+// The incomes that were entered. `has_unknown` says whether they're the whole story.
+pub fn Person.listed_incomes(self) -> [Income] {
+  if @incomes is some(incomes) { incomes } else { [] }
+}
+
 // Whether the person may have income of this kind whose amount isn't known.
 pub fn Person.has_unknown(self, kind: Kind) -> Bool {
   incomes = @incomes else return true
