@@ -1,0 +1,71 @@
+// Tests a group's counted income against the limit for its size.
+import ./counting { Counting, Parts }
+import ./money { Cents, Usd }
+import ./people { Kind, Person }
+
+pub type BySize = List<Usd> where not it.is_empty(), "can't be empty"
+
+// `by_size` begins with the limit for one person. Past its end, each further person adds
+// `each_extra_person`, and without that a larger group has no limit to be tested against.
+pub data Limits { by_size: BySize, each_extra_person: Usd? = none }
+
+pub fn Limits.for_size(self, size: Size) -> Cents? {
+  require size >= 1
+
+  if size <= @by_size.size { return i128(@by_size[size - 1].units) }
+  extra = try @each_extra_person
+  i128(@by_size[@by_size.size - 1].units) + i128(extra.units) * (size - @by_size.size)
+}
+
+// The limits are for the same period as the disregards.
+pub data IncomeTest { counting: Counting, limits: Limits }
+
+// Amounts for the test's period. The first two only have the incomes that are known. They're
+// rounded up, so `counted` is over `limit` just when the exact amount is.
+pub data Totals { income: Cents, counted: Cents, limit: Cents }
+
+// `member` is a position among the people who were tested.
+pub data Missing { member: Size, kinds: List<Kind> }
+
+pub type Verdict =
+  | within(Totals)
+  | over(Totals, List<Missing>)       // What's missing could only add to it.
+  | undecided(Totals, List<Missing>)  // It depends on what's missing.
+  | no_limit                          // The program gives no limit for a group of this size.
+
+pub fn IncomeTest.judge(self, members: [Person]) -> Verdict {
+  require not members.is_empty()
+
+  limit = @limits.for_size(members.size) else return :no_limit
+  parts_per_cent = 100 * @counting.per.times_a_year
+  var counted: Parts = 0, income: Parts = 0
+  for member in members {
+    counted += @counting.least_counted(member)
+    income += Counting { ..@counting, disregards: [] }.least_counted(member)
+  }
+
+  totals = Totals {
+    income: divide_up(income, parts_per_cent),
+    counted: divide_up(counted, parts_per_cent),
+    limit,
+  }
+
+  missing = @find_missing(members)
+  if counted > limit * parts_per_cent { return :over(totals, missing) }
+  if not missing.is_empty() { return :undecided(totals, missing) }
+  :within(totals)
+}
+
+fn IncomeTest.find_missing(self, members: [Person]) -> List<Missing> {
+  var missing = List<Missing>()
+  for member, person in members {
+    kinds = @counting.missing_kinds(person)
+    if not kinds.is_empty() { missing.push(Missing { member, kinds }) }
+  }
+
+  missing
+}
+
+fn divide_up(parts: Parts, parts_per_cent: Int) -> Cents {
+  (parts + parts_per_cent - 1) / parts_per_cent
+}

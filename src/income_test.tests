@@ -1,0 +1,62 @@
+import ./counting { Disregard }
+import ./helpers { adult_with, income }
+import ./people { Income }
+
+// The limit is $1,000 a month for one person, and $1,500 for two.
+fn monthly(take disregards: List<Disregard> = []) -> IncomeTest {
+  IncomeTest {
+    counting: Counting { per: :month, disregards },
+    limits: Limits { by_size: [1000, 1500] },
+  }
+}
+
+test "a group larger than the table adds the step for each extra person" {
+  limits = Limits { by_size: [1000, 1500], each_extra_person: 400 }
+  expect [1, 2, 3, 5].map(size => limits.for_size(size)) == [100_000, 150_000, 190_000, 270_000]
+}
+
+test "with no step, a group larger than the table isn't tested" {
+  expect monthly().judge([adult_with([]), adult_with([]), adult_with([])]) == :no_limit
+}
+
+test "income of exactly the limit is within it, and a cent more is over" {
+  ana = adult_with([income(:wages, 900)])
+  expect monthly().judge([ana, adult_with([income(:pension, 600)])]) is :within(..)
+  expect monthly().judge([ana, adult_with([income(:pension, 600.01)])]) is :over(_, [])
+}
+
+test "a fraction of a cent over the limit shows as a cent" {
+  expect monthly().judge([adult_with([income(:wages, 12_000.01, :year)])])
+    == :over(Totals { income: 100_001, counted: 100_001, limit: 100_000 }, [])
+}
+
+test "each member has their own allowance" {
+  worker = adult_with([income(:wages, 840)])
+  expect monthly([Disregard { first: 90 }]).judge([worker, worker]) is :within(totals, ..)
+    and totals == Totals { income: 168_000, counted: 150_000, limit: 150_000 }
+}
+
+test "an unknown income leaves the answer open, and says whose it is" {
+  expect monthly().judge([adult_with([]), adult_with([Income { kind: :pension }])])
+    == :undecided(Totals { income: 0, counted: 0, limit: 150_000 }, [
+      Missing { member: 1, kinds: [:pension] },
+    ])
+
+  expect monthly().judge([Person { name: "Mia", age: 4 }]) is :undecided(..)
+}
+
+test "a group that's already over stays over, whatever is unknown" {
+  gifts = Income { kind: :gifts }
+  expect monthly().judge([adult_with([income(:wages, 1000), gifts])]) is :undecided(..)
+  expect monthly().judge([adult_with([income(:wages, 1000.01), gifts])]) is :over(_, [_])
+}
+
+test "an unknown income that's wholly disregarded doesn't hold up the answer" {
+  rules = monthly([Disregard { kinds: [:student_aid], percent: 100 }])
+  expect rules.judge([adult_with([Income { kind: :student_aid }])]) is :within(..)
+}
+
+test "the largest amounts add up without overflow" {
+  most = income(:wages, Usd.units(Int.max_value()), :week)
+  expect monthly().judge([adult_with(List.filled(1000, most))]) is :over(..)
+}
