@@ -1,6 +1,6 @@
 // Works out how much of a person's income a program counts, and how much it disregards.
 import ./money { Cents, Period, Usd }
-import ./people { Income, Kind, Person, Who }
+import ./people { Income, Job, Kind, Person, Who }
 
 pub type Percent = Int where 0 <= it <= 100
 pub type Kinds = List<Kind> where not it.is_empty(), "can't be empty"
@@ -65,4 +65,18 @@ pub fn Counting.ignores(self, person: Person, kind: Kind) -> Bool {
 // The kinds of income whose amounts aren't known, and could be counted.
 pub fn Counting.missing_kinds(self, person: Person) -> List<Kind> {
   Kind.all.filter(kind => person.has_unknown(kind) and not @ignores(person, kind))
+}
+
+// How much more a job could pay, for each of its own pay periods.
+pub type Room = up_to(Cents) | unlimited
+
+// The largest raise that adds no more than `spare` to what's counted.
+pub fn Counting.room(self, person: Person, job: Job, spare: Parts) -> Room {
+  require spare >= 0
+
+  pool = @pool_of(person, job.kind)
+  percent = @percent_counted(pool)
+  if percent == 0 { return :unlimited }
+  unused_allowance = max(@allowance(pool) - @known_in_pool(person, pool), 0)
+  :up_to((unused_allowance + spare / percent) / job.per.times_a_year)
 }

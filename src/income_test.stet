@@ -1,7 +1,7 @@
 // Tests a group's counted income against the limit for its size.
-import ./counting { Counting, Parts }
+import ./counting { Counting, Parts, Room }
 import ./money { Cents, Usd }
-import ./people { Kind, Person }
+import ./people { Job, Kind, Person }
 
 pub type BySize = List<Usd> where not it.is_empty(), "can't be empty"
 
@@ -27,8 +27,11 @@ pub data Totals { income: Cents, counted: Cents, limit: Cents }
 // `member` is a position among the people who were tested.
 pub data Missing { member: Size, kinds: List<Kind> }
 
+// The room that one job has, if no other income in the group changes.
+pub data Headroom { member: Size, job: Job, room: Room }
+
 pub type Verdict =
-  | within(Totals)
+  | within(Totals, List<Headroom>)
   | over(Totals, List<Missing>)       // What's missing could only add to it.
   | undecided(Totals, List<Missing>)  // It depends on what's missing.
   | no_limit                          // The program gives no limit for a group of this size.
@@ -51,9 +54,10 @@ pub fn IncomeTest.judge(self, members: [Person]) -> Verdict {
   }
 
   missing = @find_missing(members)
-  if counted > limit * parts_per_cent { return :over(totals, missing) }
+  spare = limit * parts_per_cent - counted
+  if spare < 0 { return :over(totals, missing) }
   if not missing.is_empty() { return :undecided(totals, missing) }
-  :within(totals)
+  :within(totals, @find_headrooms(members, spare))
 }
 
 fn IncomeTest.find_missing(self, members: [Person]) -> List<Missing> {
@@ -64,6 +68,19 @@ fn IncomeTest.find_missing(self, members: [Person]) -> List<Missing> {
   }
 
   missing
+}
+
+fn IncomeTest.find_headrooms(self, members: [Person], spare: Parts) -> List<Headroom> {
+  require spare >= 0
+
+  var headrooms = List<Headroom>()
+  for member, person in members {
+    for job in person.jobs() {
+      headrooms.push(Headroom { member, job, room: @counting.room(person, job, spare) })
+    }
+  }
+
+  headrooms
 }
 
 fn divide_up(parts: Parts, parts_per_cent: Int) -> Cents {

@@ -1,6 +1,6 @@
 import ./counting { Disregard }
 import ./helpers { adult_with, income }
-import ./people { Income }
+import ./people { Income, Who }
 
 // The limit is $1,000 a month for one person, and $1,500 for two.
 fn monthly(take disregards: List<Disregard> = []) -> IncomeTest {
@@ -59,4 +59,34 @@ test "an unknown income that's wholly disregarded doesn't hold up the answer" {
 test "the largest amounts add up without overflow" {
   most = income(:wages, Usd.units(Int.max_value()), :week)
   expect monthly().judge([adult_with(List.filled(1000, most))]) is :over(..)
+}
+
+fn rooms(rules: IncomeTest, members: [Person]) -> List<Room> {
+  :within(_, headrooms) = rules.judge(members) else panic("the group should be within the limit")
+  headrooms.map(headroom => headroom.room)
+}
+
+test "a weekly headroom is exact against a monthly limit" {
+  // $12,000 a year is $230.769 a week.
+  expect rooms(monthly(), [adult_with([income(:wages, 200, :week)])]) == [:up_to(3076)]
+  expect rooms(monthly(), [adult_with([income(:wages, 230.76, :week)])]) == [:up_to(0)]
+  expect monthly().judge([adult_with([income(:wages, 230.77, :week)])]) is :over(..)
+}
+
+test "a disregard stretches the headroom, and so does an allowance that isn't used yet" {
+  rules = monthly([Disregard { kinds: [:wages], first: 100, percent: 20 }])
+  members = [adult_with([income(:wages, 1100)]), adult_with([income(:pension, 300)])]
+  expect rooms(rules, members) == [:up_to(50_000), :up_to(60_000)]
+}
+
+test "each of a person's jobs has its own headroom" {
+  rules = monthly([Disregard { kinds: [:self_employment], percent: 50 }])
+  ana = adult_with([income(:wages, 500), income(:self_employment, 4800, :year)])
+  expect rooms(rules, [ana]) == [:up_to(30_000), :up_to(720_000)]
+}
+
+test "earnings that are wholly disregarded have no limit" {
+  rules = monthly([Disregard { kinds: [:wages], of: Who { under_age: 18 }, percent: 100 }])
+  leo = Person { name: "Leo", age: 17, incomes: [income(:wages, 5000)] }
+  expect rooms(rules, [adult_with([income(:wages, 1500)]), leo]) == [:up_to(0), :unlimited]
 }

@@ -60,6 +60,23 @@ pub fn Person.has_unknown(self, kind: Kind) -> Bool {
   incomes.any(income => income.kind == kind and income.amount is none)
 }
 
+// A way for a person to earn more. `income` is its position among their incomes, or none if it
+// would be a new job.
+pub data Job { income: Size?, kind: Kind, per: Period }
+
+// The person's earned incomes. For someone who has none, it's a new job with monthly wages.
+pub fn Person.jobs(self) -> List<Job> {
+  var jobs = List<Job>()
+  for at, income in @listed_incomes() {
+    if income.kind.is_earned {
+      jobs.push(Job { income: at, kind: income.kind, per: income.per else :month })
+    }
+  }
+
+  if jobs.is_empty() { jobs.push(Job { income: none, kind: :wages, per: :month }) }
+  jobs
+}
+
 // Describes the people who meet all of its conditions. With no conditions, that's everyone.
 pub data Who { from_age: Age = 0, under_age: Age? = none, status: Status? = none }
   where under_age is not some(end) or from_age < end, "describes nobody, since no age fits"

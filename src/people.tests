@@ -30,3 +30,12 @@ test "a description needs both its age and its status" {
   expect not pupils.describes(Person { name: "Leo", age: 18, statuses: [:student] })
   expect not pupils.describes(Person { name: "Leo", age: 17 })
 }
+
+test "each earned income is a job, and someone with none could start one" {
+  pension = Income { kind: :pension, amount: 900, per: :month }
+  stall = Income { kind: :self_employment, amount: 50, per: :week }
+  expect Person { name: "Rosa", age: 71, incomes: [pension, stall] }.jobs()
+    == [Job { income: 1, kind: :self_employment, per: :week }]
+  expect Person { name: "Rosa", age: 71, incomes: [pension] }.jobs()
+    == [Job { income: none, kind: :wages, per: :month }]
+}
