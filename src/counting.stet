@@ -38,9 +38,11 @@ fn Counting.percent_counted(self, pool: Pool) -> Percent {
 }
 
 fn Counting.known_in_pool(self, person: Person, pool: Pool) -> Cents {
+  claim result == @pooled(person, pool)
+
   var total: Cents = 0
-  for income in person.listed_incomes() {
-    if @pool_of(person, income.kind) == pool and income.yearly() is some(cents) { total += cents }
+  for kind in Kind.all {
+    if @pool_of(person, kind) == pool { total += person.known_yearly(kind) }
   }
 
   total
@@ -49,8 +51,12 @@ fn Counting.known_in_pool(self, person: Person, pool: Pool) -> Cents {
 // What's counted of the incomes whose amounts are known. It's the whole of what's counted only if
 // `missing_kinds` is empty, and otherwise it's the least that the whole could be.
 pub fn Counting.least_counted(self, person: Person) -> Parts {
+  claim result == @counted(person)
+
   var total: Parts = 0
   for pool in 0..@disregards.size + 1 {
+    invariant total == range_list(0, pool).sum(done => @counted_in(person, done))
+
     total += max(@known_in_pool(person, pool) - @allowance(pool), 0) * @percent_counted(pool)
   }
 
@@ -64,6 +70,8 @@ pub fn Counting.ignores(self, person: Person, kind: Kind) -> Bool {
 
 // The kinds of income whose amounts aren't known, and could be counted.
 pub fn Counting.missing_kinds(self, person: Person) -> List<Kind> {
+  claim every kind: Kind { result.has(kind) == @is_missing(person, kind) }
+
   Kind.all.filter(kind => person.has_unknown(kind) and not @ignores(person, kind))
 }
 
@@ -74,9 +82,77 @@ pub type Room = up_to(Cents) | unlimited
 pub fn Counting.room(self, person: Person, job: Job, spare: Parts) -> Room {
   require spare >= 0
 
+  claim @is_room(person, job, spare, result)
+
   pool = @pool_of(person, job.kind)
   percent = @percent_counted(pool)
   if percent == 0 { return :unlimited }
-  unused_allowance = max(@allowance(pool) - @known_in_pool(person, pool), 0)
-  :up_to((unused_allowance + spare / percent) / job.per.times_a_year)
+  unused = @allowance(pool) - @known_in_pool(person, pool)
+  most = largest_raise(unused, percent, spare, job.per)
+  proof raise_past_allowance(self, person, job, most)
+  proof raise_past_allowance(self, person, job, most + 1)
+  :up_to(most)
+}
+
+// `unused` is what's left of the allowance each year, which is negative once income has passed it.
+fn largest_raise(unused: Cents, percent: Percent, spare: Parts, per: Period) -> Cents {
+  require percent > 0, spare >= 0
+
+  claim result >= 0
+  claim (result * per.times_a_year - max(unused, 0)) * percent <= spare
+  claim ((result + 1) * per.times_a_year - max(unused, 0)) * percent > spare
+
+  (max(unused, 0) + spare / percent) / per.times_a_year
+}
+
+spec fn Counting.pooled(self, person: Person, pool: Int) -> Int {
+  Kind.all.sum(kind => if @pool_of(person, kind) == pool { person.known(kind) } else { 0 })
+}
+
+// What's counted of a pool that holds this many cents a year.
+spec fn Counting.share(self, pool: Int, cents: Int) -> Int {
+  claim result >= 0
+
+  rule = @disregards.get(pool) else return max(cents, 0) * 100
+  max(cents - rule.first.units * @per.times_a_year, 0) * (100 - rule.percent)
+}
+
+spec fn Counting.counted_in(self, person: Person, pool: Int) -> Int {
+  @share(pool, @pooled(person, pool))
+}
+
+pub spec fn Counting.counted(self, person: Person) -> Int {
+  claim result >= 0
+
+  range_list(0, @disregards.size + 1).sum(pool => @counted_in(person, pool))
+}
+
+pub spec fn Counting.is_missing(self, person: Person, kind: Kind) -> Bool {
+  person.has_unknown(kind) and not @ignores(person, kind)
+}
+
+// How much more is counted if the job pays this many cents more in each of its periods.
+pub spec fn Counting.added_by(self, person: Person, job: Job, raise: Int) -> Int {
+  pool = @pool_of(person, job.kind)
+  cents = @pooled(person, pool)
+  @share(pool, cents + raise * job.per.times_a_year) - @share(pool, cents)
+}
+
+pub spec fn Counting.is_room(self, person: Person, job: Job, spare: Int, room: Room) -> Bool {
+  match room {
+    :up_to(most) =>
+      most >= 0 and @added_by(person, job, most) <= spare < @added_by(person, job, most + 1)
+    :unlimited => @ignores(person, job.kind)
+  }
+}
+
+// A raise first fills what's left of the allowance, and a percentage of the rest is counted.
+proof fn raise_past_allowance(rules: Counting, person: Person, job: Job, raise: Int) {
+  require raise >= 0
+
+  spec pool = rules.pool_of(person, job.kind)
+  spec unused = max(rules.allowance(pool) - rules.pooled(person, pool), 0)
+
+  claim rules.added_by(person, job, raise)
+    == max(raise * job.per.times_a_year - unused, 0) * rules.percent_counted(pool)
 }

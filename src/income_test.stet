@@ -12,9 +12,17 @@ pub data Limits { by_size: BySize, each_extra_person: Usd? = none }
 pub fn Limits.for_size(self, size: Size) -> Cents? {
   require size >= 1
 
+  claim (result is none) == (size > @by_size.size and @each_extra_person is none)
+  claim if result is some(limit) { limit == @cents_for(size) }
+
   if size <= @by_size.size { return i128(@by_size[size - 1].units) }
   extra = try @each_extra_person
   i128(@by_size[@by_size.size - 1].units) + i128(extra.units) * (size - @by_size.size)
+}
+
+spec fn Limits.cents_for(self, size: Int) -> Int {
+  if @by_size.get(size - 1) is some(listed) { return listed.units }
+  @by_size[@by_size.size - 1].units + (size - @by_size.size) * (@each_extra_person else 0).units
 }
 
 // The limits are for the same period as the disregards.
@@ -39,6 +47,17 @@ pub type Verdict =
 pub fn IncomeTest.judge(self, members: [Person]) -> Verdict {
   require not members.is_empty()
 
+  claim (result is :no_limit)
+    == (members.size > @limits.by_size.size and @limits.each_extra_person is none)
+  claim if result is :within(..) { @spare(members) >= 0 and @is_all_known(members) }
+  claim if result is :undecided(..) { @spare(members) >= 0 and not @is_all_known(members) }
+  claim if result is :over(..) { @spare(members) < 0 }
+  claim if result is :within(_, headrooms) { @are_headrooms(members, @spare(members), headrooms) }
+
+  // The figures that are shown agree with the verdict.
+  claim if result is :within(totals, _) { totals.counted <= totals.limit }
+  claim if result is :over(totals, _) { totals.counted > totals.limit }
+
   limit = @limits.for_size(members.size) else return :no_limit
   parts_per_cent = 100 * @counting.per.times_a_year
   var counted: Parts = 0, income: Parts = 0
@@ -61,6 +80,8 @@ pub fn IncomeTest.judge(self, members: [Person]) -> Verdict {
 }
 
 fn IncomeTest.find_missing(self, members: [Person]) -> List<Missing> {
+  claim result.is_empty() == @is_all_known(members)
+
   var missing = List<Missing>()
   for member, person in members {
     kinds = @counting.missing_kinds(person)
@@ -73,9 +94,19 @@ fn IncomeTest.find_missing(self, members: [Person]) -> List<Missing> {
 fn IncomeTest.find_headrooms(self, members: [Person], spare: Parts) -> List<Headroom> {
   require spare >= 0
 
+  claim @are_headrooms(members, spare, result)
+
   var headrooms = List<Headroom>()
   for member, person in members {
-    for job in person.jobs() {
+    invariant @are_headrooms(members[..member], spare, headrooms)
+
+    for at, job in person.jobs() {
+      invariant @are_headrooms(
+        members[..if at == 0 { member } else { member + 1 }],
+        spare,
+        headrooms,
+      )
+
       headrooms.push(Headroom { member, job, room: @counting.room(person, job, spare) })
     }
   }
@@ -85,4 +116,31 @@ fn IncomeTest.find_headrooms(self, members: [Person], spare: Parts) -> List<Head
 
 fn divide_up(parts: Parts, parts_per_cent: Int) -> Cents {
   (parts + parts_per_cent - 1) / parts_per_cent
+}
+
+// The limit less what's counted of the known incomes, in Parts.
+spec fn IncomeTest.spare(self, members: [Person]) -> Int {
+  @limits.cents_for(members.size) * 100 * @counting.per.times_a_year
+    - members.sum(member => @counting.counted(member))
+}
+
+spec fn IncomeTest.is_all_known(self, members: [Person]) -> Bool {
+  every member in members {
+    every kind: Kind { not @counting.is_missing(member, kind) }
+  }
+}
+
+spec fn IncomeTest.are_headrooms(
+  self,
+  members: [Person],
+  spare: Int,
+  headrooms: [Headroom],
+) -> Bool {
+  (every headroom in headrooms {
+    headroom.member < members.size
+      and @counting.is_room(members[headroom.member], headroom.job, spare, headroom.room)
+  })
+    and every member in 0..members.size {
+      any headroom in headrooms { headroom.member == member }
+    }
 }

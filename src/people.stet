@@ -54,6 +54,30 @@ pub fn Person.listed_incomes(self) -> [Income] {
   if @incomes is some(incomes) { incomes } else { [] }
 }
 
+// A year's total of the amounts of this kind that are known.
+pub fn Person.known_yearly(self, kind: Kind) -> Cents {
+  claim result == @known(kind)
+
+  var total: Cents = 0
+  for income in @listed_incomes() {
+    if income.kind == kind and income.yearly() is some(cents) { total += cents }
+  }
+
+  total
+}
+
+pub spec fn Person.known(self, kind: Kind) -> Int {
+  claim result >= 0
+
+  @listed_incomes().sum(income => {
+    if income.kind == kind and income.amount is some(amount) and income.per is some(per) {
+      amount.units * per.times_a_year
+    } else {
+      0
+    }
+  })
+}
+
 // Whether the person may have income of this kind whose amount isn't known.
 pub fn Person.has_unknown(self, kind: Kind) -> Bool {
   incomes = @incomes else return true
@@ -66,6 +90,8 @@ pub data Job { income: Size?, kind: Kind, per: Period }
 
 // The person's earned incomes. For someone who has none, it's a new job with monthly wages.
 pub fn Person.jobs(self) -> List<Job> {
+  claim not result.is_empty()
+
   var jobs = List<Job>()
   for at, income in @listed_incomes() {
     if income.kind.is_earned {
