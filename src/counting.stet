@@ -21,9 +21,9 @@ pub data Counting { per: Period, disregards: List<Disregard> }
 
 // A person's incomes that fall under one disregard are added up in a pool, which has that
 // disregard's position. One more pool, after those, has the incomes that are counted in full.
-type Pool = Size
+pub type Pool = Size
 
-fn Counting.pool_of(self, person: Person, kind: Kind) -> Pool {
+pub fn Counting.pool_of(self, person: Person, kind: Kind) -> Pool {
   @disregards.find_where(rule => rule.covers(kind) and rule.of.describes(person))
     else @disregards.size
 }
@@ -105,19 +105,19 @@ fn largest_raise(unused: Cents, percent: Percent, spare: Parts, per: Period) -> 
   (max(unused, 0) + spare / percent) / per.times_a_year
 }
 
-spec fn Counting.pooled(self, person: Person, pool: Int) -> Int {
+pub spec fn Counting.pooled(self, person: Person, pool: Int) -> Int {
   Kind.all.sum(kind => if @pool_of(person, kind) == pool { person.known(kind) } else { 0 })
 }
 
 // What's counted of a pool that holds this many cents a year.
-spec fn Counting.share(self, pool: Int, cents: Int) -> Int {
+pub spec fn Counting.share(self, pool: Int, cents: Int) -> Int {
   claim result >= 0
 
   rule = @disregards.get(pool) else return max(cents, 0) * 100
   max(cents - rule.first.units * @per.times_a_year, 0) * (100 - rule.percent)
 }
 
-spec fn Counting.counted_in(self, person: Person, pool: Int) -> Int {
+pub spec fn Counting.counted_in(self, person: Person, pool: Int) -> Int {
   @share(pool, @pooled(person, pool))
 }
 

@@ -119,18 +119,18 @@ fn divide_up(parts: Parts, parts_per_cent: Int) -> Cents {
 }
 
 // The limit less what's counted of the known incomes, in Parts.
-spec fn IncomeTest.spare(self, members: [Person]) -> Int {
+pub spec fn IncomeTest.spare(self, members: [Person]) -> Int {
   @limits.cents_for(members.size) * 100 * @counting.per.times_a_year
     - members.sum(member => @counting.counted(member))
 }
 
-spec fn IncomeTest.is_all_known(self, members: [Person]) -> Bool {
+pub spec fn IncomeTest.is_all_known(self, members: [Person]) -> Bool {
   every member in members {
     every kind: Kind { not @counting.is_missing(member, kind) }
   }
 }
 
-spec fn IncomeTest.are_headrooms(
+pub spec fn IncomeTest.are_headrooms(
   self,
   members: [Person],
   spare: Int,
