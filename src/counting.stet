@@ -11,9 +11,18 @@ pub type Parts = i128
 // Leaves out the `first` part of a person's income of these kinds, and a `percent` of the rest.
 // With no `kinds` it covers them all.
 pub data Disregard { kinds: Kinds? = none, of: Who = Who {}, first: Usd = 0, percent: Percent = 0 }
+  where first > 0 or percent > 0, "leaves nothing out, so it needs `first` or `percent`"
 
 pub fn Disregard.covers(self, kind: Kind) -> Bool {
   if @kinds is some(kinds) { kinds.has(kind) } else { true }
+}
+
+// Whether this would keep a later disregard from ever applying to a kind that it was written for.
+pub fn Disregard.hides(self, later: Disregard) -> Bool {
+  has_same_effect = @percent == 100 and later.percent == 100
+  is_for_the_rest = later.kinds is none and @kinds is not none and later.of == @of
+  if has_same_effect or is_for_the_rest { return false }
+  @of.includes(later.of) and Kind.all.any(kind => @covers(kind) and later.covers(kind))
 }
 
 // Each income falls under the earliest disregard that fits it. Their amounts are for each `per`.

@@ -112,3 +112,17 @@ pub fn Who.describes(self, person: Person) -> Bool {
   if @under_age is some(end) and person.age >= end { return false }
   if @status is some(status) { person.statuses.has(status) } else { true }
 }
+
+// Whether this describes everyone whom `other` does.
+pub fn Who.includes(self, other: Who) -> Bool {
+  claim if result {
+    every person: Person { @describes(person) or not other.describes(person) }
+  }
+
+  if other.from_age < @from_age { return false }
+  if @under_age is some(end) and not (other.under_age is some(other_end) and other_end <= end) {
+    return false
+  }
+
+  @status is none or @status == other.status
+}

@@ -1,0 +1,91 @@
+// Screens a home for one assistance program.
+import ./groups { Definition }
+import ./home { Home, PersonId }
+import ./income_test { IncomeTest, Verdict }
+import ./people { Name, Person, Who }
+
+pub type Serves = List<Who> where not it.is_empty(), "can't be empty"
+
+pub type Program {
+  pub readonly name: Name,
+  pub readonly household: Definition,
+  pub readonly income_test: IncomeTest,
+  // Only these people can qualify, though everyone in their group counts toward its size and
+  // income.
+  pub readonly serves: Serves,
+}
+
+// The positions of two disregards, where the earlier would take the incomes meant for the later.
+pub data HiddenDisregard { program: Name, earlier: Size, later: Size }
+
+pub HiddenDisregard is Shown {
+  fn text(self) -> Text {
+    "in {@program}, disregard {@earlier + 1} hides disregard {@later + 1}, since an income only"
+      + " falls under the first that fits: merge them, or put the narrower one first"
+  }
+}
+
+pub fn Program.new(
+  take name: Name,
+  take household: Definition,
+  take income_test: IncomeTest,
+  take serves: Serves = [Who {}],
+) -> Program {
+  disregards = income_test.counting.disregards
+  for later, disregard in disregards {
+    if disregards[..later].find_where(rule => rule.hides(disregard)) is some(earlier) {
+      fail HiddenDisregard { program: name, earlier, later }
+    }
+  }
+
+  Program { name, household, income_test, serves }
+}
+
+// A `member` in the verdict is a position in `members`. If the verdict is :within, the members in
+// `served` may qualify.
+pub data Assessment { members: List<PersonId>, served: List<PersonId>, verdict: Verdict }
+
+pub data Screening {
+  groups: List<Assessment>,
+  not_served: List<PersonId>,  // Their groups have nobody whom the program is for.
+  left_out: List<PersonId>,
+}
+
+pub fn Program.screen(self, home: Home) -> Screening {
+  // Nobody is in two assessed groups.
+  claim every i in 0..result.groups.size, j in 0..i, id in result.groups[i].members {
+    not result.groups[j].members.has(id)
+  }
+
+  // Each assessed group is one of the program's households.
+  claim every group in result.groups { @household.form_groups(home).has(group.members) }
+
+  var groups = List<Assessment>(), not_served = List<PersonId>()
+  households = @household.form_groups(home)
+  for at, members in households {
+    invariant every i in 0..groups.size, j in 0..i, id in groups[i].members {
+      not groups[j].members.has(id)
+    }
+
+    invariant every group in groups, later in at..households.size, id in households[later] {
+      not group.members.has(id)
+    }
+
+    invariant every group in groups { households.has(group.members) }
+
+    served = members.filter(id => @is_for(home.people[id]))
+    if served.is_empty() {
+      not_served.extend(members)
+      continue
+    }
+
+    verdict = @income_test.judge(members.map(id => home.people[id]))
+    groups.push(Assessment { members, served, verdict })
+  }
+
+  everyone = List<PersonId>.filled_by(home.people.size, id => id)
+  left_out = everyone.filter(id => not @household.includes(home.people[id]))
+  Screening { groups, not_served, left_out }
+}
+
+fn Program.is_for(self, person: Person) -> Bool { @serves.any(who => who.describes(person)) }

@@ -1,0 +1,66 @@
+import ./counting { Counting, Disregard }
+import ./groups { Join }
+import ./helpers { income }
+import ./income_test { Limits }
+
+fn monthly(take disregards: List<Disregard>) -> IncomeTest {
+  IncomeTest {
+    counting: Counting { per: :month, disregards },
+    limits: Limits { by_size: [1000, 1500] },
+  }
+}
+
+test "a children's program tests the whole family, and skips a group with no child" {
+  home = Home(
+    [
+      Person { name: "Rosa", age: 71 },
+      Person { name: "Sam", age: 16, statuses: [:lodger], incomes: [income(:wages, 9000)] },
+      Person { name: "Ana", age: 38, parents: ["Rosa"], incomes: [income(:wages, 1400)] },
+      Person { name: "Mia", age: 4, parents: ["Ana"], incomes: [] },
+    ],
+    [],
+  )
+
+  household = Definition {
+    joins: [Join { by: :parent, under_age: 19 }],
+    leaves_out: [Who { status: :lodger }],
+  }
+
+  screening = Program("Health", household, monthly([]), [Who { under_age: 19 }]).screen(home)
+  expect screening.not_served == [0] and screening.left_out == [1]
+  expect screening.groups is [group]
+    and group.members == [2, 3]
+    and group.served == [3]
+    and group.verdict is :within(totals, _)
+    and totals.counted == 140_000
+    and totals.limit == 150_000
+}
+
+fn program_with(take disregards: List<Disregard>) -> Program {
+  Program("Food", Definition { joins: [] }, monthly(disregards))
+}
+
+test "a disregard that an earlier one hides is refused" {
+  wages = Disregard { kinds: [:wages], percent: 20 }
+  later = each(
+    Disregard { kinds: [:wages, :rent], first: 90 },
+    Disregard { of: Who { under_age: 18 }, percent: 100 },
+  )
+
+  expect program_with([wages, later]) fails HiddenDisregard { earlier: 0, later: 1, .. }
+  expect program_with([
+    Disregard { first: 20 },
+    each(wages, Disregard { percent: 5 }),
+  ]) fails HiddenDisregard { .. }
+}
+
+test "disregards that can each have their effect are accepted" {
+  wages = Disregard { kinds: [:wages], percent: 20 }
+  gifts = Disregard { kinds: [:gifts], percent: 100 }
+  children = Disregard { of: Who { under_age: 18 }, percent: 100 }
+  teens = Disregard { of: Who { under_age: 20 }, percent: 50 }
+  students = Disregard { of: Who { status: :student }, percent: 50 }
+  _ = program_with([children, teens, students, wages, gifts])
+  _ = program_with([wages, Disregard { first: 20 }])
+  _ = program_with([gifts, children])
+}
