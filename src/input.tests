@@ -1,0 +1,92 @@
+import ./people { Income }
+
+fn home_with(fields: Str) -> Text {
+  `{"buy_food_together": [], "people": [` + "\n" + `{"name": "Ana", "age": 38` + fields + "}]}"
+}
+
+fn home_problem(source: Str) -> Text {
+  _ = read_home(source) catch e { return e.message }
+  "accepted"
+}
+
+fn income_problem(income: Str) -> Text { home_problem(home_with(`, "incomes": [` + income + "]")) }
+
+fn program_with(fields: Str) -> Text {
+  `{"name": "Food", "per": "month", "limits": {"by_size": [1000]}, ` + fields + "}"
+}
+
+fn programs_problem(programs: Str) -> Text {
+  _ = read_programs("[{programs}]") catch e { return e.message }
+  "accepted"
+}
+
+fn disregard_problem(disregards: Str) -> Text {
+  programs_problem(program_with(`"household": {"joins": []}, "disregards": [` + disregards + "]"))
+}
+
+test "incomes that are missing or null are unknown, and an empty list is no income" {
+  expect read_home(home_with(each("", `, "incomes": null`))).people[0].incomes is none
+  expect read_home(home_with(`, "incomes": []`)).people[0].incomes is some([])
+}
+
+test "an amount that's missing or null is unknown, and not zero" {
+  income = each(`{"kind": "rent"}`, `{"kind": "rent", "amount": null}`)
+  ana = read_home(home_with(`, "incomes": [` + income + "]")).people[0]
+  expect ana.listed_incomes() == [Income { kind: :rent, amount: none }]
+}
+
+test "a slip in an income is refused, with its place" {
+  (fields, problem) = each(
+    (`"amount": -1, "per": "week"`, ".amount: can't be negative"),
+    (`"amount": 1.005, "per": "week"`, ".amount: must have at most 2 digits after the point"),
+    (`"amount": 1e30, "per": "week"`, ".amount: is out of range"),
+    (`"amount": "", "per": "week"`, ".amount: must be a number"),
+    (`"amount": 400`, ": has an amount, so it needs `per`"),
+    (`"amuont": 400`, ".amuont: amuont isn't allowed here. Did you mean amount?"),
+  )
+
+  expect income_problem(`{"kind": "wages", ` + fields + "}")
+    == "line 2: people[0].incomes[0]{problem}"
+}
+
+test "a slip in a home is refused" {
+  expect income_problem(`{"kind": "wage"}`).contains("kind: must be wages, self_employment")
+  expect home_problem(home_with(`, "spouse": "Bne"`)) == "nobody in the home is named Bne"
+  expect home_problem(home_with(`, "age": 3`)) == "line 2: people[0].age: appears twice"
+  expect home_problem(`{"people": []}`) == "line 1: buy_food_together: is needed"
+  expect home_problem("") == "line 1: must be JSON, but is empty"
+}
+
+test "a slip in a disregard is refused, with its place" {
+  (disregard, problem) = each(
+    (`{"kinds": ["gifts"]}`, ": leaves nothing out, so it needs `first` or `percent`"),
+    (`{"kinds": [], "percent": 5}`, ".kinds: can't be empty"),
+    (`{"percent": 101}`, ".percent: must be 0 to 100"),
+    (`{"percent": 5, "of": {"under_age": 0}}`, ".of: describes nobody, since no age fits"),
+  )
+
+  expect disregard_problem(disregard) == "line 1: [0].disregards[0]{problem}"
+}
+
+test "a slip in a program is refused" {
+  food = program_with(`"household": {"joins": []}`)
+  expect programs_problem(food) == "accepted"
+  expect programs_problem("{food}, {food}") == "two programs are named Food"
+  expect programs_problem("") == "there are no programs"
+  expect programs_problem(program_with(`"household": {"joins": [{"by": "food", "under_age": 3}]}`))
+    .ends_with("can have `under_age` only by parent, guardian or sibling")
+  expect disregard_problem(`{"percent": 5}, {"first": 5}`)
+    .starts_with("in Food, disregard 1 hides disregard 2")
+}
+
+test "damaged input is read or refused, and never crashes" (position: u16, new_byte: u8?) {
+  home = home_with(`, "parents": [], "incomes": [{"kind": "rent", "amount": 1.5, "per": "week"}]`)
+  programs = "[{program_with(`"household": {"joins": [{"by": "parent", "under_age": 19}]}`)}]"
+  for source in [home, programs] {
+    var damaged = copy source.bytes
+    at = Int(position) % damaged.size
+    if new_byte is some(byte) { damaged[at] = byte } else { damaged.truncate(at) }
+    _ = read_home(damaged) catch _ {}
+    _ = read_programs(damaged) catch _ {}
+  }
+}
