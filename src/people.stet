@@ -6,23 +6,23 @@ pub type Age = Int where it >= 0, "can't be negative"
 pub type Status = lodger | student | disabled | pregnant | foster_child | not_applying
 
 // The kinds are a fixed list, so that a misspelled one can't slip past the rule that disregards it.
-pub table Kind    | is_earned: Bool {
-  wages           | true
-  self_employment | true
-  pension         | false
-  social_security | false
-  disability      | false
-  veterans        | false
-  unemployment    | false
-  child_support   | false
-  alimony         | false
-  cash_assistance | false
-  foster_care     | false
-  student_aid     | false
-  rent            | false
-  investment      | false
-  gifts           | false
-  other           | false
+pub table Kind    | is_earned: Bool | phrase: Str {
+  wages           | true            | "wages"
+  self_employment | true            | "self-employment income"
+  pension         | false           | "pension"
+  social_security | false           | "Social Security"
+  disability      | false           | "disability benefits"
+  veterans        | false           | "veterans' benefits"
+  unemployment    | false           | "unemployment benefits"
+  child_support   | false           | "child support"
+  alimony         | false           | "alimony"
+  cash_assistance | false           | "cash assistance"
+  foster_care     | false           | "foster care payments"
+  student_aid     | false           | "student aid"
+  rent            | false           | "rental income"
+  investment      | false           | "investment income"
+  gifts           | false           | "gifts"
+  other           | false           | "other income"
 }
 
 // An income with no amount is one that the person has, but whose amount isn't known.

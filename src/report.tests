@@ -1,0 +1,70 @@
+import ./counting { Counting, Disregard }
+import ./groups { Definition, Join }
+import ./helpers { adult_with, income }
+import ./income_test { IncomeTest, Limits }
+import ./people { Income, Who }
+
+// Everyone at the address is one group, and the limit is $1,000 a month for up to three people.
+fn aid(take disregards: List<Disregard> = [], serves: Who = Who {}) -> Program {
+  Program(
+    "Aid",
+    Definition { joins: [Join { by: :address }], leaves_out: [Who { status: :lodger }] },
+    IncomeTest {
+      counting: Counting { per: :month, disregards },
+      limits: Limits { by_size: [1000, 1000, 1000] },
+    },
+    [serves],
+  )
+}
+
+fn section(take people: List<Person>, program: Program = aid()) -> List<Text> {
+  home = Home(people, [])
+  program_section(home, program, program.screen(home))
+}
+
+fn child(take name: Text) -> Person { Person { name, age: 9, incomes: [] } }
+
+test "a group within the limit is told who may qualify, and each headroom" {
+  people: List<Person> = [adult_with([income(:wages, 200, :week)]), child("Leo"), child("Mia")]
+  expect section(people, aid([Disregard { percent: 50 }], Who { under_age: 18 })) == [
+    "Aid",
+    "  Ana, Leo, Mia: within the limit, so Leo, Mia may qualify",
+    "    Income is $866.67 a month, and $433.34 of it counts. The limit for 3 is $1,000.00.",
+    "    Ana's wages could rise by $261.53 a week.",
+    "    A new job for Leo or Mia could pay $1,133.33 a month.",
+  ]
+}
+
+test "an unknown income is named, and no headroom is given" {
+  ana = adult_with([income(:wages, 10), Income { kind: :pension }, Income { kind: :rent }])
+  expect section([ana, Person { name: "Ben", age: 40 }]) == [
+    "Aid",
+    "  Ana, Ben: can't tell yet",
+    "    Known income is $10.00 a month, and $10.00 of it counts. The limit for 2 is $1,000.00.",
+    "    Still to find out: Ana's pension, rental income.",
+    "    Still to find out: all of Ben's income.",
+  ]
+}
+
+test "an excess is only a lower bound while an income is unknown" {
+  wages = income(:wages, 1200)
+  expect section([adult_with([wages])])[1] == "  Ana: over the limit by $200.00 a month"
+  expect section([adult_with([wages, Income { kind: :gifts }])])[1]
+    == "  Ana: over the limit by at least $200.00 a month"
+}
+
+test "everyone who isn't tested is told why" {
+  sam = Person { name: "Sam", age: 29, statuses: [:lodger] }
+  expect section([adult_with([]), sam], aid(serves: Who { from_age: 60 })) == [
+    "Aid",
+    "  Ana: not among those whom the program is for",
+    "  Sam: left out by the program's rules",
+  ]
+
+  expect section([child("A"), child("B"), child("C"), child("D")])
+    == ["Aid", "  A, B, C, D: can't tell, since the program gives no limit for 4 people"]
+}
+
+test "a name can't add a line to the report" {
+  expect describe(Home([child("Leo\nMia")], []), [aid()]).contains("Leo\u{fffd}Mia: may qualify")
+}
