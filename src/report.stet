@@ -1,5 +1,6 @@
 // Words a screening for a caseworker to read.
 import printf
+import ./cliffs
 import ./counting { Room }
 import ./home { Home, PersonId }
 import ./income_test { Headroom, Missing, Totals }
@@ -8,10 +9,24 @@ import ./people { Job, Kind, Person }
 import ./programs { Assessment, Program, Screening }
 
 pub fn describe(home: Home, programs: [Program]) -> Text {
-  sections = programs.map(program => program_section(home, program, program.screen(home)))
-  sections
-    .map(lines => lines.map(line => "{printf.replace_control_chars(line)}\n").join(""))
-    .join("\n")
+  screenings = programs.map(program => program.screen(home))
+  var sections = List<List<Text>>()
+  for at, program in programs {
+    sections.push(program_section(home, program, screenings[at]))
+  }
+
+  raises = raise_lines(home, programs, screenings)
+  if not raises.is_empty() {
+    sections.push(["Where a raise would end eligibility"] + raises)
+  }
+
+  sections.push(["Each figure for a job holds only if no other income in the group changes."])
+  sections.map(lines => printable(lines)).join("\n")
+}
+
+// Names are other people's text, and mustn't be able to add a line or move the cursor.
+fn printable(lines: [Text]) -> Text {
+  lines.map(line => "{printf.replace_control_chars(line)}\n").join("")
 }
 
 fn program_section(home: Home, program: Program, screening: Screening) -> List<Text> {
@@ -81,7 +96,7 @@ fn headroom_lines(members: [Person], headrooms: [Headroom]) -> List<Text> {
     if headroom.job.income is none {
       new_jobs.get_or_insert(room, []).push(person.name)
     } else {
-      lines.push("{person.name}'s {headroom.job.kind.phrase} could rise by {room}.")
+      lines.push("{job_name(person, headroom.job)} could rise by {room}.")
     }
   }
 
@@ -97,6 +112,35 @@ fn room_phrase(room: Room, per: Period) -> Text {
     :up_to(most) => "{dollars(most)} {per.phrase}"
     :unlimited => "any amount"
   }
+}
+
+// This only has the jobs that people already have.
+fn raise_lines(home: Home, programs: [Program], screenings: [Screening]) -> List<Text> {
+  var lines = List<Text>()
+  for id, person in home.people {
+    for job in person.jobs() {
+      if job.income is none { continue }
+      outlook = cliffs.outlook(screenings, id, job)
+      if outlook.cliffs.is_empty() and outlook.undecided.is_empty() { continue }
+      lines.push("  {job_name(person, job)}")
+      for cliff in outlook.cliffs {
+        lines.push(
+          "    {dollars(cliff.raise)} more {job.per.phrase} ends {programs[cliff.program].name}."
+        )
+      }
+
+      for at in outlook.undecided { lines.push("    Can't tell for {programs[at].name}.") }
+    }
+  }
+
+  lines
+}
+
+// The pay is there to tell one person's jobs apart.
+fn job_name(person: Person, job: Job) -> Text {
+  name = "{person.name}'s {job.kind.phrase}"
+  amount = job.income.map(at => person.listed_incomes()[at])?.amount else return name
+  "{name} of {dollars(amount.units)} {job.per.phrase}"
 }
 
 fn names(home: Home, ids: [PersonId]) -> Text { ids.map(id => home.people[id].name).join(", ") }

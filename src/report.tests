@@ -30,7 +30,7 @@ test "a group within the limit is told who may qualify, and each headroom" {
     "Aid",
     "  Ana, Leo, Mia: within the limit, so Leo, Mia may qualify",
     "    Income is $866.67 a month, and $433.34 of it counts. The limit for 3 is $1,000.00.",
-    "    Ana's wages could rise by $261.53 a week.",
+    "    Ana's wages of $200.00 a week could rise by $261.53 a week.",
     "    A new job for Leo or Mia could pay $1,133.33 a month.",
   ]
 }

@@ -30,8 +30,10 @@ expect_lines() {
 
 expect_lines 1001 ': may qualify'
 expect_lines 1 '  P0, P1999: may qualify'
-expect_lines 2000 'wages could rise by $1.00 a month.'
-expect_lines 2000 'wages could rise by $7.00 a month.'
+expect_lines 2000 'wages of $500.00 a month could rise by $1.00 a month.'
+expect_lines 2000 'wages of $500.00 a month could rise by $7.00 a month.'
+expect_lines 2000 '$1.01 more a month ends By couple.'
+expect_lines 2000 '$7.01 more a month ends By address.'
 
 # A report that can't be written is an error.
 if [ -w /dev/full ]; then

@@ -1,0 +1,39 @@
+import ./counting { Counting, Disregard }
+import ./groups { Definition, Join }
+import ./helpers { adult_with, income }
+import ./home { Home }
+import ./income_test { IncomeTest, Limits }
+import ./money { Usd }
+import ./people { Income, Person }
+import ./programs { Program }
+
+fn aid(limit: Usd, take disregards: List<Disregard>, take joins: List<Join> = []) -> Program {
+  counting = Counting { per: :month, disregards }
+  Program(
+    "Aid",
+    Definition { joins },
+    IncomeTest { counting, limits: Limits { by_size: [limit, limit] } },
+  )
+}
+
+test "a job's cliffs come nearest first, and a program that can't be judged is set apart" {
+  ana = adult_with([income(:wages, 500), income(:self_employment, 1200, :year)])
+  home = Home([Person { name: "Ben", age: 40, incomes: [Income { kind: :gifts }] }, ana], [])
+  together: List<Join> = [Join { by: :address }]
+  programs = [
+    aid(900, []),
+    aid(100, []),  // Ana is over this one already.
+    aid(700, [Disregard { kinds: [:gifts], percent: 100 }], together),
+    aid(700, [], together),
+    aid(150, [Disregard { kinds: [:wages], percent: 100 }]),
+  ]
+
+  screenings = programs.map(program => program.screen(home))
+  expect outlook(screenings, 1, ana.jobs()[0]) == Outlook {
+    cliffs: [Cliff { program: 2, raise: 10_001 }, Cliff { program: 0, raise: 30_001 }],
+    undecided: [3],
+  }
+
+  expect outlook(screenings, 1, ana.jobs()[1]).cliffs.map(cliff => (cliff.program, cliff.raise))
+    == [(4, 60_001), (2, 120_001), (0, 360_001)]
+}
