@@ -80,6 +80,12 @@ pub spec fn Person.known(self, kind: Kind) -> Int {
 
 // Whether the person may have income of this kind whose amount isn't known.
 pub fn Person.has_unknown(self, kind: Kind) -> Bool {
+  // Neither a question that wasn't asked nor an amount that wasn't given passes for known.
+  claim if @incomes is none { result }
+  claim every income in @listed_incomes() {
+    if income.kind == kind and income.amount is none { result }
+  }
+
   incomes = @incomes else return true
   incomes.any(income => income.kind == kind and income.amount is none)
 }

@@ -60,6 +60,11 @@ pub fn Program.screen(self, home: Home) -> Screening {
   // Each assessed group is one of the program's households.
   claim every group in result.groups { @household.form_groups(home).has(group.members) }
 
+  // Its verdict is the one for its own members' incomes.
+  claim every group in result.groups {
+    group.verdict == @income_test.judge(group.members.map(id => home.people[id]))
+  }
+
   var groups = List<Assessment>(), not_served = List<PersonId>()
   households = @household.form_groups(home)
   for at, members in households {
