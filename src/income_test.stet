@@ -98,8 +98,6 @@ fn IncomeTest.find_headrooms(self, members: [Person], spare: Parts) -> List<Head
 
   var headrooms = List<Headroom>()
   for member, person in members {
-    invariant @are_headrooms(members[..member], spare, headrooms)
-
     for at, job in person.jobs() {
       invariant @are_headrooms(
         members[..if at == 0 { member } else { member + 1 }],

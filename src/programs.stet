@@ -68,15 +68,9 @@ pub fn Program.screen(self, home: Home) -> Screening {
   var groups = List<Assessment>(), not_served = List<PersonId>()
   households = @household.form_groups(home)
   for at, members in households {
-    invariant every i in 0..groups.size, j in 0..i, id in groups[i].members {
-      not groups[j].members.has(id)
-    }
-
     invariant every group in groups, later in at..households.size, id in households[later] {
       not group.members.has(id)
     }
-
-    invariant every group in groups { households.has(group.members) }
 
     served = members.filter(id => @is_for(home.people[id]))
     if served.is_empty() {

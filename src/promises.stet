@@ -94,7 +94,6 @@ proof fn raise_is_pooled(
     == rules.pooled(before, pool)
       + if pool == rules.pool_of(before, job.kind) { raise * job.per.times_a_year } else { 0 }
 
-  same_pools(rules, before, after)
   sum_differs_at(
     Kind.all,
     Int(job.kind),
@@ -111,7 +110,6 @@ proof fn raise_is_counted(rules: Counting, before: Person, after: Person, job: J
     rules.is_missing(after, kind) == rules.is_missing(before, kind)
   }
 
-  same_pools(rules, before, after)
   spec pools = rules.disregards.size + 1
   spec raised = rules.pool_of(before, job.kind)
   raise_is_pooled(rules, before, after, job, raise, raised)
@@ -150,8 +148,6 @@ proof fn one_member_changes(rules: Counting, before: [Person], after: [Person], 
 
   claim after.sum(member => rules.counted(member)) - rules.counted(after[at])
     == before.sum(member => rules.counted(member)) - rules.counted(before[at])
-
-  prove identical(after, before[..at] + [after[at]] + before[at + 1..])
 }
 
 spec fn has_nothing_missing(rules: Counting, person: Person) -> Bool {
@@ -179,7 +175,6 @@ proof fn person_turns_out(rules: Counting, before: Person, after: Person) {
     has_nothing_missing(rules, after) and rules.counted(after) == rules.counted(before)
   }
 
-  same_pools(rules, before, after)
   prove every pool in 0..rules.disregards.size + 1 {
     rules.counted_in(before, pool) <= rules.counted_in(after, pool)
       and if has_nothing_missing(rules, before) {
