@@ -26,3 +26,22 @@ The spec is a brief, so these were decided here. The owner may want another answ
 5. A group is within the limit just when its income, less what the program disregards, is at most
    the limit for its size.
 6. A slip in what I typed, such as a misspelled name or rule, is refused and never guessed at.
+
+## Other rules
+- Only income is tested. Assets, expenses and residence aren't, so the report says "may qualify".
+- A raise changes nothing else. A benefit that would fall with it stays as it was entered.
+- Someone whom a program leaves out adds nothing to any group's size or income, and doesn't link
+  their relatives. Their children are still siblings.
+- A disregard's `first` is for each person, shared among their incomes that fall under it. There's
+  none for a group as a whole.
+- A disregard is refused if it leaves nothing out, or if an earlier one takes one of its kinds from
+  all of its people. That's allowed if both are 100%, or if the later one names no kinds and is for
+  the same people, since it then means "everything else".
+- A group that's larger than the list of limits isn't tested, unless there's `each_extra_person`.
+- Totals are shown rounded up to a cent, and headroom is rounded down.
+- Someone with no earned income gets the headroom for a new job with monthly wages. The list of
+  raises only has the jobs that people already have.
+- Every relative who's named has to live in the home, and be spelled as in their own entry.
+- A home is refused if it's empty, or if someone has two spouses, is their own relative or ancestor,
+  or is entered twice in `buy_food_together`.
+- Two people, or two programs, can't have names that differ only in case or surrounding spaces.
