@@ -14,6 +14,8 @@ The spec is a brief, so these were decided here. The owner may want another answ
   that multiplies by 4.3, or rounds to dollars, will differ near the limit.
 - **What if the rules put someone in two groups,** such as a young mother with both her parent and
   her baby? The two become one group.
+- **Can a parent be younger than their child?** No, since that's nearly always a relationship
+  entered the wrong way round. A step-parent who isn't older is entered only as the parent's spouse.
 
 ## Rules that must always hold
 1. Within one program, nobody is in two assessed groups.
@@ -44,4 +46,6 @@ The spec is a brief, so these were decided here. The owner may want another answ
 - Every relative who's named has to live in the home, and be spelled as in their own entry.
 - A home is refused if it's empty, or if someone has two spouses, is their own relative or ancestor,
   or is entered twice in `buy_food_together`.
+- A parent has to be older than their child. A guardian has to be older than their ward, or at
+  least 18.
 - Two people, or two programs, can't have names that differ only in case or surrounding spaces.

@@ -1,7 +1,9 @@
 // The people who live at one address, checked so that what's said of them makes sense.
 import graph
 import unicode
-import ./people { Name, Person }
+import ./people { Age, Name, Person }
+
+const adult_age = 18
 
 // A person's position in their home's `people`.
 pub type PersonId = Size
@@ -19,6 +21,8 @@ pub type Problem =
   | related_to_self(Name)
   | two_spouses(Name)
   | own_ancestor(Name)
+  | parent_too_young(parent: Name, child: Name)
+  | guardian_too_young(guardian: Name, ward: Name)
   | buys_food_twice(Name)
 
 pub Problem is Shown {
@@ -30,6 +34,9 @@ pub Problem is Shown {
       :related_to_self(name) => "{name} is entered as their own relative"
       :two_spouses(name) => "{name} has two spouses"
       :own_ancestor(name) => "{name} is their own ancestor"
+      :parent_too_young(parent, child) => "{parent} is entered as {child}'s parent, but isn't older"
+      :guardian_too_young(guardian, ward) =>
+        "{guardian} is entered as {ward}'s guardian, but is neither older nor an adult"
       :buys_food_twice(name) => "{name} is entered twice among those who buy food together"
     }
   }
@@ -42,6 +49,7 @@ pub fn Home.new(take people: List<Person>, buy_food_together: [List<Name>]) -> H
   for person in people { check_relatives(person, ids) }
   check_marriages(people)
   check_ancestry(people)
+  for person in people { check_ages(person, people, ids) }
 
   var food_lists = List<Size?>.filled(people.size, none)
   for index, names in buy_food_together {
@@ -97,4 +105,21 @@ fn check_ancestry(people: [Person]) fails Problem {
   if graph.dependency_order(people.map(person => person.name), edges) is :cycle(names) {
     fail :own_ancestor(names[0])
   }
+}
+
+// Finds a relationship that was entered the wrong way round. A guardian may be the younger one, as
+// when someone looks after an elderly parent.
+fn check_ages(person: Person, people: [Person], ids: Map<Text, PersonId>) fails Problem {
+  for name in person.parents {
+    if age_of(name, people, ids) <= person.age { fail :parent_too_young(name, person.name) }
+  }
+
+  for name in person.guardians {
+    age = age_of(name, people, ids)
+    if age <= person.age and age < adult_age { fail :guardian_too_young(name, person.name) }
+  }
+}
+
+fn age_of(name: Name, people: [Person], ids: Map<Text, PersonId>) -> Age {
+  people[ids.get(name) else panic("the relatives' names have been checked")].age
 }

@@ -19,7 +19,7 @@ test "two people can't have the same name, however it's typed" {
 }
 
 fn ana_related_to(name: Name) -> List<Person> {
-  ana = adult("Ana")
+  ana = Person { name: "Ana", age: 20 }
   [
     Person { ..ana, spouse: name },
     Person { ..ana, partner: name },
@@ -52,6 +52,34 @@ test "parents can't go in a circle" {
   ana = Person { ..adult("Ana"), parents: ["Ben"] }
   ben = Person { ..adult("Ben"), parents: ["Ana"] }
   expect Home([ana, ben], []) fails :own_ancestor(_)
+}
+
+test "a parent who's entered the wrong way round is refused" {
+  ana = Person { name: "Ana", age: 30, parents: ["Mia"] }
+  mia = Person { name: "Mia", age: 4 }
+  expect Home([ana, mia], []) fails :parent_too_young("Mia", "Ana")
+  expect Home([mia, ana], []) fails :parent_too_young("Mia", "Ana")
+}
+
+test "each parent has to be older than their child" {
+  ana = Person { name: "Ana", age: 30, parents: each(["Ben", "Cy"], ["Cy", "Ben"]) }
+  expect Home([ana, adult("Ben"), Person { name: "Cy", age: 31 }], []) succeeds
+  cy = Person { name: "Cy", age: each(29, 30) }
+  expect Home([ana, adult("Ben"), cy], []) fails :parent_too_young("Cy", "Ana")
+}
+
+fn ward_and_guardian(ward: Age, guardian: Age) -> List<Person> {
+  [Person { name: "Kim", age: ward, guardians: ["Lu"] }, Person { name: "Lu", age: guardian }]
+}
+
+test "a guardian has to be an adult, or older than their ward" {
+  for (ward, guardian) in [(80, 50), (30, 18), (16, 17)] {
+    expect Home(ward_and_guardian(ward, guardian), []) succeeds
+  }
+
+  for (ward, guardian) in [(30, 4), (30, 17), (17, 17)] {
+    expect Home(ward_and_guardian(ward, guardian), []) fails :guardian_too_young("Lu", "Kim")
+  }
 }
 
 test "each person who buys food lives here, and is in one list" {

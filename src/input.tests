@@ -57,6 +57,19 @@ test "a slip in a home is refused" {
   expect home_problem("") == "line 1: must be JSON, but is empty"
 }
 
+test "a slip in a relationship is refused in words that name the people" {
+  (fields, problem) = each(
+    (`, "parents": ["Mia"]`, "Mia is entered as Ana's parent, but isn't older"),
+    (
+      `, "guardians": ["Mia"]`,
+      "Mia is entered as Ana's guardian, but is neither older nor an adult",
+    ),
+    (`, "siblings": ["Ana"]`, "Ana is entered as their own relative"),
+  )
+
+  expect home_problem(home_with(fields + `}, {"name": "Mia", "age": 4`)) == problem
+}
+
 test "a slip in a disregard is refused, with its place" {
   (disregard, problem) = each(
     (`{"kinds": ["gifts"]}`, ": leaves nothing out, so it needs `first` or `percent`"),

@@ -5,7 +5,7 @@ import ./groups { Definition, Join, Tie }
 import ./home { Home, PersonId }
 import ./income_test { IncomeTest, Limits, Verdict }
 import ./money { Period, Usd }
-import ./people { Income, Job, Kind, Name, Person, Status, Who }
+import ./people { Age, Income, Job, Kind, Name, Person, Status, Who }
 import ./programs { Program }
 
 // There are few ages and kinds, so that rules often meet people at their edges.
@@ -20,16 +20,16 @@ fn random_who(edit rng: Rng) -> Who {
   pick(edit rng, [Who { under_age: 18 }, Who { from_age: 19 }, Who { status: :lodger }])
 }
 
-fn random_person(edit rng: Rng, earlier: [Person]) -> Person {
-  var person = Person { name: "P{earlier.size}", age: pick(edit rng, ages) }
+fn random_person(edit rng: Rng, age: Age, earlier: [Person]) -> Person {
+  var person = Person { name: "P{earlier.size}", age }
   if rng.below(5) == 0 { person.statuses.push(:lodger) }
   for other in earlier {
     is_single = other.spouse is none and not earlier.any(third => third.spouse == other.name)
     match rng.below(10) {
       0 if is_single => person.spouse = other.name
       1 => person.partner = other.name
-      2 | 3 => person.parents.push(other.name)
-      4 => person.guardians.push(other.name)
+      2 | 3 if other.age > person.age => person.parents.push(other.name)
+      4 if other.age > person.age or other.age >= 18 => person.guardians.push(other.name)
       5 => person.siblings.push(other.name)
       else => {}
     }
@@ -78,8 +78,10 @@ fn random_program(edit rng: Rng) -> Program {
 
 fn random_case(seed: u64) -> Case {
   var rng = random.new(seed), people = List<Person>(), food: List<List<Name>> = [[], []]
-  for _ in 0..1 + rng.below(7) {
-    person = random_person(edit rng, people)
+
+  // The oldest come first, so that those who follow can be their children.
+  for age in reverse List.filled_by(1 + rng.below(7), _ => pick(edit rng, ages)).sorted() {
+    person = random_person(edit rng, age, people)
     if rng.below(2) == 0 { food[rng.below(2)].push(person.name) }
     people.push(person)
   }
