@@ -39,6 +39,9 @@ The spec is a brief, so these were decided here. The owner may want another answ
 - A disregard is refused if it leaves nothing out, or if an earlier one takes one of its kinds from
   all of its people. That's allowed if both are 100%, or if the later one names no kinds and is for
   the same people, since it then means "everything else".
+- A program's limits can't fall as a group grows.
+- `23,500` in a list of limits is refused, since it could be one limit or two. That's any comma with
+  no space after it, before an amount from 100 to 999.99 that more than doubles the one before.
 - A group that's larger than the list of limits isn't tested, unless there's `each_extra_person`.
 - Totals are shown rounded up to a cent, and headroom is rounded down.
 - Someone with no earned income gets the headroom for a new job with monthly wages. The list of

@@ -3,7 +3,11 @@ import ./counting { Counting, Parts, Room }
 import ./money { Cents, Usd }
 import ./people { Job, Kind, Person }
 
-pub type BySize = List<Usd> where not it.is_empty(), "can't be empty"
+// A limit that falls is a slip, such as a dropped digit, or 1,300 read as the two limits 1 and 300.
+pub type BySize = List<Usd>
+  where not it.is_empty(), "can't be empty",
+    every i in 1..it.size { it[i - 1] <= it[i] },
+    "can't fall as a group grows, so check each amount, and write 1,300 as 1300"
 
 // `by_size` begins with the limit for one person. Past its end, each further person adds
 // `each_extra_person`, and without that a larger group has no limit to be tested against.

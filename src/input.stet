@@ -1,14 +1,16 @@
 // Reads a home, or a list of programs, from JSON. A field that isn't known is refused, since a
 // misspelled rule would otherwise be skipped.
-import json { Json }
+import json { Json, RawJson }
 import unicode
 import ./counting { Counting, Disregard }
 import ./groups { Definition }
 import ./home { Home }
 import ./income_test { IncomeTest, Limits }
-import ./money { Period }
+import ./money { Period, Usd }
 import ./people { Name, Person, Who }
 import ./programs { Program, Serves }
+
+const brackets = ascii_set("[]")
 
 pub data Invalid { message: Text }
 
@@ -23,6 +25,10 @@ data ProgramEntry is Json {
   limits: Limits,
 }
 
+// A program's limits as they were typed, since only the spacing tells 1,300 from 1, 300.
+data TypedProgram is Json { limits: TypedLimits }
+data TypedLimits is Json { by_size: RawJson }
+
 pub fn read_home(source: [u8]) -> Home fails Invalid {
   entry = decode<HomeEntry>(source)
   Home(entry.people, entry.buy_food_together) catch problem {
@@ -32,9 +38,18 @@ pub fn read_home(source: [u8]) -> Home fails Invalid {
 
 pub fn read_programs(source: [u8]) -> List<Program> fails Invalid {
   var programs = List<Program>(), names = Set<Text>()
-  for entry in decode<List<ProgramEntry>>(source) {
+  entries = decode<List<ProgramEntry>>(source)
+  typed = json.decode<List<TypedProgram>>(source) catch e { panic("it was just read: {e}") }
+  for at, entry in entries {
     if not names.add(unicode.name_key(entry.name)) {
       fail Invalid { message: "two programs are named {entry.name}" }
+    }
+
+    if find_split_limit(typed[at].limits.by_size.text(), entry.limits.by_size) is some(limit) {
+      fail Invalid {
+        message: "in {entry.name}, {limit} could be one limit or two: leave out the comma, or put a"
+          + " space after it",
+      }
     }
 
     counting = Counting { per: entry.per, disregards: entry.disregards }
@@ -48,6 +63,20 @@ pub fn read_programs(source: [u8]) -> List<Program> fails Invalid {
 
   if programs.is_empty() { fail Invalid { message: "there are no programs" } }
   programs
+}
+
+// Finds a limit such as 23,500, which JSON reads as two. A list that's only written tightly, such
+// as [500,700], is let through, since one more person doesn't more than double its limit.
+fn find_split_limit(typed: Str, limits: [Usd]) -> Text? {
+  pieces = typed.trim_chars(brackets).split(',').list()
+  for at in 1..limits.size {
+    is_tight = pieces[at].trim_start() == pieces[at]
+    if is_tight and 100 <= limits[at] < 1000 and limits[at] - limits[at - 1] > limits[at - 1] {
+      return "{pieces[at - 1].trim()},{pieces[at].trim()}"
+    }
+  }
+
+  none
 }
 
 fn decode<T: Json + Owned>(source: [u8]) -> T fails Invalid {

@@ -92,6 +92,42 @@ test "a slip in a program is refused" {
     .starts_with("in Food, disregard 1 hides disregard 2")
 }
 
+// The limits are those of the second of two programs.
+fn limits_problem(by_size: Str) -> Text {
+  fuel = `{"name": "Fuel", "per": "year", "household": {"joins": []}, "limits": {"by_size": `
+  programs_problem(program_with(`"household": {"joins": []}`) + ", " + fuel + by_size + "}}")
+}
+
+test "limits that fall are refused" {
+  expect limits_problem(each("[1,300, 1,760]", "[950, 1,300]", "[1300, 1760, 222]", "[5, 4.99]"))
+    == "line 1: [1].limits.by_size: can't fall as a group grows, so check each amount, and write"
+      + " 1,300 as 1300"
+}
+
+test "a limit that's typed with a comma is refused, even if its two halves rise" {
+  (by_size, limit) = each(
+    ("[1,300]", "1,300"),
+    ("[ 23,500.50 ]", "23,500.50"),
+    ("[1,100, 1760]", "1,100"),
+    ("[0, 1,999]", "1,999"),
+    ("[150,500]", "150,500"),
+  )
+
+  expect limits_problem(by_size)
+    == "in Fuel, {limit} could be one limit or two: leave out the comma, or put a space after it"
+}
+
+test "limits that are level, steep or tightly written are accepted" {
+  by_size = each("[1300, 1300]", "[1, 300]", "[1,\n300]", "[250,500,700]", "[400,1000]", "[9,99]")
+  expect limits_problem(by_size) == "accepted"
+}
+
+test "any other amount that's typed with a comma is refused" {
+  expect limits_problem("[23,000]").starts_with("line 1: must be JSON, but has a syntax error")
+  expect income_problem(`{"kind": "wages", "amount": 1,300, "per": "month"}`)
+    .starts_with("line 2: must be JSON, but has a syntax error")
+}
+
 test "damaged input is read or refused, and never crashes" (position: u16, new_byte: u8?) {
   home = home_with(`, "parents": [], "incomes": [{"kind": "rent", "amount": 1.5, "per": "week"}]`)
   programs = "[{program_with(`"household": {"joins": [{"by": "parent", "under_age": 19}]}`)}]"

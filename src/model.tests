@@ -68,7 +68,7 @@ fn random_program(edit rng: Rng) -> Program {
   }
 
   limits = Limits {
-    by_size: [Usd.units(rng.below(100_000)), Usd.units(rng.below(200_000))],
+    by_size: [Usd.units(rng.below(100_000)), Usd.units(rng.below(200_000))].sorted(),
     each_extra_person: if rng.below(4) > 0 { Usd.units(rng.below(50_000)) } else { none },
   }
 
