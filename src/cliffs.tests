@@ -37,3 +37,16 @@ test "a job's cliffs come nearest first, and a program that can't be judged is s
   expect outlook(screenings, 1, ana.jobs()[1]).cliffs.map(cliff => (cliff.program, cliff.raise))
     == [(4, 60_001), (2, 120_001), (0, 360_001)]
 }
+
+test "a group that's exactly at its limit is a cent from a cliff" {
+  ana = adult_with([income(:wages, 900)])
+  expect outlook([aid(900, []).screen(Home([ana], []))], 0, ana.jobs()[0]).cliffs
+    == [Cliff { program: 0, raise: 1 }]
+}
+
+test "two jobs of one kind each get a cliff in their own pay period" {
+  ana = adult_with([income(:wages, 120, :week), income(:wages, 120)])
+  screenings = [aid(900, []).screen(Home([ana], []))]
+  expect ana.jobs().map(job => outlook(screenings, 0, job).cliffs)
+    == [[Cliff { program: 0, raise: 6001 }], [Cliff { program: 0, raise: 26_001 }]]
+}

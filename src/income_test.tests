@@ -45,6 +45,13 @@ test "an unknown income leaves the answer open, and says whose it is" {
   expect monthly().judge([Person { name: "Mia", age: 4 }]) is :undecided(..)
 }
 
+test "everyone who has an unknown income is named" {
+  rules = IncomeTest { ..monthly(), limits: Limits { by_size: [1000], each_extra_person: 0 } }
+  unsure = adult_with([Income { kind: :rent }])
+  expect rules.judge([unsure, unsure, adult_with([]), unsure, unsure]) is :undecided(_, missing)
+    and missing.map(gap => gap.member) == [0, 1, 3, 4]
+}
+
 test "a group that's already over stays over, whatever is unknown" {
   gifts = Income { kind: :gifts }
   expect monthly().judge([adult_with([income(:wages, 1000), gifts])]) is :undecided(..)

@@ -1,12 +1,13 @@
 // Screens random homes under random programs, and compares the answers with a slow model's.
 import random { Rng }
+import ./cliffs { Cliff, Outlook }
 import ./counting { Counting, Disregard }
 import ./groups { Definition, Join, Tie }
 import ./home { Home, PersonId }
-import ./income_test { IncomeTest, Limits, Verdict }
+import ./income_test { Headroom, IncomeTest, Limits, Missing, Totals, Verdict }
 import ./money { Period, Usd }
 import ./people { Age, Income, Job, Kind, Name, Person, Status, Who }
-import ./programs { Program }
+import ./programs { Assessment, Program, Screening }
 
 // There are few ages and kinds, so that rules often meet people at their edges.
 const ages: List<Int> = [4, 17, 18, 19, 40]
@@ -17,12 +18,21 @@ data Case { people: List<Person>, food: List<List<Name>>, program: Program }
 fn pick<T: Copy>(edit rng: Rng, choices: [T]) -> T { choices[rng.below(choices.size)] }
 
 fn random_who(edit rng: Rng) -> Who {
-  pick(edit rng, [Who { under_age: 18 }, Who { from_age: 19 }, Who { status: :lodger }])
+  pick(edit rng, [
+    Who { under_age: 18 },
+    Who { from_age: 19 },
+    Who { from_age: 17, under_age: 19 },
+    Who { status: :lodger },
+    Who { from_age: 18, status: :student },
+  ])
 }
 
 fn random_person(edit rng: Rng, age: Age, earlier: [Person]) -> Person {
   var person = Person { name: "P{earlier.size}", age }
-  if rng.below(5) == 0 { person.statuses.push(:lodger) }
+  for status in [Status.lodger, :student] {
+    if rng.below(5) == 0 { person.statuses.push(status) }
+  }
+
   for other in earlier {
     is_single = other.spouse is none and not earlier.any(third => third.spouse == other.name)
     match rng.below(10) {
@@ -55,7 +65,7 @@ fn random_program(edit rng: Rng) -> Program {
     household.joins.push(join)
   }
 
-  if rng.below(4) == 0 { household.leaves_out.push(random_who(edit rng)) }
+  while rng.below(4) == 0 { household.leaves_out.push(random_who(edit rng)) }
   for _ in 0..rng.below(4) {
     var disregard = Disregard { first: Usd.units(1 + rng.below(30_000)) }
     disregard.percent = pick(edit rng, [0, 20, 33, 99, 100])
@@ -68,20 +78,28 @@ fn random_program(edit rng: Rng) -> Program {
   }
 
   limits = Limits {
-    by_size: [Usd.units(rng.below(100_000)), Usd.units(rng.below(200_000))].sorted(),
+    by_size: List
+      .filled_by(1 + rng.below(4), at => Usd.units(rng.below(100_000 * (at + 1))))
+      .sorted(),
     each_extra_person: if rng.below(4) > 0 { Usd.units(rng.below(50_000)) } else { none },
   }
 
   counting = Counting { per: pick(edit rng, Period.all), disregards }
-  Program("Aid", household, IncomeTest { counting, limits })
+  var serves = List.filled_by(rng.below(4), _ => random_who(edit rng))
+  if serves.is_empty() { serves.push(Who {}) }
+  Program("Aid", household, IncomeTest { counting, limits }, serves)
 }
 
 fn random_case(seed: u64) -> Case {
   var rng = random.new(seed), people = List<Person>(), food: List<List<Name>> = [[], []]
 
+  size = 1 + rng.below(pick(edit rng, [4, 7, 12]))
+  is_vague = rng.below(6) == 0
+
   // The oldest come first, so that those who follow can be their children.
-  for age in reverse List.filled_by(1 + rng.below(7), _ => pick(edit rng, ages)).sorted() {
-    person = random_person(edit rng, age, people)
+  for age in reverse List.filled_by(size, _ => pick(edit rng, ages)).sorted() {
+    var person = random_person(edit rng, age, people)
+    if is_vague and rng.below(2) == 0 { person.incomes = none }
     if rng.below(2) == 0 { food[rng.below(2)].push(person.name) }
     people.push(person)
   }
@@ -170,18 +188,62 @@ fn model_counted(rules: Counting, person: Person, guess: Int) -> Int {
 
 type Answer = within | over | undecided | no_limit
 
-// An answer stands only if it's the same whether the unknown incomes are nothing or enormous.
-fn model_answer(rules: IncomeTest, members: [Person]) -> Answer {
-  var limits = copy rules.limits.by_size
-  while limits.size < members.size {
-    step = rules.limits.each_extra_person else return :no_limit
-    limits.push(limits[limits.size - 1] + step)
+fn model_limit(rules: IncomeTest, size: Int) -> Usd? {
+  var limits = rules.limits.by_size.map(limit => limit)
+  while limits.size < size {
+    limits.push(limits[limits.size - 1] + try rules.limits.each_extra_person)
   }
 
-  limit = limits[members.size - 1].units * times_a_year(rules.counting.per) * 100
+  limits[size - 1]
+}
+
+const enormous = 1_000_000_000_000
+
+// An answer stands only if it's the same whether the unknown incomes are nothing or enormous.
+fn model_answer(rules: IncomeTest, members: [Person]) -> Answer {
+  per_period = model_limit(rules, members.size) else return :no_limit
+  limit = per_period.units * times_a_year(rules.counting.per) * 100
   if members.sum(member => model_counted(rules.counting, member, 0)) > limit { return :over }
-  most = members.sum(member => model_counted(rules.counting, member, 1_000_000_000_000))
+  most = members.sum(member => model_counted(rules.counting, member, enormous))
   if most > limit { :undecided } else { :within }
+}
+
+fn model_totals(rules: IncomeTest, members: [Person]) -> Totals {
+  per = rules.counting.per
+  income = members.sum(member => model_counted(Counting { per, disregards: [] }, member, 0))
+  counted = members.sum(member => model_counted(rules.counting, member, 0))
+  Totals {
+    income: income.ceil_div(100 * times_a_year(per)),
+    counted: counted.ceil_div(100 * times_a_year(per)),
+    limit: (model_limit(rules, members.size) else panic("the group was tested")).units,
+  }
+}
+
+// An unknown income has to be found out if an enormous amount of it would count.
+fn model_missing(rules: Counting, members: [Person]) -> List<Missing> {
+  var missing = List<Missing>()
+  for member, person in members {
+    incomes = person.incomes else Kind.all.map(kind => Income { kind })
+    needed = Kind.all.filter(kind => {
+      incomes.any(income => income.kind == kind and income.amount is none)
+        and model_counted(rules, Person { ..person, incomes: [Income { kind }] }, enormous) > 0
+    })
+
+    if not needed.is_empty() { missing.push(Missing { member, kinds: needed }) }
+  }
+
+  missing
+}
+
+fn model_jobs(person: Person) -> List<Job> {
+  var jobs = List<Job>()
+  for at, income in person.incomes else [] {
+    if income.kind is :wages | :self_employment {
+      jobs.push(Job { income: at, kind: income.kind, per: income.per else :month })
+    }
+  }
+
+  if jobs.is_empty() { [Job { income: none, kind: :wages, per: :month }] } else { jobs }
 }
 
 fn answer_of(verdict: Verdict) -> Answer {
@@ -193,9 +255,9 @@ fn answer_of(verdict: Verdict) -> Answer {
   }
 }
 
-// Enters the raise as a caseworker would, and screens the whole home again.
-fn answer_after_raise(case: Case, id: PersonId, job: Job, cents: Int) -> Answer {
-  var people = case.people, incomes = copy case.people[id].listed_incomes()
+// Enters the raise as a caseworker would.
+fn with_raise(before: [Person], id: PersonId, job: Job, cents: Int) -> List<Person> {
+  var people = copy before, incomes = copy before[id].listed_incomes()
   if job.income is some(at) {
     pay = (incomes[at].amount else 0) + Usd.units(cents)
     incomes[at] = Income { ..incomes[at], amount: pay }
@@ -204,43 +266,161 @@ fn answer_after_raise(case: Case, id: PersonId, job: Job, cents: Int) -> Answer 
   }
 
   people[id].incomes = incomes
+  people
+}
+
+fn answer_after_raise(case: Case, id: PersonId, job: Job, cents: Int) -> Answer {
+  people = with_raise(case.people, id, job, cents)
   groups = case.program.screen(Home(people, case.food)).groups
   group = groups.first_where(group => group.members.has(id)) else panic("they were assessed before")
   answer_of(group.verdict)
 }
 
-// Returns the answers that it checked.
-fn check_case(case: Case) -> List<Answer> {
-  groups = case.program.screen(Home(case.people, case.food)).groups
-  expect groups.map(group => group.members) == model_groups(case)
-  for group in groups {
-    members = group.members.map(id => case.people[id])
-    expect answer_of(group.verdict) == model_answer(case.program.income_test, members)
-    :within(_, headrooms) = group.verdict else continue
-    expect headrooms.size
-      == members.sum(member => max(member.listed_incomes().count(pay => pay.kind != :pension), 1))
+fn check_headrooms(case: Case, group: Assessment, headrooms: [Headroom]) {
+  expect headrooms.map(headroom => (group.members[headroom.member], headroom.job))
+    == group.members.flat_map(id => model_jobs(case.people[id]).map(job => (id, job)))
 
-    for headroom in headrooms {
-      id = group.members[headroom.member]
-      match headroom.room {
-        :up_to(most) => {
-          expect answer_after_raise(case, id, headroom.job, Int(most)) == :within
-          expect answer_after_raise(case, id, headroom.job, Int(most) + 1) == :over
-        }
-        :unlimited => expect answer_after_raise(case, id, headroom.job, 1 << 50) == :within
+  for headroom in headrooms {
+    id = group.members[headroom.member]
+    match headroom.room {
+      :up_to(most) => {
+        expect answer_after_raise(case, id, headroom.job, Int(most)) == :within
+        expect answer_after_raise(case, id, headroom.job, Int(most) + 1) == :over
       }
+      :unlimited => expect answer_after_raise(case, id, headroom.job, 1 << 50) == :within
+    }
+  }
+}
+
+fn check_verdict(case: Case, group: Assessment) {
+  rules = case.program.income_test
+  members = group.members.map(id => case.people[id])
+  expect answer_of(group.verdict) == model_answer(rules, members)
+  match group.verdict {
+    :within(totals, headrooms) => {
+      expect totals == model_totals(rules, members)
+      check_headrooms(case, group, headrooms)
+    }
+    :over(totals, missing) | :undecided(totals, missing) => {
+      expect totals == model_totals(rules, members)
+      expect missing == model_missing(rules.counting, members)
+    }
+    :no_limit => {}
+  }
+}
+
+fn is_served(case: Case, id: PersonId) -> Bool {
+  case.program.serves.any(who => fits(who, case.people[id]))
+}
+
+fn check_screening(case: Case) -> Screening {
+  screening = case.program.screen(Home(case.people, case.food))
+  households = model_groups(case)
+  expect screening.groups.map(group => group.members)
+    == households.filter(members => members.any(id => is_served(case, id)))
+  expect screening.not_served
+    == households.filter(members => not members.any(id => is_served(case, id))).join([])
+  expect screening.left_out == List<PersonId>
+    .filled_by(case.people.size, id => id)
+    .filter(id => not households.any(members => members.has(id)))
+
+  for group in screening.groups {
+    expect group.served == group.members.filter(id => is_served(case, id))
+    check_verdict(case, group)
+  }
+
+  screening
+}
+
+test "screenings match the model" (seed: u64) { _ = check_screening(random_case(seed)) }
+
+test "the random cases often reach each answer, and each kind of group" {
+  set_time_limit(120s)
+  screenings = List.filled_by(1000, seed => check_screening(random_case(u64(seed))))
+  groups = screenings.flat_map(screening => screening.groups)
+  for answer in Answer.all {
+    expect groups.count(group => answer_of(group.verdict) == answer) >= 30
+  }
+
+  expect screenings.count(screening => not screening.not_served.is_empty()) >= 30
+  expect screenings.count(screening => not screening.left_out.is_empty()) >= 30
+  expect groups.count(group => group.served != group.members) >= 30
+  expect groups.count(group => group.members.size >= 8) >= 10
+  expect groups.count(
+    group => group.verdict is :over(_, [_, _, _, ..]) | :undecided(_, [_, _, _, ..])
+  ) >= 10
+}
+
+// Searches for the least raise that puts the group over, without working out any headroom.
+fn model_cliff(case: Case, members: [PersonId], earner: PersonId, job: Job) -> Int? {
+  var within = 0, over = enormous + 1
+  while over - within > 1 {
+    raise = (within + over) / 2
+    people = with_raise(case.people, earner, job, raise)
+    answer = model_answer(case.program.income_test, members.map(id => people[id]))
+    if answer == :over { over = raise } else { within = raise }
+  }
+
+  if over > enormous { none } else { over }
+}
+
+// The cases are one home under several programs.
+fn model_outlook(cases: [Case], earner: PersonId, job: Job) -> Outlook {
+  var outlook = Outlook { cliffs: [], undecided: [] }
+  for program, case in cases {
+    households = model_groups(case)
+    members = households.first_where(members => members.has(earner)) else continue
+    if not members.any(id => is_served(case, id)) { continue }
+    match model_answer(case.program.income_test, members.map(id => case.people[id])) {
+      :within => if model_cliff(case, members, earner, job) is some(raise) {
+        outlook.cliffs.insert(outlook.cliffs.count(cliff => cliff.raise <= raise), Cliff {
+          program,
+          raise,
+        })
+      }
+      :undecided | :no_limit => outlook.undecided.push(program)
+      :over => {}
     }
   }
 
-  groups.map(group => answer_of(group.verdict))
+  outlook
 }
 
-test "groups, verdicts and headrooms match the model" (seed: u64) {
-  _ = check_case(random_case(seed))
+// Moves the limit to what's counted for the first group, which chance would hardly ever do.
+fn at_its_limit(case: Case) -> Case {
+  households = model_groups(case)
+  members = households.first() else return case
+  counting = case.program.income_test.counting
+  counted = members.sum(id => model_counted(counting, case.people[id], 0))
+  limit = Usd.units(counted.ceil_div(100 * times_a_year(counting.per)))
+  rules = IncomeTest { counting, limits: Limits { by_size: [limit], each_extra_person: 0 } }
+  Case { ..case, program: Program("Aid", case.program.household, rules, case.program.serves) }
 }
 
-test "the random cases often reach each answer" {
-  var answers = List<Answer>()
-  for seed in 0..1000 { answers.append(check_case(random_case(u64(seed)))) }
-  for answer in Answer.all { expect answers.count(each => each == answer) >= 30 }
+// Returns the outlooks that it checked.
+fn check_outlooks(seed: u64) -> List<Outlook> {
+  var rng = random.new(~seed), outlooks = List<Outlook>()
+  first = random_case(seed)
+  cases = [first, at_its_limit(first)]
+    + List.filled_by(3, _ => Case { ..first, program: random_program(edit rng) })
+  screenings = cases.map(case => case.program.screen(Home(case.people, case.food)))
+  for earner, person in first.people {
+    for job in model_jobs(person) {
+      outlook = cliffs.outlook(screenings, earner, job)
+      expect outlook == model_outlook(cases, earner, job)
+      outlooks.push(outlook)
+    }
+  }
+
+  outlooks
+}
+
+test "each job's cliffs match the model" (seed: u64) { _ = check_outlooks(seed) }
+
+test "the random outlooks often have several cliffs, or one that's a cent away" {
+  set_time_limit(120s)
+  outlooks = List.filled_by(200, seed => check_outlooks(u64(seed))).join([])
+  expect outlooks.count(outlook => outlook.cliffs.size >= 3) >= 30
+  expect outlooks.count(outlook => outlook.cliffs.any(cliff => cliff.raise == 1)) >= 30
+  expect outlooks.count(outlook => outlook.undecided.size >= 2) >= 30
 }

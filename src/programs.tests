@@ -36,6 +36,15 @@ test "a children's program tests the whole family, and skips a group with no chi
     and totals.limit == 150_000
 }
 
+test "a program is for anyone whom one of its descriptions fits" {
+  people = [0, 5, 6, 59, 60].map(age => Person { name: "Age {age}", age })
+  serves: Serves = [Who { under_age: 6 }, Who { from_age: 60 }]
+  screening =
+    Program("Meals", Definition { joins: [] }, monthly([]), serves).screen(Home(people, []))
+  expect screening.groups.map(group => group.served) == [[0], [1], [4]]
+  expect screening.not_served == [2, 3]
+}
+
 fn program_with(take disregards: List<Disregard>) -> Program {
   Program("Food", Definition { joins: [] }, monthly(disregards))
 }

@@ -68,3 +68,37 @@ test "everyone who isn't tested is told why" {
 test "a name can't add a line to the report" {
   expect describe(Home([child("Leo\nMia")], []), [aid()]).contains("Leo\u{fffd}Mia: may qualify")
 }
+
+fn raises(take people: List<Person>, programs: [Program]) -> List<Text> {
+  home = Home(people, [])
+  raise_lines(home, programs, programs.map(program => program.screen(home)))
+}
+
+test "each job's raises are listed under it, in its own period and by their programs' names" {
+  ana = adult_with([income(:wages, 120, :week), income(:pension, 100), income(:wages, 120)])
+  generous = aid([Disregard { percent: 50 }])
+  expect raises(
+    [child("Mia"), ana],
+    [Program("Fuel", generous.household, generous.income_test), aid()],
+  )
+    == [
+      "  Ana's wages of $120.00 a week",
+      "    $60.01 more a week ends Aid.",
+      "    $290.77 more a week ends Fuel.",
+      "  Ana's wages of $120.00 a month",
+      "    $260.01 more a month ends Aid.",
+      "    $1,260.01 more a month ends Fuel.",
+    ]
+}
+
+test "a job is listed if it's a cent from a cliff, and not if it has none" {
+  expect raises([adult_with([income(:wages, 1000)])], [aid()])
+    == ["  Ana's wages of $1,000.00 a month", "    $0.01 more a month ends Aid."]
+  expect raises([adult_with([income(:wages, 1000.01)])], [aid()]) == []
+}
+
+test "everyone who has something still to find out gets a line" {
+  people = ["A", "B", "C"].map(name => Person { name, age: 9 })
+  expect section(people)[3..]
+    == people.map(person => "    Still to find out: all of {person.name}'s income.")
+}
