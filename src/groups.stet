@@ -22,6 +22,8 @@ pub data Join { by: Tie, under_age: Age? = none, except: Who? = none }
 pub data Definition { joins: List<Join>, leaves_out: List<Who> = [] }
 
 pub fn Definition.includes(self, person: Person) -> Bool {
+  claim result == every who in @leaves_out { not who.describes(person) }
+
   not @leaves_out.any(who => who.describes(person))
 }
 

@@ -114,6 +114,11 @@ pub data Who { from_age: Age = 0, under_age: Age? = none, status: Status? = none
   where under_age is not some(end) or from_age < end, "describes nobody, since no age fits"
 
 pub fn Who.describes(self, person: Person) -> Bool {
+  claim result
+    == (person.age >= @from_age
+      and (@under_age is not some(end) or person.age < end)
+      and (@status is not some(status) or person.statuses.has(status)))
+
   if person.age < @from_age { return false }
   if @under_age is some(end) and person.age >= end { return false }
   if @status is some(status) { person.statuses.has(status) } else { true }

@@ -65,11 +65,53 @@ pub fn Program.screen(self, home: Home) -> Screening {
     group.verdict == @income_test.judge(group.members.map(id => home.people[id]))
   }
 
+  // A household is assessed if the program is for someone in it, and those are the ones served.
+  claim every members in @household.form_groups(home) {
+    if @is_for_any(home, members) {
+      any group in result.groups { group.members == members }
+    }
+  }
+
+  claim every group in result.groups {
+    not group.served.is_empty()
+      and group.served == group.members.filter(id => @is_for(home.people[id]))
+  }
+
+  // The members of the other households are told that the program isn't for them.
+  claim every id: PersonId {
+    result.not_served.has(id) == any members in @household.form_groups(home) {
+      members.has(id) and not @is_for_any(home, members)
+    }
+  }
+
+  claim every id: PersonId {
+    result.left_out.has(id) == (id < home.people.size and not @household.includes(home.people[id]))
+  }
+
+  // Nobody is overlooked, or told two different things.
+  claim every id in 0..home.people.size {
+    if result.left_out.has(id) {
+      not result.not_served.has(id) and not result.assesses(id)
+    } else {
+      result.not_served.has(id) != result.assesses(id)
+    }
+  }
+
   var groups = List<Assessment>(), not_served = List<PersonId>()
   households = @household.form_groups(home)
   for at, members in households {
     invariant every group in groups, later in at..households.size, id in households[later] {
       not group.members.has(id)
+    }
+
+    invariant every id in not_served {
+      any done in 0..at {
+        households[done].has(id) and not @is_for_any(home, households[done])
+      }
+    }
+
+    invariant every done in 0..at, id in households[done] {
+      @is_for_any(home, households[done]) or not_served.has(id)
     }
 
     served = members.filter(id => @is_for(home.people[id]))
@@ -87,4 +129,16 @@ pub fn Program.screen(self, home: Home) -> Screening {
   Screening { groups, not_served, left_out }
 }
 
-fn Program.is_for(self, person: Person) -> Bool { @serves.any(who => who.describes(person)) }
+fn Program.is_for(self, person: Person) -> Bool {
+  claim result == any who in @serves { who.describes(person) }
+
+  @serves.any(who => who.describes(person))
+}
+
+spec fn Program.is_for_any(self, home: Home, members: [PersonId]) -> Bool {
+  any id in members { id < home.people.size and @is_for(home.people[id]) }
+}
+
+pub spec fn Screening.assesses(self, id: Int) -> Bool {
+  any group in @groups { group.members.has(id) }
+}
