@@ -72,6 +72,13 @@ pub fn Counting.least_counted(self, person: Person) -> Parts {
   total
 }
 
+// The incomes whose amounts are known, with nothing disregarded.
+pub fn least_income(person: Person) -> Parts {
+  claim result == known_parts(person)
+
+  Counting { per: :year, disregards: [] }.least_counted(person)
+}
+
 // Whether no amount of this kind of income would be counted for this person.
 pub fn Counting.ignores(self, person: Person, kind: Kind) -> Bool {
   @percent_counted(@pool_of(person, kind)) == 0
@@ -113,6 +120,8 @@ fn largest_raise(unused: Cents, percent: Percent, spare: Parts, per: Period) -> 
 
   (max(unused, 0) + spare / percent) / per.times_a_year
 }
+
+pub spec fn known_parts(person: Person) -> Int { 100 * Kind.all.sum(kind => person.known(kind)) }
 
 pub spec fn Counting.pooled(self, person: Person, pool: Int) -> Int {
   Kind.all.sum(kind => if @pool_of(person, kind) == pool { person.known(kind) } else { 0 })

@@ -1,5 +1,5 @@
 // Tests a group's counted income against the limit for its size.
-import ./counting { Counting, Parts, Room }
+import ./counting { Counting, Parts, Room, known_parts, least_income }
 import ./money { Cents, Usd }
 import ./people { Job, Kind, Person }
 
@@ -57,8 +57,17 @@ pub fn IncomeTest.judge(self, members: [Person]) -> Verdict {
   claim if result is :undecided(..) { @spare(members) >= 0 and not @is_all_known(members) }
   claim if result is :over(..) { @spare(members) < 0 }
   claim if result is :within(_, headrooms) { @are_headrooms(members, @spare(members), headrooms) }
+  claim if result is :over(_, missing) | :undecided(_, missing) {
+    @names_all_missing(members, missing)
+  }
 
-  // The figures that are shown agree with the verdict.
+  // The figures that are shown are the group's own, and agree with the verdict.
+  claim if result is :within(totals, _) | :over(totals, _) | :undecided(totals, _) {
+    totals.limit == @limits.cents_for(members.size)
+      and @is_rounded_up(totals.counted, members.sum(member => @counting.counted(member)))
+      and @is_rounded_up(totals.income, members.sum(member => known_parts(member)))
+  }
+
   claim if result is :within(totals, _) { totals.counted <= totals.limit }
   claim if result is :over(totals, _) { totals.counted > totals.limit }
 
@@ -67,7 +76,7 @@ pub fn IncomeTest.judge(self, members: [Person]) -> Verdict {
   var counted: Parts = 0, income: Parts = 0
   for member in members {
     counted += @counting.least_counted(member)
-    income += Counting { ..@counting, disregards: [] }.least_counted(member)
+    income += least_income(member)
   }
 
   totals = Totals {
@@ -85,9 +94,12 @@ pub fn IncomeTest.judge(self, members: [Person]) -> Verdict {
 
 fn IncomeTest.find_missing(self, members: [Person]) -> List<Missing> {
   claim result.is_empty() == @is_all_known(members)
+  claim @names_all_missing(members, result)
 
   var missing = List<Missing>()
   for member, person in members {
+    invariant @names_all_missing(members[..member], missing)
+
     kinds = @counting.missing_kinds(person)
     if not kinds.is_empty() { missing.push(Missing { member, kinds }) }
   }
@@ -130,6 +142,29 @@ pub spec fn IncomeTest.is_all_known(self, members: [Person]) -> Bool {
   every member in members {
     every kind: Kind { not @counting.is_missing(member, kind) }
   }
+}
+
+// Each member who has something still to find out is listed once, with just those kinds of income.
+pub spec fn IncomeTest.names_all_missing(self, members: [Person], missing: [Missing]) -> Bool {
+  (every gap in missing {
+    gap.member < members.size and not gap.kinds.is_empty() and every kind: Kind {
+      gap.kinds.has(kind) == @counting.is_missing(members[gap.member], kind)
+    }
+  })
+    and (every i in 0..missing.size, j in 0..i { missing[j].member < missing[i].member })
+    and every member in 0..members.size {
+      every kind: Kind {
+        if @counting.is_missing(members[member], kind) {
+          any gap in missing { gap.member == member }
+        }
+      }
+    }
+}
+
+// Whether `shown` is the least number of cents for each period that comes to this many Parts.
+pub spec fn IncomeTest.is_rounded_up(self, shown: Int, parts: Int) -> Bool {
+  parts_per_cent = 100 * @counting.per.times_a_year
+  (shown - 1) * parts_per_cent < parts <= shown * parts_per_cent
 }
 
 pub spec fn IncomeTest.are_headrooms(

@@ -86,6 +86,10 @@ pub fn Person.has_unknown(self, kind: Kind) -> Bool {
     if income.kind == kind and income.amount is none { result }
   }
 
+  claim if result and @incomes is some(listed) {
+    any income in listed { income.kind == kind and income.amount is none }
+  }
+
   incomes = @incomes else return true
   incomes.any(income => income.kind == kind and income.amount is none)
 }
