@@ -114,15 +114,10 @@ fn IncomeTest.find_headrooms(self, members: [Person], spare: Parts) -> List<Head
 
   var headrooms = List<Headroom>()
   for member, person in members {
-    for at, job in person.jobs() {
-      invariant @are_headrooms(
-        members[..if at == 0 { member } else { member + 1 }],
-        spare,
-        headrooms,
-      )
+    invariant @are_headrooms(members[..member], spare, headrooms)
 
-      headrooms.push(Headroom { member, job, room: @counting.room(person, job, spare) })
-    }
+    headrooms.append(person.jobs()
+      .map(job => Headroom { member, job, room: @counting.room(person, job, spare) }))
   }
 
   headrooms
@@ -175,9 +170,17 @@ pub spec fn IncomeTest.are_headrooms(
 ) -> Bool {
   (every headroom in headrooms {
     headroom.member < members.size
+      and members[headroom.member].has_job(headroom.job)
       and @counting.is_room(members[headroom.member], headroom.job, spare, headroom.room)
   })
-    and every member in 0..members.size {
+    and (every member in 0..members.size {
       any headroom in headrooms { headroom.member == member }
+    })
+    and every member in 0..members.size {
+      every job: Job {
+        if members[member].has_job(job) {
+          any headroom in headrooms { headroom.member == member and headroom.job == job }
+        }
+      }
     }
 }

@@ -101,9 +101,17 @@ pub data Job { income: Size?, kind: Kind, per: Period }
 // The person's earned incomes. For someone who has none, it's a new job with monthly wages.
 pub fn Person.jobs(self) -> List<Job> {
   claim not result.is_empty()
+  claim every job: Job { result.has(job) == @has_job(job) }
 
   var jobs = List<Job>()
   for at, income in @listed_incomes() {
+    invariant every job in jobs { job.income is not none and @has_job(job) }
+    invariant every job: Job {
+      if job.income is some(done) and done < at and @has_job(job) { jobs.has(job) }
+    }
+
+    invariant jobs.is_empty() == every done in 0..at { not @listed_incomes()[done].kind.is_earned }
+
     if income.kind.is_earned {
       jobs.push(Job { income: at, kind: income.kind, per: income.per else :month })
     }
@@ -111,6 +119,19 @@ pub fn Person.jobs(self) -> List<Job> {
 
   if jobs.is_empty() { jobs.push(Job { income: none, kind: :wages, per: :month }) }
   jobs
+}
+
+pub spec fn Person.has_job(self, job: Job) -> Bool {
+  incomes = @listed_incomes()
+  at = job.income
+    else return job.kind == :wages
+      and job.per == :month
+      and every income in incomes { not income.kind.is_earned }
+
+  at < incomes.size
+    and job.kind.is_earned
+    and job.kind == incomes[at].kind
+    and job.per == (incomes[at].per else :month)
 }
 
 // Describes the people who meet all of its conditions. With no conditions, that's everyone.
