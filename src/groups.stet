@@ -85,7 +85,7 @@ pub fn Definition.form_groups(self, home: Home) -> List<List<PersonId>> {
   }
 
   // No group could be split in two without parting people whom a rule joins.
-  claim every side: Set<Int> {
+  claim every side: List<PersonId> {
     if @can_split_off(home, side) {
       every group in result, a in group, b in group { side.has(a) == side.has(b) }
     }
@@ -131,7 +131,7 @@ fn Definition.find_leaders(self, home: Home) -> List<PersonId> {
     if @joins_pair(home, a, b) { result[a] == result[b] }
   }
 
-  claim every side: Set<Int> {
+  claim every side: List<PersonId> {
     if @can_split_off(home, side) {
       every a in 0..count { side.has(a) == side.has(result[a]) }
     }
@@ -162,8 +162,43 @@ fn Definition.find_leaders(self, home: Home) -> List<PersonId> {
 }
 
 // Whether no rule joins someone on this side to someone who isn't.
-pub spec fn Definition.can_split_off(self, home: Home, side: Set<Int>) -> Bool {
+pub spec fn Definition.can_split_off(self, home: Home, side: [PersonId]) -> Bool {
   every a in 0..home.people.size, b in 0..home.people.size {
     if @joins_pair(home, a, b) { side.has(a) == side.has(b) }
+  }
+}
+
+// Incomes play no part in who is grouped with whom.
+pub proof fn incomes_do_not_regroup(
+  rules: Definition,
+  before: Home,
+  after: Home,
+  one: List<PersonId>,
+  other: List<PersonId>,
+  id: PersonId,
+) {
+  require before.differs_only_in_incomes(after), one.has(id), other.has(id)
+
+  claim if rules.form_groups(before).has(one) and rules.form_groups(after).has(other) {
+    one == other
+  }
+
+  same_joins(rules, before, after)
+  if rules.form_groups(before).has(one) and rules.form_groups(after).has(other) {
+    prove rules.can_split_off(before, one)
+    prove rules.can_split_off(after, other)
+    prove rules.can_split_off(after, one)
+    prove rules.can_split_off(before, other)
+    prove every member in one { other.has(member) }
+    prove every member in other { one.has(member) }
+    same_members_sorted(one, other, (a, b) => a < b)
+  }
+}
+
+proof fn same_joins(rules: Definition, before: Home, after: Home) {
+  require before.differs_only_in_incomes(after)
+
+  claim every a in 0..before.people.size, b in 0..before.people.size {
+    rules.joins_pair(before, a, b) == rules.joins_pair(after, a, b)
   }
 }

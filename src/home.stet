@@ -123,3 +123,11 @@ fn check_ages(person: Person, people: [Person], ids: Map<Text, PersonId>) fails 
 fn age_of(name: Name, people: [Person], ids: Map<Text, PersonId>) -> Age {
   people[ids.get(name) else panic("the relatives' names have been checked")].age
 }
+
+pub spec fn Home.differs_only_in_incomes(self, other: Home) -> Bool {
+  other.people.size == @people.size
+    and (every id in 0..@people.size { @people[id].differs_only_in_incomes(other.people[id]) })
+    and every a in 0..@people.size, b in 0..@people.size {
+      @buy_food_together(a, b) == other.buy_food_together(a, b)
+    }
+}

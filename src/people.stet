@@ -94,6 +94,10 @@ pub fn Person.has_unknown(self, kind: Kind) -> Bool {
   incomes.any(income => income.kind == kind and income.amount is none)
 }
 
+pub spec fn Person.differs_only_in_incomes(self, other: Person) -> Bool {
+  identical(other, Person { ..self, incomes: other.incomes })
+}
+
 // A way for a person to earn more. `income` is its position among their incomes, or none if it
 // would be a new job.
 pub data Job { income: Size?, kind: Kind, per: Period }
