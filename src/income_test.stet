@@ -51,15 +51,7 @@ pub type Verdict =
 pub fn IncomeTest.judge(self, members: [Person]) -> Verdict {
   require not members.is_empty()
 
-  claim (result is :no_limit)
-    == (members.size > @limits.by_size.size and @limits.each_extra_person is none)
-  claim if result is :within(..) { @spare(members) >= 0 and @is_all_known(members) }
-  claim if result is :undecided(..) { @spare(members) >= 0 and not @is_all_known(members) }
-  claim if result is :over(..) { @spare(members) < 0 }
-  claim if result is :within(_, headrooms) { @are_headrooms(members, @spare(members), headrooms) }
-  claim if result is :over(_, missing) | :undecided(_, missing) {
-    @names_all_missing(members, missing)
-  }
+  claim @is_verdict(members, result)
 
   // The figures that are shown are the group's own, and agree with the verdict.
   claim if result is :within(totals, _) | :over(totals, _) | :undecided(totals, _) {
@@ -125,6 +117,23 @@ fn IncomeTest.find_headrooms(self, members: [Person], spare: Parts) -> List<Head
 
 fn divide_up(parts: Parts, parts_per_cent: Int) -> Cents {
   (parts + parts_per_cent - 1) / parts_per_cent
+}
+
+// All that a verdict says of a group, apart from its totals.
+pub spec fn IncomeTest.is_verdict(self, members: [Person], verdict: Verdict) -> Bool {
+  if members.size > @limits.by_size.size and @limits.each_extra_person is none {
+    return verdict is :no_limit
+  }
+
+  spare = @spare(members)
+  match verdict {
+    :within(_, headrooms) =>
+      spare >= 0 and @is_all_known(members) and @are_headrooms(members, spare, headrooms)
+    :undecided(_, missing) =>
+      spare >= 0 and not @is_all_known(members) and @names_all_missing(members, missing)
+    :over(_, missing) => spare < 0 and @names_all_missing(members, missing)
+    :no_limit => false
+  }
 }
 
 // The limit less what's counted of the known incomes, in Parts.

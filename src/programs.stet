@@ -62,6 +62,10 @@ pub fn Program.screen(self, home: Home) -> Screening {
 
   // Its verdict is the one for its own members' incomes.
   claim every group in result.groups {
+    @income_test.is_verdict(group.members.map(id => home.people[id]), group.verdict)
+  }
+
+  claim every group in result.groups {
     group.verdict == @income_test.judge(group.members.map(id => home.people[id]))
   }
 
@@ -129,13 +133,13 @@ pub fn Program.screen(self, home: Home) -> Screening {
   Screening { groups, not_served, left_out }
 }
 
-fn Program.is_for(self, person: Person) -> Bool {
+pub fn Program.is_for(self, person: Person) -> Bool {
   claim result == any who in @serves { who.describes(person) }
 
   @serves.any(who => who.describes(person))
 }
 
-spec fn Program.is_for_any(self, home: Home, members: [PersonId]) -> Bool {
+pub spec fn Program.is_for_any(self, home: Home, members: [PersonId]) -> Bool {
   any id in members { id < home.people.size and @is_for(home.people[id]) }
 }
 

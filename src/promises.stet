@@ -1,7 +1,7 @@
-// What a family can rely on after they've been told a verdict. Each promise compares two calls of
-// `judge`, before and after their incomes change. Nothing here is built into the program.
+// What a family can rely on after they've been told a verdict. Each promise compares two verdicts,
+// from before and after their incomes change. Nothing here is built into the program.
 import ./counting { Counting }
-import ./income_test { Headroom, IncomeTest }
+import ./income_test { Headroom, IncomeTest, Verdict }
 import ./people { Job, Kind, Person }
 
 // A raise of up to the headroom keeps the group within the limit, and any more puts it over.
@@ -9,18 +9,21 @@ pub proof fn headroom_is_exact(
   rules: IncomeTest,
   before: [Person],
   after: [Person],
+  first: Verdict,
+  second: Verdict,
   headroom: Headroom,
   raise: Int,
 ) {
   require raise >= 0, headroom.member < before.size, after.size == before.size
+  require rules.is_verdict(before, first), rules.is_verdict(after, second)
   require earns_more(before[headroom.member], after[headroom.member], headroom.job, raise)
   require every i in 0..before.size { i == headroom.member or identical(after[i], before[i]) }
 
-  claim if rules.judge(before) is :within(_, headrooms) and headrooms.has(headroom) {
+  claim if first is :within(_, headrooms) and headrooms.has(headroom) {
     if headroom.room is :up_to(most) and raise > most {
-      rules.judge(after) is :over(..)
+      second is :over(..)
     } else {
-      rules.judge(after) is :within(..)
+      second is :within(..)
     }
   }
 
@@ -40,12 +43,15 @@ pub proof fn unknowns_cannot_change_a_verdict(
   rules: IncomeTest,
   before: [Person],
   after: [Person],
+  first: Verdict,
+  second: Verdict,
 ) {
   require before.size >= 1, after.size == before.size
+  require rules.is_verdict(before, first), rules.is_verdict(after, second)
   require every i in 0..before.size { could_turn_out(before[i], after[i]) }
 
-  claim if rules.judge(before) is :within(..) { rules.judge(after) is :within(..) }
-  claim if rules.judge(before) is :over(..) { rules.judge(after) is :over(..) }
+  claim if first is :within(..) { second is :within(..) }
+  claim if first is :over(..) { second is :over(..) }
 
   group_turns_out(rules.counting, before, after)
 }
@@ -55,7 +61,7 @@ spec fn is_same_person(before: Person, after: Person) -> Bool {
 }
 
 // The job pays `raise` cents more in each of its periods, and no other income has changed.
-spec fn earns_more(before: Person, after: Person, job: Job, raise: Int) -> Bool {
+pub spec fn earns_more(before: Person, after: Person, job: Job, raise: Int) -> Bool {
   is_same_person(before, after) and every kind: Kind {
     after.has_unknown(kind) == before.has_unknown(kind)
       and after.known(kind)
@@ -64,7 +70,7 @@ spec fn earns_more(before: Person, after: Person, job: Job, raise: Int) -> Bool 
 }
 
 // Some or all of the unknown amounts have been found out, and may be anything.
-spec fn could_turn_out(before: Person, after: Person) -> Bool {
+pub spec fn could_turn_out(before: Person, after: Person) -> Bool {
   is_same_person(before, after) and every kind: Kind {
     if before.has_unknown(kind) {
       after.known(kind) >= before.known(kind)

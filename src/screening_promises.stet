@@ -1,0 +1,139 @@
+// Carries the promises in promises.stet from one group's yearly totals to what a caseworker does:
+// change an entered income, and screen the whole home again. Nothing here is built into the
+// program.
+import ./groups { incomes_do_not_regroup }
+import ./home { Home, PersonId }
+import ./income_test { Headroom }
+import ./people { Income, Job, Kind, Person }
+import ./programs { Assessment, Program }
+import ./promises { earns_more, headroom_is_exact }
+
+// After a raise of up to the headroom, the same group is assessed and is within the limit. After
+// any more, it's over.
+pub proof fn entered_raise_meets_headroom(
+  program: Program,
+  before: Home,
+  after: Home,
+  group: Assessment,
+  headroom: Headroom,
+  raise: Int,
+) {
+  require headroom.member < group.members.size
+  require is_raised_in(before, after, group.members[headroom.member], headroom.job, raise)
+
+  claim if program.screen(before) returns first
+      and program.screen(after) returns second
+      and first.groups.has(group)
+      and group.verdict is :within(_, headrooms)
+      and headrooms.has(headroom) {
+    any again in second.groups {
+      is_same_group(group, again)
+        and if headroom.room is :up_to(most) and raise > most {
+          again.verdict is :over(..)
+        } else {
+          again.verdict is :within(..)
+        }
+    }
+  }
+
+  if program.screen(before) returns first
+      and program.screen(after) returns second
+      and first.groups.has(group) {
+    spec earner = group.members[headroom.member]
+    spec was = group.members.map(id => before.people[id])
+    spec now = group.members.map(id => after.people[id])
+    assessed_again(program, before, after, group)
+    raise_adds_to_the_year(before.people[earner], after.people[earner], headroom.job, raise)
+    if second.groups.first_where(each => is_same_group(group, each)) is some(again) {
+      headroom_is_exact(
+        program.income_test, was, now, group.verdict, again.verdict, headroom, raise,
+      )
+    }
+  }
+}
+
+spec fn is_same_group(one: Assessment, other: Assessment) -> Bool {
+  one.members == other.members and one.served == other.served
+}
+
+// The homes are the same, but for a raise in one of the earner's jobs.
+pub spec fn is_raised_in(
+  before: Home,
+  after: Home,
+  earner: PersonId,
+  job: Job,
+  raise: Int,
+) -> Bool {
+  raise >= 0
+    and earner < before.people.size
+    and before.differs_only_in_incomes(after)
+    and (every id in 0..before.people.size {
+      id == earner or identical(after.people[id], before.people[id])
+    })
+    and is_raised(before.people[earner], after.people[earner], job, raise)
+}
+
+// `raise` cents were added to the job's amount. A new job was added to the end of the incomes.
+spec fn is_raised(before: Person, after: Person, job: Job, raise: Int) -> Bool {
+  was = before.incomes else return false
+  now = after.incomes else return false
+  at = job.income else return now.size == was.size + 1
+    and now[..was.size] == was
+    and pays(now[was.size], job, raise)
+
+  at < was.size
+    and now.size == was.size
+    and (every i in 0..was.size { i == at or now[i] == was[i] })
+    and was[at].amount is some(amount)
+    and pays(was[at], job, amount.units)
+    and pays(now[at], job, amount.units + raise)
+}
+
+spec fn pays(income: Income, job: Job, cents: Int) -> Bool {
+  income.kind == job.kind
+    and income.per == job.per
+    and income.amount is some(amount)
+    and amount.units == cents
+}
+
+proof fn raise_adds_to_the_year(before: Person, after: Person, job: Job, raise: Int) {
+  require before.differs_only_in_incomes(after), is_raised(before, after, job, raise)
+
+  claim earns_more(before, after, job, raise)
+}
+
+proof fn assessed_again(program: Program, before: Home, after: Home, group: Assessment) {
+  require before.differs_only_in_incomes(after)
+
+  claim if program.screen(before) returns first
+      and program.screen(after) returns second
+      and first.groups.has(group) {
+    any again in second.groups { is_same_group(group, again) }
+  }
+
+  if program.screen(before) returns first
+      and program.screen(after) returns second
+      and first.groups.has(group) {
+    spec one = group.served[0]
+    prove group.members.has(one)
+    prove program.household.includes(after.people[one])
+    prove every members in program.household.form_groups(after) {
+      if members.has(one) { members == group.members }
+    } by {
+      incomes_do_not_regroup(program.household, before, after, group.members, members, one)
+    }
+
+    prove program.household.form_groups(after).has(group.members)
+    prove every id in group.members {
+      program.is_for(after.people[id]) == program.is_for(before.people[id])
+    }
+
+    prove program.is_for_any(after, group.members)
+    prove any again in second.groups { again.members == group.members }
+    filter_same(
+      group.members,
+      id => program.is_for(before.people[id]),
+      id => program.is_for(after.people[id]),
+    )
+  }
+}
