@@ -6,7 +6,9 @@ import ./home { Home, PersonId }
 import ./income_test { Headroom }
 import ./people { Income, Job, Kind, Person }
 import ./programs { Assessment, Program }
-import ./promises { earns_more, headroom_is_exact }
+import ./promises {
+  could_turn_out, earns_more, headroom_is_exact, unknowns_cannot_change_a_verdict,
+}
 
 // After a raise of up to the headroom, the same group is assessed and is within the limit. After
 // any more, it's over.
@@ -48,6 +50,43 @@ pub proof fn entered_raise_meets_headroom(
       headroom_is_exact(
         program.income_test, was, now, group.verdict, again.verdict, headroom, raise,
       )
+    }
+  }
+}
+
+// Whatever is entered for the unknown incomes, a group that was told "within" or "over" is told the
+// same again.
+pub proof fn entered_unknowns_change_no_verdict(
+  program: Program,
+  before: Home,
+  after: Home,
+  group: Assessment,
+) {
+  require before.differs_only_in_incomes(after)
+  require every id in 0..before.people.size { is_filled_in(before.people[id], after.people[id]) }
+
+  claim if program.screen(before) returns first
+      and program.screen(after) returns second
+      and first.groups.has(group) {
+    any again in second.groups {
+      is_same_group(group, again)
+        and (group.verdict is not :within(..) or again.verdict is :within(..))
+        and (group.verdict is not :over(..) or again.verdict is :over(..))
+    }
+  }
+
+  if program.screen(before) returns first
+      and program.screen(after) returns second
+      and first.groups.has(group) {
+    spec was = group.members.map(id => before.people[id])
+    spec now = group.members.map(id => after.people[id])
+    assessed_again(program, before, after, group)
+    prove every id in group.members { could_turn_out(before.people[id], after.people[id]) } by {
+      filling_in_only_adds(before.people[id], after.people[id])
+    }
+
+    if second.groups.first_where(each => is_same_group(group, each)) is some(again) {
+      unknowns_cannot_change_a_verdict(program.income_test, was, now, group.verdict, again.verdict)
     }
   }
 }
@@ -94,6 +133,22 @@ spec fn pays(income: Income, job: Job, cents: Int) -> Bool {
     and income.per == job.per
     and income.amount is some(amount)
     and amount.units == cents
+}
+
+// Only the incomes that had no amount have changed, and they've kept their kinds. Someone who
+// hadn't been asked may now have any incomes at all.
+spec fn is_filled_in(before: Person, after: Person) -> Bool {
+  was = before.incomes else return true
+  now = after.incomes else return false
+  now.size == was.size and every i in 0..was.size {
+    if was[i].amount is none { now[i].kind == was[i].kind } else { now[i] == was[i] }
+  }
+}
+
+proof fn filling_in_only_adds(before: Person, after: Person) {
+  require before.differs_only_in_incomes(after), is_filled_in(before, after)
+
+  claim could_turn_out(before, after)
 }
 
 proof fn raise_adds_to_the_year(before: Person, after: Person, job: Job, raise: Int) {
