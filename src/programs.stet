@@ -146,3 +146,7 @@ pub spec fn Program.is_for_any(self, home: Home, members: [PersonId]) -> Bool {
 pub spec fn Screening.assesses(self, id: Int) -> Bool {
   any group in @groups { group.members.has(id) }
 }
+
+pub spec fn Screening.group_of(self, id: Int) -> Assessment? {
+  @groups.first_where(group => group.members.has(id))
+}

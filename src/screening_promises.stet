@@ -1,11 +1,12 @@
 // Carries the promises in promises.stet from one group's yearly totals to what a caseworker does:
 // change an entered income, and screen the whole home again. Nothing here is built into the
 // program.
+import ./cliffs { is_for_job, outlook, room_for }
 import ./groups { incomes_do_not_regroup }
 import ./home { Home, PersonId }
 import ./income_test { Headroom }
 import ./people { Income, Job, Kind, Person }
-import ./programs { Assessment, Program }
+import ./programs { Assessment, Program, Screening }
 import ./promises {
   could_turn_out, earns_more, headroom_is_exact, unknowns_cannot_change_a_verdict,
 }
@@ -50,6 +51,55 @@ pub proof fn entered_raise_meets_headroom(
       headroom_is_exact(
         program.income_test, was, now, group.verdict, again.verdict, headroom, raise,
       )
+    }
+  }
+}
+
+// A raise ends a group's eligibility just when it reaches a cliff that's listed for that program.
+pub proof fn raise_ends_eligibility_at_the_cliff(
+  program: Program,
+  before: Home,
+  after: Home,
+  screenings: [Screening],
+  at: Size,
+  group: Assessment,
+  earner: PersonId,
+  job: Job,
+  raise: Int,
+) {
+  require is_raised_in(before, after, earner, job, raise), before.people[earner].has_job(job)
+  require at < screenings.size,
+    screenings[at].groups.has(group),
+    group.members.has(earner),
+    group.verdict is :within(..)
+
+  claim if program.screen(before) returns first
+      and first == screenings[at]
+      and program.screen(after) returns second
+      and outlook(screenings, earner, job) returns listed {
+    any again in second.groups {
+      is_same_group(group, again)
+        and if any cliff in listed.cliffs { cliff.program == at and cliff.raise <= raise } {
+          again.verdict is :over(..)
+        } else {
+          again.verdict is :within(..)
+        }
+    }
+  }
+
+  if program.screen(before) returns first
+      and first == screenings[at]
+      and program.screen(after) returns _
+      and outlook(screenings, earner, job) returns _
+      and group.verdict is :within(_, headrooms) {
+    prove first.group_of(earner) == group
+    if group.members.find(earner) is some(member) {
+      prove any each in headrooms { each.member == member and each.job == job }
+    }
+
+    if headrooms.first_where(each => is_for_job(group, each, earner, job)) is some(headroom) {
+      prove room_for(screenings[at], earner, job) == headroom.room
+      entered_raise_meets_headroom(program, before, after, group, headroom, raise)
     }
   }
 }
