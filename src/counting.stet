@@ -14,6 +14,8 @@ pub data Disregard { kinds: Kinds? = none, of: Who = Who {}, first: Usd = 0, per
   where first > 0 or percent > 0, "leaves nothing out, so it needs `first` or `percent`"
 
 pub fn Disregard.covers(self, kind: Kind) -> Bool {
+  claim result == (@kinds is not some(listed) or listed.has(kind))
+
   if @kinds is some(kinds) { kinds.has(kind) } else { true }
 }
 
@@ -33,6 +35,13 @@ pub data Counting { per: Period, disregards: List<Disregard> }
 pub type Pool = Size
 
 pub fn Counting.pool_of(self, person: Person, kind: Kind) -> Pool {
+  claim result <= @disregards.size
+  claim @disregards.get(result) is not some(rule)
+    or (rule.covers(kind) and rule.of.describes(person))
+  claim every earlier in @disregards[..result] {
+    not earlier.covers(kind) or not earlier.of.describes(person)
+  }
+
   @disregards.find_where(rule => rule.covers(kind) and rule.of.describes(person))
     else @disregards.size
 }

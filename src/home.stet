@@ -44,6 +44,21 @@ pub Problem is Shown {
 
 // Anyone who isn't in one of the lists buys food alone.
 pub fn Home.new(take people: List<Person>, buy_food_together: [List<Name>]) -> Home fails Problem {
+  // The home is just what was entered.
+  claim if succeeds { identical(result.people, old people) }
+  claim if succeeds {
+    every a in 0..result.people.size, b in 0..result.people.size {
+      result.buy_food_together(a, b) == any names in buy_food_together {
+        names.has(result.people[a].name) and names.has(result.people[b].name)
+      }
+    }
+  }
+
+  // Each parent who's named lives here, and is older than their child.
+  claim if succeeds {
+    every child in result.people { has_older_parents(child, result.people) }
+  }
+
   if people.is_empty() { fail :nobody }
   ids = ids_by_name(people)
   for person in people { check_relatives(person, ids) }
@@ -51,15 +66,7 @@ pub fn Home.new(take people: List<Person>, buy_food_together: [List<Name>]) -> H
   check_ancestry(people)
   for person in people { check_ages(person, people, ids) }
 
-  var food_lists = List<Size?>.filled(people.size, none)
-  for index, names in buy_food_together {
-    for name in names {
-      id = ids.get(name) else fail :no_such_person(name)
-      if food_lists[id] is not none { fail :buys_food_twice(name) }
-      food_lists[id] = index
-    }
-  }
-
+  food_lists = find_food_lists(people, ids, buy_food_together)
   Home { people, food_lists }
 }
 
@@ -69,10 +76,57 @@ pub fn Home.buy_food_together(self, a: PersonId, b: PersonId) -> Bool {
   @food_lists[a] is not none and @food_lists[a] == @food_lists[b]
 }
 
+fn find_food_lists(people: [Person], ids: Map<Text, PersonId>, lists: [List<Name>]) -> List<Size?>
+    fails Problem {
+  proved require is_index(ids, people)
+
+  claim if succeeds { result.size == people.size }
+  claim if succeeds {
+    every a in 0..people.size, b in 0..people.size {
+      (result[a] is not none and result[a] == result[b])
+        == any names in lists { names.has(people[a].name) and names.has(people[b].name) }
+    }
+  }
+
+  var food_lists = List<Size?>.filled(people.size, none)
+  for index, names in lists {
+    invariant every id in 0..people.size { food_lists[id] is not some(list) or list < index }
+    invariant every id in 0..people.size, list in 0..index {
+      (food_lists[id] == list) == lists[list].has(people[id].name)
+    }
+
+    for at, name in names {
+      invariant every id in 0..people.size { food_lists[id] is not some(list) or list <= index }
+      invariant every id in 0..people.size, list in 0..index {
+        (food_lists[id] == list) == lists[list].has(people[id].name)
+      }
+
+      invariant every id in 0..people.size {
+        (food_lists[id] == index) == names[..at].has(people[id].name)
+      }
+
+      id = ids.get(name) else fail :no_such_person(name)
+      if food_lists[id] is not none { fail :buys_food_twice(name) }
+      food_lists[id] = index
+    }
+  }
+
+  prove every id in 0..people.size {
+    food_lists[id] is not some(list) or (list < lists.size and lists[list].has(people[id].name))
+  }
+
+  food_lists
+}
+
 // Names that differ only in case or in the spaces around them would be mixed up in a report.
 fn ids_by_name(people: [Person]) -> Map<Text, PersonId> fails Problem {
+  claim if succeeds { is_index(result, people) }
+
   var ids = Map<Text, PersonId>(), keys = Set<Text>()
   for id, person in people {
+    invariant is_index(ids, people[..id])
+    invariant every done in 0..id { keys.has(unicode.name_key(people[done].name)) }
+
     if not keys.add(unicode.name_key(person.name)) { fail :same_name(person.name) }
     ids[person.name] = id
   }
@@ -110,6 +164,8 @@ fn check_ancestry(people: [Person]) fails Problem {
 // Finds a relationship that was entered the wrong way round. A guardian may be the younger one, as
 // when someone looks after an elderly parent.
 fn check_ages(person: Person, people: [Person], ids: Map<Text, PersonId>) fails Problem {
+  claim if succeeds and is_index(ids, people) { has_older_parents(person, people) }
+
   for name in person.parents {
     if age_of(name, people, ids) <= person.age { fail :parent_too_young(name, person.name) }
   }
@@ -130,4 +186,15 @@ pub spec fn Home.differs_only_in_incomes(self, other: Home) -> Bool {
     and every a in 0..@people.size, b in 0..@people.size {
       @buy_food_together(a, b) == other.buy_food_together(a, b)
     }
+}
+
+spec fn is_index(ids: Map<Text, PersonId>, people: [Person]) -> Bool {
+  (every id, person in people { ids.get(person.name) == id })
+    and every name, id in ids { id < people.size and people[id].name == name }
+}
+
+spec fn has_older_parents(child: Person, people: [Person]) -> Bool {
+  every name in child.parents {
+    any parent in people { parent.name == name and parent.age > child.age }
+  }
 }

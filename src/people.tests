@@ -39,3 +39,7 @@ test "each earned income is a job, and someone with none could start one" {
   expect Person { name: "Rosa", age: 71, incomes: [pension] }.jobs()
     == [Job { income: none, kind: :wages, per: :month }]
 }
+
+test "only wages and self-employment are earned" {
+  expect Kind.all.filter(kind => kind.is_earned) == [:wages, :self_employment]
+}
