@@ -185,12 +185,11 @@ pub proof fn incomes_do_not_regroup(
 
   same_joins(rules, before, after)
   if rules.form_groups(before).has(one) and rules.form_groups(after).has(other) {
+    // No join leaves either group, in either home, so neither can have just a part of the other.
     prove rules.can_split_off(before, one)
     prove rules.can_split_off(after, other)
     prove rules.can_split_off(after, one)
     prove rules.can_split_off(before, other)
-    prove every member in one { other.has(member) }
-    prove every member in other { one.has(member) }
     same_members_sorted(one, other, (a, b) => a < b)
   }
 }

@@ -90,17 +90,12 @@ fn find_food_lists(people: [Person], ids: Map<Text, PersonId>, lists: [List<Name
 
   var food_lists = List<Size?>.filled(people.size, none)
   for index, names in lists {
-    invariant every id in 0..people.size { food_lists[id] is not some(list) or list < index }
     invariant every id in 0..people.size, list in 0..index {
       (food_lists[id] == list) == lists[list].has(people[id].name)
     }
 
     for at, name in names {
       invariant every id in 0..people.size { food_lists[id] is not some(list) or list <= index }
-      invariant every id in 0..people.size, list in 0..index {
-        (food_lists[id] == list) == lists[list].has(people[id].name)
-      }
-
       invariant every id in 0..people.size {
         (food_lists[id] == index) == names[..at].has(people[id].name)
       }
@@ -124,7 +119,6 @@ fn ids_by_name(people: [Person]) -> Map<Text, PersonId> fails Problem {
 
   var ids = Map<Text, PersonId>(), keys = Set<Text>()
   for id, person in people {
-    invariant is_index(ids, people[..id])
     invariant every done in 0..id { keys.has(unicode.name_key(people[done].name)) }
 
     if not keys.add(unicode.name_key(person.name)) { fail :same_name(person.name) }

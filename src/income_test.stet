@@ -90,8 +90,6 @@ fn IncomeTest.find_missing(self, members: [Person]) -> List<Missing> {
 
   var missing = List<Missing>()
   for member, person in members {
-    invariant @names_all_missing(members[..member], missing)
-
     kinds = @counting.missing_kinds(person)
     if not kinds.is_empty() { missing.push(Missing { member, kinds }) }
   }

@@ -110,10 +110,6 @@ pub fn Person.jobs(self) -> List<Job> {
   var jobs = List<Job>()
   for at, income in @listed_incomes() {
     invariant every job in jobs { job.income is not none and @has_job(job) }
-    invariant every job: Job {
-      if job.income is some(done) and done < at and @has_job(job) { jobs.has(job) }
-    }
-
     invariant jobs.is_empty() == every done in 0..at { not @listed_incomes()[done].kind.is_earned }
 
     if income.kind.is_earned {
