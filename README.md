@@ -25,7 +25,7 @@ none of them buys food alone. See [examples/home.json](examples/home.json).
 |-|-|
 | `name`, `age` | Both are required. |
 | `spouse`, `partner` | A name. It's enough to enter it on one of the two. |
-| `parents`, `guardians`, `siblings` | Lists of names. People who share a parent are siblings already. |
+| `parents`, `guardians`, `siblings` | Lists of names. Parents and guardians are entered on the child. People who share a parent are siblings already. |
 | `statuses` | Any of `lodger`, `student`, `disabled`, `pregnant`, `foster_child` and `not_applying`. They only matter where a program's rules name them. |
 | `incomes` | A list, as in `[{"kind": "wages", "amount": 420, "per": "week"}]`. |
 
@@ -50,7 +50,7 @@ picks people by any of `from_age`, `under_age` and `status`, as in
 | `serves` | Optional. A list of *who*s that can qualify. Their whole group still counts, and a group with none of them isn't tested. |
 | `per` | The period of its limits, and of each `first`. |
 | `disregards` | Optional. Each leaves out the `first` dollars of a person's income, and a whole `percent` of the rest. `kinds` and `of` (a *who*) narrow it. An income falls under the first one that fits, and no other. |
-| `limits` | `by_size` lists them from one person up, and `each_extra_person` may continue the list. |
+| `limits` | `by_size` lists them from one person up, and `each_extra_person` may continue the list. Write 1,300 as `1300`. |
 
 ## The library
 Build a `Home` and a `Program`, or read them with `input.read_home` and `input.read_programs`, and
@@ -79,23 +79,45 @@ A verdict is `:within`, `:over`, `:undecided` or `:no_limit`. `cliffs.outlook` f
 across several programs, and `report.describe` writes the report.
 
 ## What's proved, and what's only tested
-These are proved for every home and program:
+These are proved of the library's answers, for every home and program:
 - **Within one program, nobody is in two assessed groups.**
-- People are in one group just when the rules join them, directly or through others. Whether a rule
-  fits two given people, and whom a program leaves out or serves, is only tested.
+- Everyone is told just one thing: that they're in an assessed group, that their household has
+  nobody whom the program serves, or that they're left out. Every household with someone whom the
+  program serves is assessed, and those who may qualify are just the members whom it serves.
+- People are in one group just when the rules join them, directly or through others. Whether a join
+  fits two given people is only tested.
 - A group is within the limit just when its counted income is at most the limit for its size, and
-  nothing that could count is unknown. Which disregard an income falls under, and how many of each
-  period make a year, is only tested.
-- **An unknown income is never taken for zero.** If a group is told "within" or "over", that stays
-  true whatever the unknown amounts turn out to be.
-- **Earning exactly the headroom keeps the group within the limit, and any more puts it over.** Each
-  member of such a group gets a headroom. That each of their jobs does, and that a raise doesn't
-  change who's in the group, is only tested.
+  nothing that could count is unknown. Each income falls under the first disregard that fits. The
+  totals are the group's own, rounded up to a cent. How many of each period make a year is only
+  tested.
+- **An unknown income is never taken for zero.** If a group is told "within" or "over", enter any
+  amounts for the unknown ones and screen again, and it's told the same. A group that's over, or
+  can't be judged yet, is told each member's unknown kinds of income that could count, and no
+  others.
+- **Earning exactly the headroom keeps the group within the limit, and any more puts it over.** That
+  is, add the raise to the job's entered amount, or enter the new job, and screen the home again.
+  The same people are grouped and served. Every job in a group that's within the limit gets a
+  headroom, in its own pay period. Which kinds of income count as jobs is only tested. The promise
+  doesn't cover a job whose pay is unknown, or someone whose `incomes` are left out.
+- **Such a raise ends a group's eligibility just when it reaches the cliff that `cliffs.outlook`
+  lists for that program.** The cliffs come nearest first, and the programs that can't be judged are
+  listed apart.
+- A home that's accepted has just the people and food lists that were entered, and each parent lives
+  there and is older than their child. That a valid home is accepted is only tested.
 
-Reading the files, refusing slips, the totals that are shown, the list of raises and the report's
-words are only tested. Random homes are compared with a slow model, and screened again with a raise
-of each headroom and of a cent more. Overflow is checked at run time, and the largest amount that
-can be entered, about $92 quadrillion, is tested.
+The promises are in [src/screening_promises.stet](src/screening_promises.stet). The proofs start
+from a `Home` and a `Program`, and end at a `Screening` or an `Outlook`. So reading the files,
+refusing any other slip, and turning the answers into the report are only tested. A slip that could
+be true, such as a wrong age or amount, isn't noticed.
+
+The proofs are about calls that return. Overflow is checked at run time, and the largest amount that
+can be entered, about $92 quadrillion, is tested. The rules on a single value, such as that limits
+don't fall, are checked at run time too. A file that breaks one is refused, and code that does
+panics.
+
+Random homes of up to twelve people are compared with a slow model, for their groups, verdicts,
+totals, unknown incomes and cliffs. They're screened again with a raise of each headroom and of a
+cent more.
 
 Time grows with the square of a home's size. 20,000 people under the example programs take about
 8 seconds.

@@ -1,6 +1,6 @@
 // Follows one job across all the programs, to show where a raise would end each eligibility.
-import ./home { PersonId }
 import ./counting { Room }
+import ./home { PersonId }
 import ./income_test { Headroom }
 import ./money { Cents }
 import ./people { Job }

@@ -70,6 +70,25 @@ test "a slip in a relationship is refused in words that name the people" {
   expect home_problem(home_with(fields + `}, {"name": "Mia", "age": 4`)) == problem
 }
 
+test "a slip that takes two entries to see is refused in words too" {
+  (rest, problem) = each(
+    (`}, {"name": "ana", "age": 4`, "two people are named ana"),
+    (
+      `, "parents": ["Bo"]}, {"name": "Bo", "age": 60, "parents": ["Ana"]`,
+      "Ana is their own ancestor",
+    ),
+    (
+      `, "spouse": "Bo"}, {"name": "Bo", "age": 40}, {"name": "Cy", "age": 40, "spouse": "Bo"`,
+      "Bo has two spouses",
+    ),
+  )
+
+  expect home_problem(home_with(rest)) == problem
+  expect home_problem(
+    `{"buy_food_together": [["Ana"], ["Ana"]], "people": [{"name": "Ana", "age": 38}]}`
+  ) == "Ana is entered twice among those who buy food together"
+}
+
 test "a slip in a disregard is refused, with its place" {
   (disregard, problem) = each(
     (`{"kinds": ["gifts"]}`, ": leaves nothing out, so it needs `first` or `percent`"),
