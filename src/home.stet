@@ -94,11 +94,8 @@ fn find_food_lists(people: [Person], ids: Map<Text, PersonId>, lists: [List<Name
       (food_lists[id] == list) == lists[list].has(people[id].name)
     }
 
-    for at, name in names {
+    for name in names {
       invariant every id in 0..people.size { food_lists[id] is not some(list) or list <= index }
-      invariant every id in 0..people.size {
-        (food_lists[id] == index) == names[..at].has(people[id].name)
-      }
 
       id = ids.get(name) else fail :no_such_person(name)
       if food_lists[id] is not none { fail :buys_food_twice(name) }

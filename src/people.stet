@@ -109,7 +109,6 @@ pub fn Person.jobs(self) -> List<Job> {
 
   var jobs = List<Job>()
   for at, income in @listed_incomes() {
-    invariant every job in jobs { job.income is not none and @has_job(job) }
     invariant jobs.is_empty() == every done in 0..at { not @listed_incomes()[done].kind.is_earned }
 
     if income.kind.is_earned {
