@@ -91,9 +91,8 @@ These are proved of the library's answers, for every home and program:
   totals are the group's own, rounded up to a cent. How many of each period make a year is only
   tested.
 - **An unknown income is never taken for zero.** If a group is told "within" or "over", enter any
-  amounts for the unknown ones and screen again, and it's told the same. A group that's over, or
-  can't be judged yet, is told each member's unknown kinds of income that could count, and no
-  others.
+  amounts for the unknown ones and screen again, and it's told the same. A group that's over or
+  undecided is told each member's unknown kinds of income that could count, and no others.
 - **Earning exactly the headroom keeps the group within the limit, and any more puts it over.** That
   is, add the raise to the job's entered amount, or enter the new job, and screen the home again.
   The same people are grouped and served. Every job in a group that's within the limit gets a
