@@ -1,11 +1,9 @@
-// The library example in README.md.
-import ./counting { Counting, Disregard }
-import ./groups { Definition, Join }
-import ./home { Home }
-import ./income_test { IncomeTest, Limits }
-import ./people { Income, Person }
-import ./programs { Program }
+// Uses the library as another program would, so it only sees what screener.stet makes public.
+import screener {
+  Cliff, Counting, Definition, Disregard, Home, Income, IncomeTest, Join, Limits, Person, Program,
+}
 
+// This is the example in README.md.
 test "Ana could earn $77.88 more a week" {
   wages = Income { kind: :wages, amount: 420, per: :week }
   ana = Person { name: "Ana", age: 38, incomes: [wages] }
@@ -22,4 +20,6 @@ test "Ana could earn $77.88 more a week" {
 
   group = program.screen(home).groups[0]
   expect group.verdict is :within(_, headrooms) and headrooms[0].room == :up_to(7788)  // In cents.
+  expect screener.outlook([program.screen(home)], 0, ana.jobs()[0]).cliffs
+    == [Cliff { program: 0, raise: 7789 }]
 }
