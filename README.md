@@ -4,7 +4,7 @@ Works out who counts as one household under each assistance program's own defini
 group's income, and shows where a raise would end eligibility. It's a library in Stet, with a small
 command. It knows no real program: you enter the rules, and those in examples/ are made up.
 
-    stet release -o out/screener
+    stet release
     out/screener examples/home.json examples/programs.json
 
 The whole report is in [examples/report.txt](examples/report.txt). It begins:
@@ -53,9 +53,10 @@ picks people by any of `from_age`, `under_age` and `status`, as in
 | `limits` | `by_size` lists them from one person up, and `each_extra_person` may continue the list. Write 1,300 as `1300`. |
 
 ## The library
-Build a `Home` and a `Program`, or read them with `input.read_home` and `input.read_programs`, and
-call `screen`. It uses no files or clock. This is from [src/readme.tests](src/readme.tests), which
-has the imports:
+Add it to a program with `stet add THIS_FOLDER local/screener`, and write `import local/screener`.
+[screener.stet](screener.stet) lists what it offers. Build a `Home` and a `Program`, or read them
+with `read_home` and `read_programs`, and call `screen`. It uses no files or clock. This is from
+[tests/readme.tests](tests/readme.tests):
 
 ```stet
 wages = Income { kind: :wages, amount: 420, per: :week }
@@ -75,8 +76,8 @@ group = program.screen(home).groups[0]
 expect group.verdict is :within(_, headrooms) and headrooms[0].room == :up_to(7788)  // In cents.
 ```
 
-A verdict is `:within`, `:over`, `:undecided` or `:no_limit`. `cliffs.outlook` follows one job
-across several programs, and `report.describe` writes the report.
+A verdict is `:within`, `:over`, `:undecided` or `:no_limit`. `outlook` follows one job across
+several programs, and `describe` writes the report.
 
 ## What's proved, and what's only tested
 These are proved of the library's answers, for every home and program:
@@ -98,9 +99,9 @@ These are proved of the library's answers, for every home and program:
   The same people are grouped and served. Every job in a group that's within the limit gets a
   headroom, in its own pay period. Which kinds of income count as jobs is only tested. The promise
   doesn't cover a job whose pay is unknown, or someone whose `incomes` are left out.
-- **Such a raise ends a group's eligibility just when it reaches the cliff that `cliffs.outlook`
-  lists for that program.** The cliffs come nearest first, and the programs that can't be judged are
-  listed apart.
+- **Such a raise ends a group's eligibility just when it reaches the cliff that `outlook` lists for
+  that program.** The cliffs come nearest first, and the programs that can't be judged are listed
+  apart.
 - A home that's accepted has just the people and food lists that were entered, and each parent lives
   there and is older than their child. That a valid home is accepted is only tested.
 

@@ -68,7 +68,7 @@ fn Counting.known_in_pool(self, person: Person, pool: Pool) -> Cents {
 
 // What's counted of the incomes whose amounts are known. It's the whole of what's counted only if
 // `missing_kinds` is empty, and otherwise it's the least that the whole could be.
-pub fn Counting.least_counted(self, person: Person) -> Parts {
+internal fn Counting.least_counted(self, person: Person) -> Parts {
   claim result == @counted(person)
 
   var total: Parts = 0

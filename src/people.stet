@@ -50,12 +50,12 @@ pub data Person {
 }
 
 // The incomes that were entered. `has_unknown` says whether they're the whole story.
-pub fn Person.listed_incomes(self) -> [Income] {
+internal fn Person.listed_incomes(self) -> [Income] {
   if @incomes is some(incomes) { incomes } else { [] }
 }
 
 // A year's total of the amounts of this kind that are known.
-pub fn Person.known_yearly(self, kind: Kind) -> Cents {
+internal fn Person.known_yearly(self, kind: Kind) -> Cents {
   claim result == @known(kind)
 
   var total: Cents = 0

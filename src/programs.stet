@@ -30,7 +30,7 @@ pub fn Program.new(
   take household: Definition,
   take income_test: IncomeTest,
   take serves: Serves = [Who {}],
-) -> Program {
+) -> Program fails HiddenDisregard {
   disregards = income_test.counting.disregards
   for later, disregard in disregards {
     if disregards[..later].find_where(rule => rule.hides(disregard)) is some(earlier) {

@@ -1,8 +1,9 @@
 #!/bin/sh
-# Adds the library to a new program, as a user would, and screens a home from there.
+# Adds the library to a new program, as a user would, and screens a home from there. It starts
+# in the library's folder.
 set -eu
 
-library=$(cd "$(dirname "$0")/.." && pwd)
+library=$PWD
 work=$(mktemp -d)
 trap 'rm -rf "$work"' EXIT
 cd "$work"

@@ -1,6 +1,10 @@
 #!/bin/sh
-# Runs the built program, $PROGRAM, on a home of 2,000 people. It starts in an empty folder.
+# Runs the built program, $PROGRAM, on a home of 2,000 people.
 set -eu
+
+work=$(mktemp -d)
+trap 'rm -rf "$work"' EXIT
+cd "$work"
 
 # The people are 1,000 couples, and each person earns $500 a month.
 awk 'BEGIN {

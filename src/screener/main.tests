@@ -1,9 +1,9 @@
 // These tests run the real main on a simulated machine.
 import server/scenarios { CommandResult, run_command, start_command, write_file }
 
-const example_home: [u8] = embed "../examples/home.json"
-const example_programs: [u8] = embed "../examples/programs.json"
-const example_report: [u8] = embed "../examples/report.txt"
+const example_home: [u8] = embed "../../examples/home.json"
+const example_programs: [u8] = embed "../../examples/programs.json"
+const example_report: [u8] = embed "../../examples/report.txt"
 
 fn with_examples(scene: fn()) {
   scenarios.run(main, autostart: false, () => {

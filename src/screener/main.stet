@@ -3,9 +3,8 @@
 // Reads a home and the programs' rules from two JSON files, and prints the report.
 import cli
 import io
+import screener
 import system
-import ./input
-import ./report
 
 // Says who in a home may qualify for each assistance program, and how much more they could earn.
 data Options { home: cli.File, programs: cli.File }
@@ -14,7 +13,7 @@ Options is cli.Cli { home as "HOME", programs as "PROGRAMS" }
 
 data Failure { exit_code: u8, message: Text }
 
-fn load<T: Owned>(file: cli.File, parse: fn([u8]) -> T fails input.Invalid) -> T fails Failure {
+fn load<T: Owned>(file: cli.File, parse: fn([u8]) -> T fails screener.Invalid) -> T fails Failure {
   source = io.read(file.path()) catch e { fail Failure { exit_code: 2, message: e.unquoted() } }
   parse(source) catch e {
     fail Failure { exit_code: 1, message: "{file.path()}: {e.message}" }
@@ -22,9 +21,9 @@ fn load<T: Owned>(file: cli.File, parse: fn([u8]) -> T fails input.Invalid) -> T
 }
 
 fn run(options: Options) fails Failure {
-  home = load(options.home, input.read_home)
-  programs = load(options.programs, input.read_programs)
-  io.with_stdout(add => add(report.describe(home, programs))) catch e {
+  home = load(options.home, screener.read_home)
+  programs = load(options.programs, screener.read_programs)
+  io.with_stdout(add => add(screener.describe(home, programs))) catch e {
     fail Failure { exit_code: 3, message: "the output is incomplete: {e.text()}" }
   }
 }
