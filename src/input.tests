@@ -130,6 +130,8 @@ test "a limit that's typed with a comma is refused, even if its two halves rise"
     ("[1,100, 1760]", "1,100"),
     ("[0, 1,999]", "1,999"),
     ("[150,500]", "150,500"),
+    ("[55,100]", "55,100"),
+    ("[104,200]", "104,200"),
   )
 
   expect limits_problem(by_size)
