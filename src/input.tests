@@ -1,3 +1,4 @@
+import random
 import ./people { Income }
 
 fn home_with(fields: Str) -> Text {
@@ -112,9 +113,11 @@ test "a slip in a program is refused" {
 }
 
 // The limits are those of the second of two programs.
-fn limits_problem(by_size: Str) -> Text {
-  fuel = `{"name": "Fuel", "per": "year", "household": {"joins": []}, "limits": {"by_size": `
-  programs_problem(program_with(`"household": {"joins": []}`) + ", " + fuel + by_size + "}}")
+fn limits_problem(by_size: Str, per: Period = :year) -> Text {
+  fuel = `{"name": "Fuel", "per": "` + per.name + `", "household": {"joins": []}, "limits": `
+  programs_problem(
+    program_with(`"household": {"joins": []}`) + ", " + fuel + `{"by_size": ` + by_size + "}}"
+  )
 }
 
 test "limits that fall are refused" {
@@ -141,6 +144,22 @@ test "a limit that's typed with a comma is refused, even if its two halves rise"
 test "limits that are level, steep or tightly written are accepted" {
   by_size = each("[1300, 1300]", "[1, 300]", "[1,\n300]", "[250,500,700]", "[400,1000]", "[9,99]")
   expect limits_problem(by_size) == "accepted"
+}
+
+// The limits go up to $1,000,000 a year, or $100,000 for a shorter period.
+test "any limits are accepted without thousands separators, and refused with them" (seed: u64) {
+  var rng = random.new(seed)
+  for per in Period.all {
+    end = if per == :year { 1_000_000 } else { 100_000 }
+    limits = List.filled_by(rng.below(3), _ => rng.below(end)) + [1000 + rng.below(end - 1000)]
+    cents = ["", ".50"][rng.below(2)]
+    plain = limits.sorted().map(limit => "{limit}{cents}")
+    expect limits_problem("[{plain.join(", ")}]", per) == "accepted"
+    for comma in [",", ", "] {
+      typed = plain.map(limit => limit.with_commas()).join(comma)
+      expect limits_problem("[{typed}]", per) != "accepted"
+    }
+  }
 }
 
 test "any other amount that's typed with a comma is refused" {
