@@ -41,7 +41,8 @@ The spec is a brief, so these were decided here. The owner may want another answ
   the same people, since it then means "everything else".
 - A program's limits can't fall as a group grows.
 - `23,500` in a list of limits is refused, since it could be one limit or two. That's any comma with
-  no space after it, before an amount from 100 to 999.99 that more than doubles the one before.
+  no space after it, between whole dollars and an amount from 100 to 999.99. `[100,300]` and up
+  are two limits if the period is less than a year, since $100,300 a month isn't a likely limit.
 - A group that's larger than the list of limits isn't tested, unless there's `each_extra_person`.
 - Totals are shown rounded up to a cent, and headroom is rounded down.
 - Someone with no earned income gets the headroom for a new job with monthly wages. The list of

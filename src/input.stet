@@ -45,7 +45,8 @@ pub fn read_programs(source: [u8]) -> List<Program> fails Invalid {
       fail Invalid { message: "two programs are named {entry.name}" }
     }
 
-    if find_split_limit(typed[at].limits.by_size.text(), entry.limits.by_size) is some(limit) {
+    by_size = typed[at].limits.by_size.text()
+    if find_split_limit(by_size, entry.limits.by_size, entry.per) is some(limit) {
       fail Invalid {
         message: "in {entry.name}, {limit} could be one limit or two: leave out the comma, or put a"
           + " space after it",
@@ -66,13 +67,15 @@ pub fn read_programs(source: [u8]) -> List<Program> fails Invalid {
 }
 
 // Finds a limit such as 23,500, which JSON reads as two. A list that's only written tightly, such
-// as [500,700], is let through, since one more person doesn't more than double its limit.
-fn find_split_limit(typed: Str, limits: [Usd]) -> Text? {
+// as [500,700] a month, is let through, since a limit only reaches $100,000 if it's for a year.
+fn find_split_limit(typed: Str, limits: [Usd], per: Period) -> Text? {
+  most_thousands: u64 = if per == :year { 999 } else { 99 }
   pieces = typed.trim_chars(brackets).split(',').list()
   for at in 1..limits.size {
+    thousands = pieces[at - 1].trim().to_u64() else continue
     is_tight = pieces[at].trim_start() == pieces[at]
-    if is_tight and 100 <= limits[at] < 1000 and limits[at] - limits[at - 1] > limits[at - 1] {
-      return "{pieces[at - 1].trim()},{pieces[at].trim()}"
+    if is_tight and thousands <= most_thousands and 100 <= limits[at] < 1000 {
+      return "{thousands},{pieces[at].trim()}"
     }
   }
 

@@ -142,8 +142,15 @@ test "a limit that's typed with a comma is refused, even if its two halves rise"
 }
 
 test "limits that are level, steep or tightly written are accepted" {
-  by_size = each("[1300, 1300]", "[1, 300]", "[1,\n300]", "[250,500,700]", "[400,1000]", "[9,99]")
-  expect limits_problem(by_size) == "accepted"
+  by_size = each("[1300, 1300]", "[1, 300]", "[1,\n300]", "[400,1000]", "[9,99]", "[9.50,150]")
+  expect limits_problem(by_size, each(Period.all)) == "accepted"
+}
+
+test "tightly written limits in the hundreds are accepted, unless they're for a year" {
+  by_size = each("[250,500,700]", "[100,300]")
+  per = each(Period.all)
+  expect (limits_problem(by_size, per) == "accepted") == (per != :year)
+  expect limits_problem("[99,100]", per).contains("99,100 could be one limit or two")
 }
 
 // The limits go up to $1,000,000 a year, or $100,000 for a shorter period.
