@@ -112,6 +112,38 @@ test "a slip in a program is refused" {
     .starts_with("in Food, disregard 1 hides disregard 2")
 }
 
+test "a join that could never apply is refused" {
+  (join, problem) = each(
+    (`"under_age": 0`, "joins nobody, since no one is under 0"),
+    (`"except": {}`, "joins nobody, since `except` describes everyone whom it's for"),
+    (
+      `"under_age": 18, "except": {"under_age": 19}`,
+      "joins nobody, since `except` describes everyone whom it's for",
+    ),
+  )
+
+  expect programs_problem(program_with(`"household": {"joins": [{"by": "parent", ` + join + "}]}"))
+    == "line 1: [0].household.joins[0]: {problem}"
+}
+
+test "a program that leaves out everyone whom it serves is refused" {
+  (leaves_out, serves) = each(
+    (`{}`, ""),
+    (`{"under_age": 60}, {"from_age": 18}`, ""),
+    (`{"under_age": 19}`, `, "serves": [{"status": "pregnant"}, {"under_age": 19}]`),
+  )
+
+  household = `"household": {"joins": [], "leaves_out": [` + leaves_out + "]}"
+  expect programs_problem(program_with(household + serves))
+    .starts_with("in Food, `leaves_out` describes everyone")
+}
+
+test "a disregard that earlier ones leave nothing to is refused" {
+  by_age = `{"of": {"under_age": 18}, "percent": 50}, {"of": {"from_age": 18}, "percent": 20}, `
+  expect disregard_problem(by_age + `{"of": {"status": "student"}, "percent": 100}`)
+    .starts_with("in Food, no income falls under disregard 3")
+}
+
 // The limits are those of the second of two programs.
 fn limits_problem(by_size: Str, per: Period = :year) -> Text {
   fuel = `{"name": "Fuel", "per": "` + per.name + `", "household": {"joins": []}, "limits": `
