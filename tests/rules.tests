@@ -1,0 +1,124 @@
+// Tries many rules as a caseworker would type them. One that could never apply to anyone is a slip.
+import random { Rng }
+import screener { Home, Income, Kind, Person, Program, Status, Tie }
+
+// Rules name these ages, so one person of each stands for everyone.
+const ages: List<Int> = [0, 6, 18, 60]
+
+fn everyone() -> List<Person> {
+  statuses: List<List<Status>> = [[], [:student]]
+  ages.flat_map(age => statuses.map(each => Person { name: "Ana", age, statuses: each }))
+}
+
+data TypedWho { text: Text, people: List<Person> }
+
+fn typed_whos() -> List<TypedWho> {
+  var whos = List<TypedWho>()
+  for start in ages {
+    for end in ages.filter(age => age > start) + [1000] {
+      range = `{"from_age": `
+        + "{start}"
+        + if end == 1000 { "" } else { `, "under_age": ` + "{end}" }
+      people = everyone().filter(person => start <= person.age < end)
+      whos.push(TypedWho { text: range + "}", people })
+      whos.push(TypedWho {
+        text: range + `, "status": "student"}`,
+        people: people.filter(person => person.statuses.has(:student)),
+      })
+    }
+  }
+
+  whos
+}
+
+fn random_whos(edit rng: Rng, count: Size) -> List<TypedWho> {
+  whos = typed_whos()
+  List.filled_by(count, _ => whos[rng.below(whos.size)])
+}
+
+fn typed_list(whos: [TypedWho]) -> Text { "[{whos.map(who => who.text).join(", ")}]" }
+
+// Returns none if the program is refused.
+fn program_with(fields: Str) -> Program? {
+  source = `[{"name": "Aid", "per": "year", "limits": {"by_size": [0]}, ` + fields + "}]"
+  programs = screener.read_programs(source) catch _ { return none }
+  programs[0]
+}
+
+// Ana lives with Ben, who's just like her but a year older, and is related as the rule asks.
+fn related(by: Tie, take ana: Person) -> Home {
+  ben = Person { name: "Ben", age: ana.age + 1, statuses: ana.statuses }
+  match by {
+    :spouse => ana.spouse = "Ben"
+    :partner => ana.partner = "Ben"
+    :parent => ana.parents = ["Ben"]
+    :guardian => ana.guardians = ["Ben"]
+    :sibling => ana.siblings = ["Ben"]
+    :food | :address => {}
+  }
+
+  Home([ana, ben], [["Ana", "Ben"]])
+}
+
+test "a join is accepted just when it could put two people in one group" {
+  by = each(Tie.all)
+  for end in [1000] + if by.has_child { ages } else { [] } {
+    for except in typed_whos() + [TypedWho { text: "null", people: [] }] {
+      join = `{"by": "`
+        + by.name
+        + `", "except": `
+        + except.text
+        + if end == 1000 { "}" } else { `, "under_age": ` + "{end}}" }
+      program = program_with(`"household": {"joins": [` + join + "]}")
+      if everyone().first_where(person => person.age < end and not except.people.has(person))
+          is some(person) {
+        expect program is some(aid) and aid.screen(related(by, person)).groups.size == 1
+      } else {
+        expect program is none
+      }
+    }
+  }
+}
+
+test "a program is accepted just when each kind of person it serves could be assessed" (seed: u64) {
+  var rng = random.new(seed)
+  for count in 0..5 {
+    leaves_out = random_whos(edit rng, count)
+    serves = random_whos(edit rng, 1 + count % 2)
+    household = `"household": {"joins": [], "leaves_out": ` + typed_list(leaves_out) + "}"
+    expect (program_with(household + `, "serves": ` + typed_list(serves)) is not none)
+      == serves.all(
+        who => who.people.any(person => not leaves_out.any(out => out.people.has(person)))
+      )
+  }
+}
+
+// What's counted of $100 of this kind of income, in cents.
+fn counted(program: Program, person: Person, kind: Kind) -> i128 {
+  home = Home([Person { ..person, incomes: [Income { kind, amount: 100, per: :year }] }], [])
+  match program.screen(home).groups[0].verdict {
+    :within(totals, _) | :over(totals, _) => totals.counted
+    else => panic("the income is known, and there's a limit for one")
+  }
+}
+
+// Each has a percentage of its own, so what's counted shows which one applied.
+test "each disregard of an accepted program applies to someone" (seed: u64) {
+  var rng = random.new(seed)
+  for _ in 0..10 {
+    whos = random_whos(edit rng, 2 + rng.below(3))
+    disregards = List.filled_by(whos.size, at => {
+      kinds = ["null", `["wages"]`, `["gifts"]`, `["wages", "gifts"]`][rng.below(4)]
+      `{"of": ` + whos[at].text + `, "kinds": ` + kinds + `, "percent": ` + "{at + 1}}"
+    })
+
+    program = program_with(
+      `"household": {"joins": []}, "disregards": [` + disregards.join(", ") + "]"
+    ) else continue
+    for at, who in whos {
+      expect who.people.any(person => {
+        [Kind.wages, :gifts, :rent].any(kind => counted(program, person, kind) == (99 - at) * 100)
+      })
+    }
+  }
+}
