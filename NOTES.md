@@ -39,6 +39,10 @@ The spec is a brief, so these were decided here. The owner may want another answ
 - A disregard is refused if it leaves nothing out, or if an earlier one takes one of its kinds from
   all of its people. That's allowed if both are 100%, or if the later one names no kinds and is for
   the same people, since it then means "everything else".
+- A rule that could never apply is refused. That's a join whose `under_age` is 0, or whose `except`
+  describes everyone under that age, and a disregard whose incomes all fall under earlier ones
+  (unless they're 100%, as it is). It's also `leaves_out` that covers everyone, or everyone in an
+  entry of `serves`.
 - A program's limits can't fall as a group grows.
 - `23,500` in a list of limits is refused, since it could be one limit or two. That's any comma with
   no space after it, between whole dollars and an amount from 100 to 999.99. `[100,300]` and up

@@ -42,7 +42,7 @@ pub type Limits = income_test.Limits
 pub type IncomeTest = income_test.IncomeTest
 pub type Serves = programs.Serves
 pub type Program = programs.Program
-pub type HiddenDisregard = programs.HiddenDisregard
+pub type Conflict = programs.Conflict
 
 // The answers.
 pub type Cents = money.Cents

@@ -21,10 +21,22 @@ pub fn Disregard.covers(self, kind: Kind) -> Bool {
 
 // Whether this would keep a later disregard from ever applying to a kind that it was written for.
 pub fn Disregard.hides(self, later: Disregard) -> Bool {
-  has_same_effect = @percent == 100 and later.percent == 100
   is_for_the_rest = later.kinds is none and @kinds is not none and later.of == @of
-  if has_same_effect or is_for_the_rest { return false }
-  @of.includes(later.of) and Kind.all.any(kind => @covers(kind) and later.covers(kind))
+  if @has_same_effect(later) or is_for_the_rest { return false }
+  later.of.is_covered_by([@of]) and Kind.all.any(kind => @covers(kind) and later.covers(kind))
+}
+
+// Whether the earlier disregards, between them, take every income that this one was written for.
+pub fn Disregard.is_unused_after(self, earlier: [Disregard]) -> Bool {
+  rivals = earlier.filter(rule => not rule.has_same_effect(self))
+  Kind.all.filter(kind => @covers(kind)).all(kind => {
+    @of.is_covered_by(rivals.filter(rule => rule.covers(kind)).map(rule => rule.of))
+  })
+}
+
+// Whether it makes no difference which of the two an income falls under.
+fn Disregard.has_same_effect(self, other: Disregard) -> Bool {
+  @percent == 100 and other.percent == 100
 }
 
 // Each income falls under the earliest disregard that fits it. Their amounts are for each `per`.

@@ -16,7 +16,10 @@ pub table Tie | has_child: Bool {
 // siblings, must be under. The rule doesn't apply if `except` describes either of the two.
 pub data Join { by: Tie, under_age: Age? = none, except: Who? = none }
   where under_age is none or by.has_child,
-    "can have `under_age` only by parent, guardian or sibling"
+    "can have `under_age` only by parent, guardian or sibling",
+    under_age != 0, "joins nobody, since no one is under 0",
+    except is not some(who) or not who.describes_all_under(under_age),
+    "joins nobody, since `except` describes everyone whom it's for"
 
 // Someone who's left out is in no group, so their income isn't counted and they join nobody.
 pub data Definition { joins: List<Join>, leaves_out: List<Who> = [] }

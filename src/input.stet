@@ -55,8 +55,8 @@ pub fn read_programs(source: [u8]) -> List<Program> fails Invalid {
 
     counting = Counting { per: entry.per, disregards: entry.disregards }
     income_test = IncomeTest { counting, limits: entry.limits }
-    program = Program(entry.name, entry.household, income_test, entry.serves) catch problem {
-      fail Invalid { message: "{problem}" }
+    program = Program(entry.name, entry.household, income_test, entry.serves) catch conflict {
+      fail Invalid { message: "in {entry.name}, {conflict}" }
     }
 
     programs.push(program)

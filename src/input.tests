@@ -127,15 +127,19 @@ test "a join that could never apply is refused" {
 }
 
 test "a program that leaves out everyone whom it serves is refused" {
-  (leaves_out, serves) = each(
-    (`{}`, ""),
-    (`{"under_age": 60}, {"from_age": 18}`, ""),
-    (`{"under_age": 19}`, `, "serves": [{"status": "pregnant"}, {"under_age": 19}]`),
+  (leaves_out, serves, whom) = each(
+    (`{}`, "", "everyone"),
+    (`{"under_age": 60}, {"from_age": 18}`, "", "everyone"),
+    (
+      `{"under_age": 19}`,
+      `, "serves": [{"status": "pregnant"}, {"under_age": 19}]`,
+      "everyone in entry 2 of `serves`",
+    ),
   )
 
   household = `"household": {"joins": [], "leaves_out": [` + leaves_out + "]}"
   expect programs_problem(program_with(household + serves))
-    .starts_with("in Food, `leaves_out` describes everyone")
+    == "in Food, `leaves_out` describes {whom}"
 }
 
 test "a disregard that earlier ones leave nothing to is refused" {

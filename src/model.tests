@@ -55,13 +55,18 @@ fn random_person(edit rng: Rng, age: Age, earlier: [Person]) -> Person {
   Person { ..person, incomes }
 }
 
-fn random_program(edit rng: Rng) -> Program {
+// Returns none if the rules that were drawn conflict.
+fn draw_program(edit rng: Rng) -> Program? {
   var household = Definition { joins: [] }, disregards = List<Disregard>()
   for _ in 0..rng.below(4) {
     by = pick(edit rng, Tie.all)
     var join = Join { by }
     if by.has_child and rng.below(3) > 0 { join = Join { by, under_age: pick(edit rng, ages) } }
-    if rng.below(3) == 0 { join.except = random_who(edit rng) }
+    if rng.below(3) == 0 {
+      who = random_who(edit rng)
+      if not who.describes_all_under(join.under_age) { join.except = who }
+    }
+
     household.joins.push(join)
   }
 
@@ -87,7 +92,13 @@ fn random_program(edit rng: Rng) -> Program {
   counting = Counting { per: pick(edit rng, Period.all), disregards }
   var serves = List.filled_by(rng.below(4), _ => random_who(edit rng))
   if serves.is_empty() { serves.push(Who {}) }
-  Program("Aid", household, IncomeTest { counting, limits }, serves)
+  Program("Aid", household, IncomeTest { counting, limits }, serves) catch _ { return none }
+}
+
+fn random_program(edit rng: Rng) -> Program {
+  loop {
+    if draw_program(edit rng) is some(program) { return program }
+  }
 }
 
 fn random_case(seed: u64) -> Case {

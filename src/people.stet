@@ -148,16 +148,31 @@ pub fn Who.describes(self, person: Person) -> Bool {
   if @status is some(status) { person.statuses.has(status) } else { true }
 }
 
-// Whether this describes everyone whom `other` does.
-pub fn Who.includes(self, other: Who) -> Bool {
-  claim if result {
-    every person: Person { @describes(person) or not other.describes(person) }
+// With no `end`, it's whether this describes everyone.
+pub fn Who.describes_all_under(self, end: Age?) -> Bool {
+  end == 0 or Who { under_age: end }.is_covered_by([self])
+}
+
+// Whether the others, between them, describe everyone whom this does.
+pub fn Who.is_covered_by(self, others: [Who]) -> Bool {
+  claim result == every person: Person {
+    not @describes(person) or any other in others { other.describes(person) }
   }
 
-  if other.from_age < @from_age { return false }
-  if @under_age is some(end) and not (other.under_age is some(other_end) and other_end <= end) {
-    return false
-  }
+  // Of those of one age, the hardest to describe is someone who has no further status.
+  statuses: List<Status> = if @status is some(status) { [status] } else { [] }
+  var age = @from_age
+  loop {
+    invariant age >= @from_age
+    invariant every person: Person {
+      if @describes(person) and person.age < age {
+        any other in others { other.describes(person) }
+      }
+    }
 
-  @status is none or @status == other.status
+    youngest = Person { name: "Someone", age, statuses }
+    if not @describes(youngest) { return true }
+    covering = others.first_where(other => other.describes(youngest)) else return false
+    age = covering.under_age else return true
+  }
 }

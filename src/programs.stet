@@ -15,13 +15,25 @@ pub type Program {
   pub readonly serves: Serves,
 }
 
-// The positions of two disregards, where the earlier would take the incomes meant for the later.
-pub data HiddenDisregard { program: Name, earlier: Size, later: Size }
+// Rules that would keep another from applying. The numbers are positions in `disregards` or
+// `serves`.
+pub type Conflict =
+  | hidden_disregard(earlier: Size, later: Size)
+  | unused_disregard(Size)
+  | all_left_out
+  | served_left_out(Size)
 
-pub HiddenDisregard is Shown {
+pub Conflict is Shown {
   fn text(self) -> Text {
-    "in {@program}, disregard {@earlier + 1} hides disregard {@later + 1}, since an income only"
-      + " falls under the first that fits: merge them, or put the narrower one first"
+    match self {
+      :hidden_disregard(earlier, later) =>
+        "disregard {earlier + 1} hides disregard {later + 1}, since an income only falls under the"
+          + " first that fits: merge them, or put the narrower one first"
+      :unused_disregard(at) =>
+        "no income falls under disregard {at + 1}, since earlier ones always fit first"
+      :all_left_out => "`leaves_out` describes everyone"
+      :served_left_out(at) => "`leaves_out` describes everyone in entry {at + 1} of `serves`"
+    }
   }
 }
 
@@ -30,12 +42,20 @@ pub fn Program.new(
   take household: Definition,
   take income_test: IncomeTest,
   take serves: Serves = [Who {}],
-) -> Program fails HiddenDisregard {
+) -> Program fails Conflict {
   disregards = income_test.counting.disregards
   for later, disregard in disregards {
     if disregards[..later].find_where(rule => rule.hides(disregard)) is some(earlier) {
-      fail HiddenDisregard { program: name, earlier, later }
+      fail :hidden_disregard(earlier, later)
     }
+
+    if disregard.is_unused_after(disregards[..later]) { fail :unused_disregard(later) }
+  }
+
+  everyone = Who {}
+  if everyone.is_covered_by(household.leaves_out) { fail :all_left_out }
+  if serves.find_where(who => who.is_covered_by(household.leaves_out)) is some(at) {
+    fail :served_left_out(at)
   }
 
   Program { name, household, income_test, serves }

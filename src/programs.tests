@@ -56,11 +56,11 @@ test "a disregard that an earlier one hides is refused" {
     Disregard { of: Who { under_age: 18 }, percent: 100 },
   )
 
-  expect program_with([wages, later]) fails HiddenDisregard { earlier: 0, later: 1, .. }
+  expect program_with([wages, later]) fails :hidden_disregard(0, 1)
   expect program_with([
     Disregard { first: 20 },
     each(wages, Disregard { percent: 5 }),
-  ]) fails HiddenDisregard { .. }
+  ]) fails :hidden_disregard(0, 1)
 }
 
 test "disregards that can each have their effect are accepted" {
@@ -72,4 +72,14 @@ test "disregards that can each have their effect are accepted" {
   _ = program_with([children, teens, students, wages, gifts])
   _ = program_with([wages, Disregard { first: 20 }])
   _ = program_with([gifts, children])
+  _ = program_with([children, Disregard { ..gifts, of: children.of }])
+}
+
+test "a disregard is accepted if the earlier ones leave it one age, or one kind" {
+  minors = Disregard { of: Who { under_age: 18 }, percent: 50 }
+  adults = Disregard { of: Who { from_age: 18 }, percent: 20 }
+  rest = Disregard { first: 20 }
+  expect program_with([minors, adults, rest]) fails :unused_disregard(2)
+  expect program_with([minors, Disregard { ..adults, of: Who { from_age: 19 } }, rest]) succeeds
+  expect program_with([minors, Disregard { ..adults, kinds: [:wages] }, rest]) succeeds
 }
