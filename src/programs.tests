@@ -83,3 +83,11 @@ test "a disregard is accepted if the earlier ones leave it one age, or one kind"
   expect program_with([minors, Disregard { ..adults, of: Who { from_age: 19 } }, rest]) succeeds
   expect program_with([minors, Disregard { ..adults, kinds: [:wages] }, rest]) succeeds
 }
+
+test "gifts can be left out for everyone, and $20 of the rest for seniors" {
+  gifts = Disregard { kinds: [:gifts], percent: 100 }
+  program = program_with([gifts, Disregard { of: Who { from_age: 60 }, first: 20 }])
+  rosa = Person { name: "Rosa", age: 71, incomes: [income(:gifts, 500), income(:pension, 1020)] }
+  expect program.screen(Home([rosa], [])).groups[0].verdict is :within(totals, _)
+    and totals.counted == 100_000
+}
