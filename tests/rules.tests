@@ -122,3 +122,18 @@ test "each disregard of an accepted program applies to someone" (seed: u64) {
     }
   }
 }
+
+test "one kind can always be left out first, and then the other disregards apply as before" {
+  whos = typed_whos()
+  who = whos[each(0..whos.size)]
+  start = `"household": {"joins": []}, "disregards": [`
+  gifts = `{"kinds": ["gifts"], "percent": 100}, `
+  for kinds in ["null", `["wages"]`] {
+    rest = `{"of": ` + who.text + `, "kinds": ` + kinds + `, "first": 20}]`
+    before = program_with(start + rest) else panic("one disregard conflicts with nothing")
+    expect program_with(start + gifts + rest) is some(after) and everyone().all(person => {
+      counted(after, person, :gifts) == 0
+        and counted(after, person, :wages) == counted(before, person, :wages)
+    })
+  }
+}
