@@ -37,8 +37,8 @@ The spec is a brief, so these were decided here. The owner may want another answ
 - A disregard's `first` is for each person, shared among their incomes that fall under it. There's
   none for a group as a whole.
 - A disregard is refused if it leaves nothing out, or if an earlier one takes one of its kinds from
-  all of its people. That's allowed if both are 100%, or if the later one names no kinds and is for
-  the same people, since it then means "everything else".
+  all of its people. That's allowed if both are 100%. A later one that names no kinds means
+  "everything else" after one that names some, if that's for the same people or is 100%.
 - A rule that could never apply is refused. That's a join whose `under_age` is 0, or whose `except`
   describes everyone under that age, and a disregard whose incomes all fall under earlier ones
   (unless they're 100%, as it is). It's also `leaves_out` that covers everyone, or everyone in an

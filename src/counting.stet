@@ -21,7 +21,8 @@ pub fn Disregard.covers(self, kind: Kind) -> Bool {
 
 // Whether this would keep a later disregard from ever applying to a kind that it was written for.
 pub fn Disregard.hides(self, later: Disregard) -> Bool {
-  is_for_the_rest = later.kinds is none and @kinds is not none and later.of == @of
+  is_for_the_rest =
+    later.kinds is none and @kinds is not none and (later.of == @of or @percent == 100)
   if @has_same_effect(later) or is_for_the_rest { return false }
   later.of.is_covered_by([@of]) and Kind.all.any(kind => @covers(kind) and later.covers(kind))
 }
