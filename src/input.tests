@@ -71,6 +71,11 @@ test "a slip in a relationship is refused in words that name the people" {
   expect home_problem(home_with(fields + `}, {"name": "Mia", "age": 4`)) == problem
 }
 
+test "a spouse who's also a parent is refused" {
+  expect home_problem(home_with(`, "spouse": "Bo", "parents": ["Bo"]}, {"name": "Bo", "age": 60`))
+    == "Ana and Bo are entered both as a couple and as parent and child"
+}
+
 test "a slip that takes two entries to see is refused in words too" {
   (rest, problem) = each(
     (`}, {"name": "ana", "age": 4`, "two people are named ana"),
