@@ -59,6 +59,18 @@ pub fn Home.new(take people: List<Person>, buy_food_together: [List<Name>]) -> H
     every child in result.people { has_older_parents(child, result.people) }
   }
 
+  // No couple is also a parent and their child, whichever of them each was entered on.
+  claim if succeeds {
+    every child in result.people, other in result.people {
+      if child.parents.has(other.name) {
+        child.spouse != other.name
+          and other.spouse != child.name
+          and child.partner != other.name
+          and other.partner != child.name
+      }
+    }
+  }
+
   if people.is_empty() { fail :nobody }
   ids = ids_by_name(people)
   for person in people { check_relatives(person, ids) }
