@@ -53,7 +53,7 @@ The spec is a brief, so these were decided here. The owner may want another answ
   raises only has the jobs that people already have.
 - Every relative who's named has to live in the home, and be spelled as in their own entry.
 - A home is refused if it's empty, or if someone has two spouses, is their own relative or ancestor,
-  or is entered twice in `buy_food_together`.
+  is their own parent's spouse or partner, or is entered twice in `buy_food_together`.
 - A parent has to be older than their child. A guardian has to be older than their ward, or at
   least 18.
 - Two people, or two programs, can't have names that differ only in case or surrounding spaces.

@@ -103,7 +103,8 @@ These are proved of the library's answers, for every home and program:
   that program.** The cliffs come nearest first, and the programs that can't be judged are listed
   apart.
 - A home that's accepted has just the people and food lists that were entered, and each parent lives
-  there and is older than their child. That a valid home is accepted is only tested.
+  there, is older than their child, and isn't that child's spouse or partner. That a valid home is
+  accepted is only tested.
 
 The promises are in [src/screening_promises.stet](src/screening_promises.stet). The proofs start
 from a `Home` and a `Program`, and end at a `Screening` or an `Outlook`. So reading the files,

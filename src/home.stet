@@ -1,7 +1,7 @@
 // The people who live at one address, checked so that what's said of them makes sense.
 import graph
 import unicode
-import ./people { Age, Name, Person }
+import ./people { Name, Person }
 
 const adult_age = 18
 
@@ -23,6 +23,7 @@ pub type Problem =
   | own_ancestor(Name)
   | parent_too_young(parent: Name, child: Name)
   | guardian_too_young(guardian: Name, ward: Name)
+  | parent_is_partner(parent: Name, child: Name)
   | buys_food_twice(Name)
 
 pub Problem is Shown {
@@ -37,6 +38,8 @@ pub Problem is Shown {
       :parent_too_young(parent, child) => "{parent} is entered as {child}'s parent, but isn't older"
       :guardian_too_young(guardian, ward) =>
         "{guardian} is entered as {ward}'s guardian, but is neither older nor an adult"
+      :parent_is_partner(parent, child) =>
+        "{child} and {parent} are entered both as a couple and as parent and child"
       :buys_food_twice(name) => "{name} is entered twice among those who buy food together"
     }
   }
@@ -61,14 +64,7 @@ pub fn Home.new(take people: List<Person>, buy_food_together: [List<Name>]) -> H
 
   // No couple is also a parent and their child, whichever of them each was entered on.
   claim if succeeds {
-    every child in result.people, other in result.people {
-      if child.parents.has(other.name) {
-        child.spouse != other.name
-          and other.spouse != child.name
-          and child.partner != other.name
-          and other.partner != child.name
-      }
-    }
+    every child in result.people { is_no_parents_partner(child, result.people) }
   }
 
   if people.is_empty() { fail :nobody }
@@ -76,7 +72,10 @@ pub fn Home.new(take people: List<Person>, buy_food_together: [List<Name>]) -> H
   for person in people { check_relatives(person, ids) }
   check_marriages(people)
   check_ancestry(people)
-  for person in people { check_ages(person, people, ids) }
+  for person in people {
+    check_ages(person, people, ids)
+    check_couples(person, people, ids)
+  }
 
   food_lists = find_food_lists(people, ids, buy_food_together)
   Home { people, food_lists }
@@ -170,17 +169,33 @@ fn check_ages(person: Person, people: [Person], ids: Map<Text, PersonId>) fails 
   claim if succeeds and is_index(ids, people) { has_older_parents(person, people) }
 
   for name in person.parents {
-    if age_of(name, people, ids) <= person.age { fail :parent_too_young(name, person.name) }
+    if people[id_of(name, ids)].age <= person.age { fail :parent_too_young(name, person.name) }
   }
 
   for name in person.guardians {
-    age = age_of(name, people, ids)
+    age = people[id_of(name, ids)].age
     if age <= person.age and age < adult_age { fail :guardian_too_young(name, person.name) }
   }
 }
 
-fn age_of(name: Name, people: [Person], ids: Map<Text, PersonId>) -> Age {
-  people[ids.get(name) else panic("the relatives' names have been checked")].age
+// Finds a parent whose name was also entered as a spouse or a partner.
+fn check_couples(child: Person, people: [Person], ids: Map<Text, PersonId>) fails Problem {
+  claim if succeeds and is_index(ids, people) { is_no_parents_partner(child, people) }
+
+  for name in child.parents {
+    parent = people[id_of(name, ids)]
+    if is_in_couple_with(child, name) or is_in_couple_with(parent, child.name) {
+      fail :parent_is_partner(name, child.name)
+    }
+  }
+}
+
+fn is_in_couple_with(person: Person, name: Name) -> Bool {
+  person.spouse == name or person.partner == name
+}
+
+fn id_of(name: Name, ids: Map<Text, PersonId>) -> PersonId {
+  ids.get(name) else panic("the relatives' names have been checked")
 }
 
 pub spec fn Home.differs_only_in_incomes(self, other: Home) -> Bool {
@@ -199,5 +214,16 @@ spec fn is_index(ids: Map<Text, PersonId>, people: [Person]) -> Bool {
 spec fn has_older_parents(child: Person, people: [Person]) -> Bool {
   every name in child.parents {
     any parent in people { parent.name == name and parent.age > child.age }
+  }
+}
+
+spec fn is_no_parents_partner(child: Person, people: [Person]) -> Bool {
+  every other in people {
+    if child.parents.has(other.name) {
+      child.spouse != other.name
+        and other.spouse != child.name
+        and child.partner != other.name
+        and other.partner != child.name
+    }
   }
 }

@@ -1,3 +1,5 @@
+import ./people { Age }
+
 fn adult(name: Name) -> Person { Person { name, age: 40 } }
 
 test "people buy food together only if one list has both" {
@@ -66,6 +68,23 @@ test "each parent has to be older than their child" {
   expect Home([ana, adult("Ben"), Person { name: "Cy", age: 31 }], []) succeeds
   cy = Person { name: "Cy", age: each(29, 30) }
   expect Home([ana, adult("Ben"), cy], []) fails :parent_too_young("Cy", "Ana")
+}
+
+test "a couple can't be a parent and their child, but one can be the other's guardian" {
+  ana = Person { name: "Ana", age: 20 }
+  ben = adult("Ben")
+  (younger, older) = each(
+    (Person { ..ana, spouse: "Ben" }, ben),
+    (Person { ..ana, partner: "Ben" }, ben),
+    (ana, Person { ..ben, spouse: "Ana" }),
+    (ana, Person { ..ben, partner: "Ana" }),
+  )
+
+  expect Home([Person { ..younger, parents: ["Ben"] }, older], []) fails :parent_is_partner(
+    "Ben",
+    "Ana",
+  )
+  expect Home([Person { ..younger, guardians: ["Ben"] }, older], []) succeeds
 }
 
 fn ward_and_guardian(ward: Age, guardian: Age) -> List<Person> {
