@@ -159,8 +159,6 @@ pub fn Who.is_covered_by(self, others: [Who]) -> Bool {
     not @describes(person) or any other in others { other.describes(person) }
   }
 
-  // Of those of one age, the hardest to describe is someone who has no further status.
-  statuses: List<Status> = if @status is some(status) { [status] } else { [] }
   var age = @from_age
   loop {
     invariant age >= @from_age
@@ -170,6 +168,8 @@ pub fn Who.is_covered_by(self, others: [Who]) -> Bool {
       }
     }
 
+    // Of those of one age, the hardest to describe is someone who has no further status.
+    statuses: List<Status> = if @status is some(status) { [status] } else { [] }
     youngest = Person { name: "Someone", age, statuses }
     if not @describes(youngest) { return true }
     covering = others.first_where(other => other.describes(youngest)) else return false
