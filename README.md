@@ -97,8 +97,9 @@ These are proved of the library's answers, for every home and program:
 - **Earning exactly the headroom keeps the group within the limit, and any more puts it over.** That
   is, add the raise to the job's entered amount, or enter the new job, and screen the home again.
   The same people are grouped and served. Every job in a group that's within the limit gets a
-  headroom, in its own pay period. Which kinds of income count as jobs is only tested. The promise
-  doesn't cover a job whose pay is unknown, or someone whose `incomes` are left out.
+  headroom, in its own pay period. Which kinds of income count as jobs is only tested. A job whose
+  pay is unknown, or one for someone whose `incomes` are left out, never gets a figure: if their
+  group is within the limit, it could pay any amount.
 - **Such a raise ends a group's eligibility just when it reaches the cliff that `outlook` lists for
   that program.** The cliffs come nearest first, and the programs that can't be judged are listed
   apart.

@@ -8,7 +8,8 @@ import ./income_test { Headroom }
 import ./people { Income, Job, Kind, Person }
 import ./programs { Assessment, Program, Screening }
 import ./promises {
-  could_turn_out, earns_more, headroom_is_exact, unknowns_cannot_change_a_verdict,
+  could_turn_out, earns_more, headroom_is_exact, unknown_pay_is_ignored,
+  unknowns_cannot_change_a_verdict,
 }
 
 // After a raise of up to the headroom, the same group is assessed and is within the limit. After
@@ -101,6 +102,32 @@ pub proof fn raise_ends_eligibility_at_the_cliff(
       prove room_for(screenings[at], earner, job) == headroom.room
       entered_raise_meets_headroom(program, before, after, group, headroom, raise)
     }
+  }
+}
+
+// A job whose pay is unknown, or a new one for someone who wasn't asked, is never given a figure.
+// If their group is within the limit it could pay any amount, as the next promise bears out.
+pub proof fn unknown_pay_has_no_limit(
+  program: Program,
+  home: Home,
+  group: Assessment,
+  headroom: Headroom,
+) {
+  claim if program.screen(home) returns screening
+      and screening.groups.has(group)
+      and group.verdict is :within(_, headrooms)
+      and headrooms.has(headroom)
+      and home.people[group.members[headroom.member]].has_unknown(headroom.job.kind) {
+    headroom.room == :unlimited
+  }
+
+  if program.screen(home) returns screening
+      and screening.groups.has(group)
+      and group.verdict is :within(_, headrooms)
+      and headrooms.has(headroom) {
+    spec members = group.members.map(id => home.people[id])
+    prove program.income_test.is_verdict(members, group.verdict)
+    unknown_pay_is_ignored(program.income_test, members, group.verdict, headroom)
   }
 }
 
