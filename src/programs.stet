@@ -43,6 +43,14 @@ pub fn Program.new(
   take income_test: IncomeTest,
   take serves: Serves = [Who {}],
 ) -> Program fails Conflict {
+  // The program is just what was entered.
+  claim if succeeds {
+    result.name == old name
+      and result.household == old household
+      and result.income_test == old income_test
+      and result.serves == old serves
+  }
+
   disregards = income_test.counting.disregards
   for later, disregard in disregards {
     if disregards[..later].find_where(rule => rule.hides(disregard)) is some(earlier) {
