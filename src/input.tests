@@ -110,6 +110,7 @@ test "a slip in a program is refused" {
   food = program_with(`"household": {"joins": []}`)
   expect programs_problem(food) == "accepted"
   expect programs_problem("{food}, {food}") == "two programs are named Food"
+  expect programs_problem("{food}, {food.replace("Food", "FOOD")}") == "two programs are named FOOD"
   expect programs_problem("") == "there are no programs"
   expect programs_problem(program_with(`"household": {"joins": [{"by": "food", "under_age": 3}]}`))
     .ends_with("can have `under_age` only by parent, guardian or sibling")

@@ -91,3 +91,15 @@ test "gifts can be left out for everyone, and $20 of the rest for seniors" {
   expect program.screen(Home([rosa], [])).groups[0].verdict is :within(totals, _)
     and totals.counted == 100_000
 }
+
+test "only a disregard of 100% may take a kind from a later one for other people" {
+  gifts = Disregard { kinds: [:gifts], percent: 99 }
+  seniors = Disregard { of: Who { from_age: 60 }, first: 20 }
+  expect program_with([gifts, seniors]) fails :hidden_disregard(0, 1)
+}
+
+test "disregards of 100% can leave a smaller one unused" {
+  minors = Disregard { of: Who { under_age: 18 }, percent: 100 }
+  adults = Disregard { of: Who { from_age: 18 }, percent: 100 }
+  expect program_with([minors, adults, Disregard { percent: 20 }]) fails :unused_disregard(2)
+}

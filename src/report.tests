@@ -102,3 +102,57 @@ test "everyone who has something still to find out gets a line" {
   expect section(people)[3..]
     == people.map(person => "    Still to find out: all of {person.name}'s income.")
 }
+
+test "each figure is worded in its own period" {
+  (per, phrase, totals) = each(
+    (Period.week, "a week", "$100.00"),
+    (Period.two_weeks, "every two weeks", "$200.00"),
+    (Period.half_month, "twice a month", "$216.67"),
+    (Period.year, "a year", "$5,200.00"),
+  )
+
+  rules = IncomeTest {
+    counting: Counting { per, disregards: [] },
+    limits: Limits { by_size: [9000] },
+  }
+
+  lines =
+    section([adult_with([income(:wages, 100, :week)])], Program("Aid", aid().household, rules))
+  expect lines[2]
+    == "    Income is {totals} {phrase}, and {totals} of it counts. The limit for 1 is $9,000.00."
+  expect section([adult_with([income(:wages, 1, per)])])[3]
+    .starts_with("    Ana's wages of $1.00 {phrase} could rise by")
+}
+
+test "people share a line for a new job only if their headrooms are the same" {
+  children = Disregard { of: Who { under_age: 18 }, percent: 100 }
+  expect section([child("Leo"), adult_with([]), child("Mia")], aid([children]))[3..] == [
+    "    A new job for Leo or Mia could pay any amount.",
+    "    A new job for Ana could pay $1,000.00 a month.",
+  ]
+}
+
+test "a group that's over is told that its total is partial, and what's missing" {
+  expect section([adult_with([income(:wages, 1200)]), Person { name: "Ben", age: 40 }])[2..] == [
+    "    Known income is $1,200.00 a month, and $1,200.00 of it counts. The limit for 2 is $1,000.00.",
+    "    Still to find out: all of Ben's income.",
+  ]
+}
+
+test "a job is listed with its own pay, its cliffs and the programs that can't be judged" {
+  ana = adult_with([income(:pension, 100), income(:wages, 300), Income { kind: :gifts }])
+  gifts = Disregard { kinds: [:gifts], percent: 100 }
+  expect raises([ana], [aid([gifts]), Program("Fuel", aid().household, aid().income_test)]) == [
+    "  Ana's wages of $300.00 a month",
+    "    $600.01 more a month ends Aid.",
+    "    Can't tell for Fuel.",
+  ]
+}
+
+test "each kind of income is asked for by its own name" {
+  expect section([adult_with(Kind.all.map(kind => Income { kind }))])[3]
+    == "    Still to find out: Ana's wages, self-employment income, pension, Social Security,"
+      + " disability benefits, veterans' benefits, unemployment benefits, child support, alimony,"
+      + " cash assistance, foster care payments, student aid, rental income, investment income,"
+      + " gifts, other income."
+}
