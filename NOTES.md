@@ -16,6 +16,17 @@ The spec is a brief, so these were decided here. The owner may want another answ
   her baby? The two become one group.
 - **Can a parent be younger than their child?** No, since that's nearly always a relationship
   entered the wrong way round. A step-parent who isn't older is entered only as the parent's spouse.
+  They're then grouped with the child only by a program that joins spouses. A `step_parents` field
+  would lift that.
+- **Are two siblings of one person siblings of each other?** Not unless that's entered, since they
+  may be half-siblings on different sides. So if the eldest lists two younger ones and is past a
+  join's `under_age`, those two are assessed apart. The alternative is to join them.
+- **What if two disregards fit some of the same people?** The first applies, even if the second
+  leaves out more. With 20% for adults and then 100% for students, an adult student gets 20%. The
+  alternatives are to apply both, or to refuse the list.
+- **Should a home that's only unlikely be refused?** It isn't. That includes an age of 2019, a
+  spouse of 3, a couple who are siblings, two partners, and adults who are each other's guardians.
+  The spec gives no bounds, and a wrong one would turn a real family away.
 
 ## Rules that must always hold
 1. Within one program, nobody is in two assessed groups.

@@ -25,7 +25,7 @@ none of them buys food alone. See [examples/home.json](examples/home.json).
 |-|-|
 | `name`, `age` | Both are required. |
 | `spouse`, `partner` | A name. It's enough to enter it on one of the two. |
-| `parents`, `guardians`, `siblings` | Lists of names. Parents and guardians are entered on the child. People who share a parent are siblings already. |
+| `parents`, `guardians`, `siblings` | Lists of names. Parents and guardians are entered on the child. People who share a parent are siblings already. Enter every other pair, since a sibling's sibling isn't taken for one. |
 | `statuses` | Any of `lodger`, `student`, `disabled`, `pregnant`, `foster_child` and `not_applying`. They only matter where a program's rules name them. |
 | `incomes` | A list, as in `[{"kind": "wages", "amount": 420, "per": "week"}]`. |
 
@@ -120,7 +120,8 @@ panics.
 
 Random homes of up to twelve people are compared with a slow model, for their groups, verdicts,
 totals, unknown incomes and cliffs. They're screened again with a raise of each headroom and of a
-cent more.
+cent more. Generated rules and limits test that one which could never apply, or has a thousands
+separator, is refused.
 
 Time grows with the square of a home's size. 20,000 people under the example programs take about
 8 seconds.
