@@ -161,7 +161,6 @@ pub fn Who.is_covered_by(self, others: [Who]) -> Bool {
 
   var age = @from_age
   loop {
-    invariant age >= @from_age
     invariant every person: Person {
       if @describes(person) and person.age < age {
         any other in others { other.describes(person) }

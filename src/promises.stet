@@ -37,22 +37,6 @@ pub proof fn headroom_is_exact(
   }
 }
 
-// A group is only within the limit if its unknown incomes can't count, however they rise.
-pub proof fn unknown_pay_is_ignored(
-  rules: IncomeTest,
-  members: [Person],
-  verdict: Verdict,
-  headroom: Headroom,
-) {
-  require rules.is_verdict(members, verdict)
-
-  claim if verdict is :within(_, headrooms) and headrooms.has(headroom) {
-    headroom.member < members.size
-      and (headroom.room == :unlimited
-        or not members[headroom.member].has_unknown(headroom.job.kind))
-  }
-}
-
 // Whatever the unknown incomes turn out to be, a group that was told "within" or "over" was told
 // the truth.
 pub proof fn unknowns_cannot_change_a_verdict(

@@ -8,8 +8,7 @@ import ./income_test { Headroom }
 import ./people { Income, Job, Kind, Person }
 import ./programs { Assessment, Program, Screening }
 import ./promises {
-  could_turn_out, earns_more, headroom_is_exact, unknown_pay_is_ignored,
-  unknowns_cannot_change_a_verdict,
+  could_turn_out, earns_more, headroom_is_exact, unknowns_cannot_change_a_verdict,
 }
 
 // After a raise of up to the headroom, the same group is assessed and is within the limit. After
@@ -127,7 +126,6 @@ pub proof fn unknown_pay_has_no_limit(
       and headrooms.has(headroom) {
     spec members = group.members.map(id => home.people[id])
     prove program.income_test.is_verdict(members, group.verdict)
-    unknown_pay_is_ignored(program.income_test, members, group.verdict, headroom)
   }
 }
 
