@@ -106,7 +106,8 @@ These are proved of the library's answers, for every home and program:
 - A home that's accepted has just the people and food lists that were entered, and each parent lives
   there, is older than their child, and isn't that child's spouse or partner. That a valid home is
   accepted is only tested.
-- A program that's accepted has just the rules that were entered.
+- A program that's accepted has just the rules that were entered. Which programs are accepted is
+  only tested.
 
 The promises are in [src/screening_promises.stet](src/screening_promises.stet). The proofs start
 from a `Home` and a `Program`, and end at a `Screening` or an `Outlook`. So reading the files,

@@ -65,6 +65,9 @@ pub fn read_programs(source: [u8]) -> List<Program> fails Invalid { input.read_p
 
 // Follows one job across several screenings of one home. It has to be one of the earner's `jobs()`.
 pub fn outlook(screenings: [Screening], earner: PersonId, job: Job) -> Outlook {
+  // So what's proved of the cliffs holds for a caller too.
+  claim result == cliffs.outlook(screenings, earner, job)
+
   cliffs.outlook(screenings, earner, job)
 }
 
