@@ -1,0 +1,46 @@
+// Types a home and its programs as a caseworker would, and reads the report or the refusal.
+import screener
+
+const wages = `[{"kind": "wages", "amount": 1200, "per": "month"}]`
+
+// Each of `more` is a further field.
+fn person(name: Str, age: Int, incomes: Str = "[]", more: [Str] = []) -> Text {
+  rest = more.map(field => ", {field}").join("")
+  `{"name": "` + name + `", "age": ` + "{age}" + `, "incomes": ` + incomes + rest + "}"
+}
+
+fn aid(household: Str = `"joins": [{"by": "address"}]`, more: [Str] = []) -> Text {
+  rest = more.map(field => ", {field}").join("")
+  start = `{"name": "Aid", "per": "month", "limits": {"by_size": [1000, 1500, 2000]}`
+  start + `, "household": {` + household + "}" + rest + "}"
+}
+
+fn answer(people: [Text], programs: [Text]) -> Text {
+  typed = `{"buy_food_together": [], "people": [` + people.join(",\n") + "]}"
+  home = screener.read_home(typed) catch e { return "refused: {e.message}" }
+  offered = screener.read_programs("[{programs.join(",\n")}]") catch e {
+    return "refused: {e.message}"
+  }
+
+  screener.describe(home, offered)
+}
+
+fn ana_and_ward(age: Int) -> List<Text> {
+  [person("Ana", 38), person("Mia", age, more: [`"guardians": ["Ana"]`])]
+}
+
+test "a year of birth isn't taken for a person's age" {
+  expect answer(ana_and_ward(each(2019, 131)), [aid()])
+    == "refused: line 2: people[1].age: can't be above 130"
+  expect answer(ana_and_ward(130), [aid()]).contains("Ana, Mia: may qualify")
+}
+
+test "a year of birth isn't taken for an age in a rule" {
+  people = ana_and_ward(130)
+  expect answer(people, [aid(more: [`"serves": [{"from_age": 131}]`])])
+    == "refused: line 1: [0].serves[0].from_age: can't be above 130"
+  expect answer(people, [aid(`"joins": [{"by": "parent", "under_age": 2005}]`)])
+    == "refused: line 1: [0].household.joins[0].under_age: can't be above 130"
+  expect answer(people, [aid(more: [`"serves": [{"from_age": 130}]`])])
+    .contains("Ana, Mia: within the limit, so Mia may qualify")
+}
