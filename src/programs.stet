@@ -80,6 +80,9 @@ pub data Screening {
 }
 
 pub fn Program.screen(self, home: Home) -> Screening {
+  // Nobody is screened with an age that can't be theirs, however the home was made.
+  claim every person in home.people { person.age <= 130 }
+
   // Nobody is in two assessed groups.
   claim every i in 0..result.groups.size, j in 0..i, id in result.groups[i].members {
     not result.groups[j].members.has(id)

@@ -25,6 +25,10 @@ fn answer(people: [Text], programs: [Text]) -> Text {
   screener.describe(home, offered)
 }
 
+fn is_refused(people: [Text], programs: [Text]) -> Bool {
+  answer(people, programs).starts_with("refused: ")
+}
+
 fn ana_and_ward(age: Int) -> List<Text> {
   [person("Ana", 38), person("Mia", age, more: [`"guardians": ["Ana"]`])]
 }
@@ -43,4 +47,24 @@ test "a year of birth isn't taken for an age in a rule" {
     == "refused: line 1: [0].household.joins[0].under_age: can't be above 130"
   expect answer(people, [aid(more: [`"serves": [{"from_age": 130}]`])])
     .contains("Ana, Mia: within the limit, so Mia may qualify")
+}
+
+test "wherever an age can be typed, it's accepted just if it's from 0 to 130" (drawn: Int) {
+  who = each(`{"from_age": AGE, "status": "lodger"}`, `{"under_age": AGE, "status": "lodger"}`)
+  programs = [
+    aid(`"joins": [{"by": "sibling", "under_age": AGE}]`),
+    aid(`"joins": [{"by": "food", "except": ` + who + "}]"),
+    aid(`"joins": [], "leaves_out": [` + who + "]"),
+    aid(more: [`"serves": [` + who + "]"]),
+    aid(more: [`"disregards": [{"percent": 5, "of": ` + who + "}]"]),
+  ]
+
+  for age in [drawn, -1, 0, 130, 131] {
+    expect is_refused([person("Ana", age)], [aid()]) == (age < 0 or age > 130)
+    for program in programs {
+      least = if program.contains("under_age") { 1 } else { 0 }  // Nobody is under 0.
+      expect is_refused([person("Ana", 38)], [program.replace("AGE", "{age}")])
+        == (age < least or age > 130)
+    }
+  }
 }
