@@ -24,9 +24,8 @@ The spec is a brief, so these were decided here. The owner may want another answ
 - **What if two disregards fit some of the same people?** The first applies, even if the second
   leaves out more. With 20% for adults and then 100% for students, an adult student gets 20%. The
   alternatives are to apply both, or to refuse the list.
-- **Should a home that's only unlikely be refused?** It isn't. That includes an age of 2019, a
-  spouse of 3, a couple who are siblings, two partners, and adults who are each other's guardians.
-  The spec gives no bounds, and a wrong one would turn a real family away.
+- **Should a home that's only unlikely be refused?** It isn't. That includes a spouse of 3, a
+  couple who are siblings, two partners, and adults who are each other's guardians.
 
 ## Rules that must always hold
 1. Within one program, nobody is in two assessed groups.
@@ -39,6 +38,7 @@ The spec is a brief, so these were decided here. The owner may want another answ
 5. A group is within the limit just when its income, less what the program disregards, is at most
    the limit for its size.
 6. A slip in what I typed, such as a misspelled name or rule, is refused and never guessed at.
+7. Nobody is ever screened with an age above 130.
 
 ## Other rules
 - Only income is tested. Assets, expenses and residence aren't, so the report says "may qualify".

@@ -23,7 +23,7 @@ none of them buys food alone. See [examples/home.json](examples/home.json).
 
 | A person's field | What it holds |
 |-|-|
-| `name`, `age` | Both are required. |
+| `name`, `age` | Both are required. An age is from 0 to 130, here and in a program's rules. |
 | `spouse`, `partner` | A name. It's enough to enter it on one of the two. |
 | `parents`, `guardians`, `siblings` | Lists of names. Parents and guardians are entered on the child. People who share a parent are siblings already. Enter every other pair, since a sibling's sibling isn't taken for one. |
 | `statuses` | Any of `lodger`, `student`, `disabled`, `pregnant`, `foster_child` and `not_applying`. They only matter where a program's rules name them. |
@@ -82,6 +82,7 @@ several programs, and `describe` writes the report.
 ## What's proved, and what's only tested
 These are proved of the library's answers, for every home and program:
 - **Within one program, nobody is in two assessed groups.**
+- Nobody is screened with an age above 130. That's checked whenever an age is entered.
 - Everyone is told just one thing: that they're in an assessed group, that their household has
   nobody whom the program serves, or that they're left out. Every household with someone whom the
   program serves is assessed, and those who may qualify are just the members whom it serves.

@@ -1,8 +1,11 @@
 // What a caseworker enters about one person, and how a program's rules pick people out.
 import ./money { Cents, Period, Usd }
 
+// A greater age is a slip, such as a year of birth.
+pub const max_age = 130
+
 pub type Name = Text where not it.is_blank(), "can't be blank"
-pub type Age = Int where it >= 0, "can't be negative"
+pub type Age = Int where it >= 0, "can't be negative", it <= max_age, "can't be above 130"
 pub type Status = lodger | student | disabled | pregnant | foster_child | not_applying
 
 // The kinds are a fixed list, so that a misspelled one can't slip past the rule that disregards it.
