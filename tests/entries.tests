@@ -68,3 +68,22 @@ test "wherever an age can be typed, it's accepted just if it's from 0 to 130" (d
     }
   }
 }
+
+test "names that have commas don't run together" {
+  report = answer([person("Lee, Ana", 38, wages), person("Kim, Lee", 40)], [aid()])
+  expect report.contains("Lee, Ana; Kim, Lee: may qualify")
+  expect report.contains("Lee, Ana's wages of $1,200.00 a month could rise by $300.00 a month.")
+}
+
+test "one name with a comma changes every list of people, except one that's joined by or" {
+  lodgers = ["Roy, Jr.", "Sam"].map(name => person(name, 30, more: [`"statuses": ["lodger"]`]))
+  report = answer([person("Ana", 38, wages), person("Leo", 17), person("Mia", 4)] + lodgers, [
+    aid(`"joins": [{"by": "address"}], "leaves_out": [{"status": "lodger"}]`, [
+      `"serves": [{"under_age": 19}]`,
+    ]),
+  ])
+
+  expect report.contains("Ana; Leo; Mia: within the limit, so Leo; Mia may qualify")
+  expect report.contains("A new job for Leo or Mia could pay $800.00 a month.")
+  expect report.contains("Roy, Jr.; Sam: left out by the program's rules")
+}
