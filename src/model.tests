@@ -8,6 +8,7 @@ import ./income_test { Headroom, IncomeTest, Limits, Missing, Totals, Verdict }
 import ./money { Period, Usd }
 import ./people { Age, Income, Job, Kind, Name, Person, Status, Who }
 import ./programs { Assessment, Program, Screening }
+import ./report
 
 // There are few ages and kinds, so that rules often meet people at their edges.
 const ages: List<Int> = [4, 17, 18, 19, 40]
@@ -434,4 +435,20 @@ test "the random outlooks often have several cliffs, or one that's a cent away" 
   expect outlooks.count(outlook => outlook.cliffs.size >= 3) >= 30
   expect outlooks.count(outlook => outlook.cliffs.any(cliff => cliff.raise == 1)) >= 30
   expect outlooks.count(outlook => outlook.undecided.size >= 2) >= 30
+}
+
+// Only names begin with P, so ", P" finds any comma between two people, whatever line it's on.
+test "a comma in one name turns just the commas between people to semicolons" (seed: u64) {
+  var rng = random.new(~seed)
+  case = random_case(seed)
+  offered = List.filled_by(5, _ => random_program(edit rng))
+  at = rng.below(case.people.size + 1)
+  var people = copy case.people
+  people.insert(at, Person { ..random_person(edit rng, 40, []), name: "Pat" })
+  plain = report.describe(Home(people, case.food), offered)
+  expect not plain.contains(";")
+
+  people[at].name = "Pat, Jr."
+  expect report.describe(Home(people, case.food), offered)
+    == plain.replace(", P", "; P").replace("Pat", "Pat, Jr.")
 }
