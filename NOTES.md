@@ -39,6 +39,7 @@ The spec is a brief, so these were decided here. The owner may want another answ
    the limit for its size.
 6. A slip in what I typed, such as a misspelled name or rule, is refused and never guessed at.
 7. Nobody is ever screened with an age above 130.
+8. If a name in my home has a comma, no comma in the report separates two people.
 
 ## Other rules
 - Only income is tested. Assets, expenses and residence aren't, so the report says "may qualify".

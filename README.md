@@ -14,6 +14,8 @@ The whole report is in [examples/report.txt](examples/report.txt). It begins:
         Income is $4,250.00 a month, and $3,276.00 of it counts. The limit for 5 is $3,340.00.
         Ana's wages of $420.00 a week could rise by $18.46 a week.
 
+If any name in the home has a comma, lists of people have semicolons, as in `Lee, Ana; Kim, Lee`.
+
 The command exits with 0 after a report, 1 for a slip in a file, 2 for a wrong argument or a file
 that can't be read, and 3 if the report couldn't be written.
 

@@ -32,26 +32,29 @@ fn printable(lines: [Text]) -> Text {
 fn program_section(home: Home, program: Program, screening: Screening) -> List<Text> {
   var lines: List<Text> = [program.name]
   per = program.income_test.counting.per
+  separator = name_separator(home)
   for group in screening.groups {
-    lines.push("  {names(home, group.members)}: {headline(home, group, per)}")
+    members = names(home, group.members, separator)
+    lines.push("  {members}: {headline(home, group, per, separator)}")
     for line in group_details(home, group, per) { lines.push("    {line}") }
   }
 
   if not screening.not_served.is_empty() {
-    lines.push("  {names(home, screening.not_served)}: not among those whom the program is for")
+    not_served = names(home, screening.not_served, separator)
+    lines.push("  {not_served}: not among those whom the program is for")
   }
 
   if not screening.left_out.is_empty() {
-    lines.push("  {names(home, screening.left_out)}: left out by the program's rules")
+    lines.push("  {names(home, screening.left_out, separator)}: left out by the program's rules")
   }
 
   lines
 }
 
-fn headline(home: Home, group: Assessment, per: Period) -> Text {
+fn headline(home: Home, group: Assessment, per: Period, separator: Str) -> Text {
   match group.verdict {
     :within(..) if group.served == group.members => "may qualify"
-    :within(..) => "within the limit, so {names(home, group.served)} may qualify"
+    :within(..) => "within the limit, so {names(home, group.served, separator)} may qualify"
     :over(totals, missing) => {
       excess = "{dollars(totals.counted - totals.limit)} {per.phrase}"
       if missing.is_empty() {
@@ -143,4 +146,11 @@ fn job_name(person: Person, job: Job) -> Text {
   "{name} of {dollars(amount.units)} {job.per.phrase}"
 }
 
-fn names(home: Home, ids: [PersonId]) -> Text { ids.map(id => home.people[id].name).join(", ") }
+fn names(home: Home, ids: [PersonId], separator: Str) -> Text {
+  ids.map(id => home.people[id].name).join(separator)
+}
+
+// It goes by the whole home, so that a comma means the same in every list.
+fn name_separator(home: Home) -> Str {
+  if home.people.any(person => person.name.has(',')) { "; " } else { ", " }
+}
