@@ -87,3 +87,29 @@ test "one name with a comma changes every list of people, except one that's join
   expect report.contains("A new job for Leo or Mia could pay $800.00 a month.")
   expect report.contains("Roy, Jr.; Sam: left out by the program's rules")
 }
+
+fn mother_and_baby() -> List<Text> {
+  [person("Ana", 38, wages), person("Mia", 0, more: [`"parents": ["Ana"]`])]
+}
+
+test "a parent join that could join no parent and child is refused" {
+  (household, entry) = each(
+    (`"joins": [{"by": "parent", "except": {"from_age": 1}}]`, 1),
+    (`"joins": [{"by": "food"}, {"by": "parent", "except": {"under_age": 130}}]`, 2),
+    (`"joins": [{"by": "parent", "under_age": 18}], "leaves_out": [{"under_age": 18}]`, 1),
+  )
+
+  expect answer(mother_and_baby(), [aid(household)])
+    == "refused: in Aid, entry {entry} of `joins` joins nobody, since `except` or `leaves_out`"
+      + " always describes the parent or the child"
+}
+
+test "a join that could only apply to babies, or that skips a status, is accepted" {
+  (join, line) = each(
+    (`{"by": "parent", "under_age": 1}`, "Ana, Mia: may qualify"),
+    (`{"by": "parent", "except": {"from_age": 1, "status": "lodger"}}`, "Ana, Mia: may qualify"),
+    (`{"by": "sibling", "except": {"from_age": 1}}`, "Ana: over the limit by $200.00 a month"),
+  )
+
+  expect answer(mother_and_baby(), [aid(`"joins": [` + join + "]")]).contains(line)
+}
