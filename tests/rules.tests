@@ -12,14 +12,16 @@ fn everyone() -> List<Person> {
 
 data TypedWho { text: Text, people: List<Person> }
 
-fn typed_whos() -> List<TypedWho> {
+fn typed_whos() -> List<TypedWho> { whos_among(everyone(), ages) }
+
+fn whos_among(candidates: [Person], edges: [Int]) -> List<TypedWho> {
   var whos = List<TypedWho>()
-  for start in ages {
-    for end in ages.filter(age => age > start) + [1000] {
+  for start in edges {
+    for end in edges.filter(age => age > start) + [1000] {
       range = `{"from_age": `
         + "{start}"
         + if end == 1000 { "" } else { `, "under_age": ` + "{end}" }
-      people = everyone().filter(person => start <= person.age < end)
+      people = candidates.filter(person => start <= person.age < end)
       whos.push(TypedWho { text: range + "}", people })
       whos.push(TypedWho {
         text: range + `, "status": "student"}`,
@@ -76,6 +78,43 @@ test "a join is accepted just when it could put two people in one group" {
       } else {
         expect program is none
       }
+    }
+  }
+}
+
+// Each is a parent of everyone who's younger, so the home has every pair that could be accepted.
+fn generations(named: [Int]) -> List<Person> {
+  var people = List<Person>()
+  for age in reverse named {
+    parents = people.map(person => person.name)
+    people.push(Person { name: "Age {age}", age, parents })
+    people.push(Person { name: "Student {age}", age, parents, statuses: [:student] })
+  }
+
+  people
+}
+
+test "a parent join is accepted just when it could join a parent and their child" {
+  home = Home(generations([0, 1, 2, 128, 129, 130]), [])
+  whos = whos_among(home.people, [0, 1, 2, 129, 130])
+  end = each(1, 2, 129, 130, 1000)
+  except = whos.get(each(0..=whos.size)) else TypedWho { text: "null", people: [] }
+  under_age = if end == 1000 { "null" } else { "{end}" }
+  joins = `[{"by": "parent", "except": ` + except.text + `, "under_age": ` + under_age + "}]"
+  for at in 0..=whos.size {
+    leaves_out = whos[at..].first_items(1)  // The last of these is empty.
+    rest = home.people.filter(person => {
+      not except.people.has(person) and not leaves_out.any(out => out.people.has(person))
+    })
+
+    program = program_with(
+      `"household": {"joins": ` + joins + `, "leaves_out": ` + typed_list(leaves_out) + "}"
+    )
+
+    if rest.any(child => child.age < end and rest.any(other => child.parents.has(other.name))) {
+      expect program is some(aid) and aid.screen(home).groups.any(group => group.members.size > 1)
+    } else {
+      expect program is none
     }
   }
 }
