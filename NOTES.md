@@ -40,6 +40,7 @@ The spec is a brief, so these were decided here. The owner may want another answ
 6. A slip in what I typed, such as a misspelled name or rule, is refused and never guessed at.
 7. Nobody is ever screened with an age above 130.
 8. If a name in my home has a comma, no comma in the report separates two people.
+9. A parent join is refused for never applying only if it really could join nobody.
 
 ## Other rules
 - Only income is tested. Assets, expenses and residence aren't, so the report says "may qualify".
@@ -55,6 +56,9 @@ The spec is a brief, so these were decided here. The owner may want another answ
   describes everyone under that age, and a disregard whose incomes all fall under earlier ones
   (unless they're 100%, as it is). It's also `leaves_out` that covers everyone, or everyone in an
   entry of `serves`.
+- A `parent` join is refused if its `under_age`, its `except` and the program's `leaves_out`, between
+  them, rule out every child with an older parent. An unlikely pair, such as 0 and 1, is enough to
+  accept it.
 - A program's limits can't fall as a group grows.
 - `23,500` in a list of limits is refused, since it could be one limit or two. That's any comma with
   no space after it, between whole dollars and an amount from 100 to 999.99. `[100,300]` and up

@@ -47,7 +47,7 @@ picks people by any of `from_age`, `under_age` and `status`, as in
 | A program's field | What it holds |
 |-|-|
 | `name` | Its name in the report. |
-| `household.joins` | Rules that put two people in one group, as in `{"by": "parent", "under_age": 22}`. `by` is `spouse`, `partner`, `parent`, `guardian`, `sibling`, `food` or `address`. `under_age` applies to the child, or to both siblings. `except` is a *who* that the rule skips. |
+| `household.joins` | Rules that put two people in one group, as in `{"by": "parent", "under_age": 22}`. `by` is `spouse`, `partner`, `parent`, `guardian`, `sibling`, `food` or `address`. `under_age` applies to the child, or to both siblings. `except` is a *who*, and the rule skips a pair when either of the two fits it. So to limit the child's age alone, use the join's own `under_age`. |
 | `household.leaves_out` | Optional. A list of *who*s that are in no group. |
 | `serves` | Optional. A list of *who*s that can qualify. Their whole group still counts, and a group with none of them isn't tested. |
 | `per` | The period of its limits, and of each `first`. |
@@ -109,8 +109,10 @@ These are proved of the library's answers, for every home and program:
 - A home that's accepted has just the people and food lists that were entered, and each parent lives
   there, is older than their child, and isn't that child's spouse or partner. That a valid home is
   accepted is only tested.
-- A program that's accepted has just the rules that were entered. Which programs are accepted is
-  only tested.
+- A program that's accepted has just the rules that were entered, and each of its parent joins fits
+  some child and older parent whom it doesn't leave out. A join that's refused because "`except` or
+  `leaves_out` always describes the parent or the child" could join no such pair. Which programs are
+  refused for other reasons is only tested.
 
 The promises are in [src/screening_promises.stet](src/screening_promises.stet). The proofs start
 from a `Home` and a `Program`, and end at a `Screening` or an `Outlook`. So reading the files,

@@ -1,6 +1,6 @@
 // Works out who counts as one household under a program's own definition.
 import ./home { Home, PersonId }
-import ./people { Age, Person, Who }
+import ./people { Age, Person, Who, max_age }
 
 pub table Tie | has_child: Bool {
   spouse      | false
@@ -45,7 +45,7 @@ fn Join.ties(self, home: Home, a: PersonId, b: PersonId) -> Bool {
 
   one = home.people[a]
   other = home.people[b]
-  if @except is some(who) and (who.describes(one) or who.describes(other)) { return false }
+  if @skips(one) or @skips(other) { return false }
   match @by {
     :spouse => one.spouse == other.name
     :partner => one.partner == other.name
@@ -57,12 +57,61 @@ fn Join.ties(self, home: Home, a: PersonId, b: PersonId) -> Bool {
   }
 }
 
+fn Join.skips(self, person: Person) -> Bool { @except is some(who) and who.describes(person) }
+
 fn Join.is_young_enough(self, person: Person) -> Bool {
   if @under_age is some(end) { person.age < end } else { true }
 }
 
 fn has_sibling(one: Person, other: Person) -> Bool {
   one.siblings.has(other.name) or one.parents.any(parent => other.parents.has(parent))
+}
+
+// Whether this is a join by parent that no parent and child could meet, in any home.
+pub fn Definition.is_unused_parent_join(self, join: Join) -> Bool {
+  claim result
+    == (join.by == :parent
+      and every child: Person, parent: Person { not @could_join(join, child, parent) })
+
+  // So the code that forms groups would never have used it.
+  claim every home: Home {
+    every child in 0..home.people.size, parent in 0..home.people.size {
+      if result and home.people[child].age < home.people[parent].age {
+        not (@joins_pair(home, child, parent) and join.ties(home, child, parent))
+      }
+    }
+  }
+
+  if join.by != :parent { return false }
+
+  // The best chance is with the two youngest who aren't ruled out. A status never helps.
+  var youngest: Person? = none
+  for age in 0..max_age + 1 {
+    invariant youngest is not some(child)
+      or (child.age < age and @includes(child) and not join.skips(child))
+    invariant every other: Person {
+      if other.age < age and @includes(other) and not join.skips(other) {
+        youngest is some(child) and child.age == other.age
+      }
+    }
+
+    person = Person { name: "Someone", age }
+    if join.skips(person) or not @includes(person) { continue }
+    if youngest is some(child) { return not join.is_young_enough(child) }
+    youngest = person
+  }
+
+  true
+}
+
+// A home is only accepted if each parent is older than their child.
+spec fn Definition.could_join(self, join: Join, child: Person, parent: Person) -> Bool {
+  child.age < parent.age
+    and join.is_young_enough(child)
+    and @includes(child)
+    and @includes(parent)
+    and not join.skips(child)
+    and not join.skips(parent)
 }
 
 // Returns the groups, in the order of their first members. Each lists its members in order.

@@ -15,13 +15,14 @@ pub type Program {
   pub readonly serves: Serves,
 }
 
-// Rules that would keep another from applying. The numbers are positions in `disregards` or
-// `serves`.
+// Rules that would keep another from applying. The numbers are positions in `disregards`, `serves`
+// or `joins`.
 pub type Conflict =
   | hidden_disregard(earlier: Size, later: Size)
   | unused_disregard(Size)
   | all_left_out
   | served_left_out(Size)
+  | unused_parent_join(Size)
 
 pub Conflict is Shown {
   fn text(self) -> Text {
@@ -33,6 +34,9 @@ pub Conflict is Shown {
         "no income falls under disregard {at + 1}, since earlier ones always fit first"
       :all_left_out => "`leaves_out` describes everyone"
       :served_left_out(at) => "`leaves_out` describes everyone in entry {at + 1} of `serves`"
+      :unused_parent_join(at) =>
+        "entry {at + 1} of `joins` joins nobody, since `except` or `leaves_out` always describes"
+          + " the parent or the child"
     }
   }
 }
@@ -51,6 +55,16 @@ pub fn Program.new(
       and result.serves == old serves
   }
 
+  // A parent join that could join nobody is refused, and no other join is refused for that.
+  spec entered = old household
+  claim if succeeds {
+    every join in entered.joins { not entered.is_unused_parent_join(join) }
+  }
+
+  claim if fails :unused_parent_join(at) {
+    at < entered.joins.size and entered.is_unused_parent_join(entered.joins[at])
+  }
+
   disregards = income_test.counting.disregards
   for later, disregard in disregards {
     if disregards[..later].find_where(rule => rule.hides(disregard)) is some(earlier) {
@@ -64,6 +78,10 @@ pub fn Program.new(
   if everyone.is_covered_by(household.leaves_out) { fail :all_left_out }
   if serves.find_where(who => who.is_covered_by(household.leaves_out)) is some(at) {
     fail :served_left_out(at)
+  }
+
+  if household.joins.find_where(join => household.is_unused_parent_join(join)) is some(at) {
+    fail :unused_parent_join(at)
   }
 
   Program { name, household, income_test, serves }
