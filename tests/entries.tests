@@ -113,3 +113,15 @@ test "a join that could only apply to babies, or that skips a status, is accepte
 
   expect answer(mother_and_baby(), [aid(`"joins": [` + join + "]")]).contains(line)
 }
+
+test "an invisible character doesn't make a second person" {
+  name = each("Ana\u{200b}", "a\u{2060}na")
+  expect answer([person("Ana", 38), person(name, 38)], [aid()])
+    == "refused: two people are named {name}"
+  expect answer([person(name, 38), person("Ben", 40)], [aid()]).contains("{name}, Ben: may qualify")
+}
+
+test "an invisible character doesn't make a second program" {
+  expect answer([person("Ana", 38)], [aid(), aid().replace("Aid", `\ufeffAid`)])
+    == "refused: two programs are named \u{feff}Aid"
+}
