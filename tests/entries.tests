@@ -125,3 +125,30 @@ test "an invisible character doesn't make a second program" {
   expect answer([person("Ana", 38)], [aid(), aid().replace("Aid", `\ufeffAid`)])
     == "refused: two programs are named \u{feff}Aid"
 }
+
+fn expect_clash(one: Str, other: Str, is_clash: Bool) {
+  for names in [[one, other], [other, one]] {
+    expect is_refused(names.map(name => person(name, 38)), [aid()]) == is_clash
+    expect is_refused([person("Ana", 38)], names.map(name => aid().replace("Aid", name)))
+      == is_clash
+  }
+}
+
+// The marks also stand outside the spaces, and between a letter and its accent.
+test "invisible characters neither hide a clash of names nor make one, wherever they stand" {
+  mark = each("\u{200b}", "\u{200c}", "\u{200d}", "\u{2060}", "\u{feff}", "\u{feff}\u{200b}")
+  letters = " JOSE\u{301} LI ".char_list().map(letter => "{letter}")
+  expect_clash("Jos\u{e9} Li", letters.join(mark), true)
+  for at in 0..=letters.size {
+    pasted = letters[..at].join("") + mark + letters[at..].join("")
+    expect_clash("Jos\u{e9} Li", pasted, true)
+    expect_clash("Jose Li", pasted, false)
+  }
+
+  expect_clash("Ana", mark, false)
+}
+
+test "the characters next to the ignored ones still tell names apart" {
+  mark = each("\u{200a}", "\u{200e}", "\u{205f}", "\u{2061}", "\u{fefe}", "\u{ff00}")
+  expect_clash("Ana", "A{mark}na", false)
+}
