@@ -72,4 +72,5 @@ The spec is a brief, so these were decided here. The owner may want another answ
   is their own parent's spouse or partner, or is entered twice in `buy_food_together`.
 - A parent has to be older than their child. A guardian has to be older than their ward, or at
   least 18.
-- Two people, or two programs, can't have names that differ only in case or surrounding spaces.
+- Two people, or two programs, can't have names that differ only in case, surrounding spaces, or
+  U+200B to U+200D, U+2060 and U+FEFF anywhere. A name that clashes with no other is kept as typed.

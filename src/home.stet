@@ -1,7 +1,6 @@
 // The people who live at one address, checked so that what's said of them makes sense.
 import graph
-import unicode
-import ./people { Name, Person }
+import ./people { Name, Person, name_key }
 
 const adult_age = 18
 
@@ -121,15 +120,14 @@ fn find_food_lists(people: [Person], ids: Map<Text, PersonId>, lists: [List<Name
   food_lists
 }
 
-// Names that differ only in case or in the spaces around them would be mixed up in a report.
 fn ids_by_name(people: [Person]) -> Map<Text, PersonId> fails Problem {
   claim if succeeds { is_index(result, people) }
 
   var ids = Map<Text, PersonId>(), keys = Set<Text>()
   for id, person in people {
-    invariant every done in 0..id { keys.has(unicode.name_key(people[done].name)) }
+    invariant every done in 0..id { keys.has(name_key(people[done].name)) }
 
-    if not keys.add(unicode.name_key(person.name)) { fail :same_name(person.name) }
+    if not keys.add(name_key(person.name)) { fail :same_name(person.name) }
     ids[person.name] = id
   }
 

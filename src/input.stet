@@ -1,13 +1,12 @@
 // Reads a home, or a list of programs, from JSON. A field that isn't known is refused, since a
 // misspelled rule would otherwise be skipped.
 import json { Json, RawJson }
-import unicode
 import ./counting { Counting, Disregard }
 import ./groups { Definition }
 import ./home { Home }
 import ./income_test { IncomeTest, Limits }
 import ./money { Period, Usd }
-import ./people { Name, Person, Who }
+import ./people { Name, Person, Who, name_key }
 import ./programs { Program, Serves }
 
 const brackets = ascii_set("[]")
@@ -41,7 +40,7 @@ pub fn read_programs(source: [u8]) -> List<Program> fails Invalid {
   entries = decode<List<ProgramEntry>>(source)
   typed = json.decode<List<TypedProgram>>(source) catch e { panic("it was just read: {e}") }
   for at, entry in entries {
-    if not names.add(unicode.name_key(entry.name)) {
+    if not names.add(name_key(entry.name)) {
       fail Invalid { message: "two programs are named {entry.name}" }
     }
 

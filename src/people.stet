@@ -1,4 +1,5 @@
 // What a caseworker enters about one person, and how a program's rules pick people out.
+import unicode
 import ./money { Cents, Period, Usd }
 
 // A greater age is a slip, such as a year of birth.
@@ -7,6 +8,14 @@ pub const max_age = 130
 pub type Name = Text where not it.is_blank(), "can't be blank"
 pub type Age = Int where it >= 0, "can't be negative", it <= max_age, "can't be above 130"
 pub type Status = lodger | student | disabled | pregnant | foster_child | not_applying
+
+// Two names that have the same key would be mixed up in a report. The zero-width characters go
+// first, since one could keep a space from being trimmed, or an accent from joining its letter.
+pub fn name_key(name: Str) -> Text {
+  unicode.name_key(unicode.split_where(name, is_zero_width).join(""))
+}
+
+fn is_zero_width(c: Char) -> Bool { c is '\u{200b}'..='\u{200d}' | '\u{2060}' | '\u{feff}' }
 
 // The kinds are a fixed list, so that a misspelled one can't slip past the rule that disregards it.
 pub table Kind    | is_earned: Bool | phrase: Str {

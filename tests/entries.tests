@@ -145,7 +145,7 @@ test "invisible characters neither hide a clash of names nor make one, wherever 
     expect_clash("Jose Li", pasted, false)
   }
 
-  expect_clash("Ana", mark, false)
+  expect answer([person(mark, 38)], [aid()]) == "refused: line 1: people[0].name: can't be blank"
 }
 
 test "the characters next to the ignored ones still tell names apart" {
