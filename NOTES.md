@@ -1,31 +1,8 @@
 # Notes
 
 ## Open questions
-The spec is a brief, so these were decided here. The owner may want another answer.
-
-- **Whose raise is the headroom?** A program may disregard one member's earnings and count
-  another's, so one figure for a group could be wrong. Each job gets its own, in the period that
-  it's paid by, and it holds if nobody else's income changes.
-- **Can a group be over the limit while an income is unknown?** Yes, if what's known is already
-  over, since no income is negative. A loss from self-employment can't be entered.
-- **Does an unknown income always hold up the answer?** Not if the program disregards all of it,
-  since then no amount could change the answer.
-- **How is weekly pay compared with a monthly limit?** Exactly, over a year of 52 weeks. An agency
-  that multiplies by 4.3, or rounds to dollars, will differ near the limit.
-- **What if the rules put someone in two groups,** such as a young mother with both her parent and
-  her baby? The two become one group.
-- **Can a parent be younger than their child?** No, since that's nearly always a relationship
-  entered the wrong way round. A step-parent who isn't older is entered only as the parent's spouse.
-  They're then grouped with the child only by a program that joins spouses. A `step_parents` field
-  would lift that.
-- **Are two siblings of one person siblings of each other?** Not unless that's entered, since they
-  may be half-siblings on different sides. So if the eldest lists two younger ones and is past a
-  join's `under_age`, those two are assessed apart. The alternative is to join them.
-- **What if two disregards fit some of the same people?** The first applies, even if the second
-  leaves out more. With 20% for adults and then 100% for students, an adult student gets 20%. The
-  alternatives are to apply both, or to refuse the list.
-- **Should a home that's only unlikely be refused?** It isn't. That includes a spouse of 3, a
-  couple who are siblings, two partners, and adults who are each other's guardians.
+- **What if a name has a semicolon, or another script's comma?** Only "," changes the separator, and
+  no name is refused for its punctuation. So "Lee; Ana" can still be read as two people.
 
 ## Rules that must always hold
 1. Within one program, nobody is in two assessed groups.
@@ -60,9 +37,6 @@ The spec is a brief, so these were decided here. The owner may want another answ
   them, rule out every child with an older parent. An unlikely pair, such as 0 and 1, is enough to
   accept it.
 - A program's limits can't fall as a group grows.
-- `23,500` in a list of limits is refused, since it could be one limit or two. That's any comma with
-  no space after it, between whole dollars and an amount from 100 to 999.99. `[100,300]` and up
-  are two limits if the period is less than a year, since $100,300 a month isn't a likely limit.
 - A group that's larger than the list of limits isn't tested, unless there's `each_extra_person`.
 - Totals are shown rounded up to a cent, and headroom is rounded down.
 - Someone with no earned income gets the headroom for a new job with monthly wages. The list of
@@ -70,7 +44,25 @@ The spec is a brief, so these were decided here. The owner may want another answ
 - Every relative who's named has to live in the home, and be spelled as in their own entry.
 - A home is refused if it's empty, or if someone has two spouses, is their own relative or ancestor,
   is their own parent's spouse or partner, or is entered twice in `buy_food_together`.
-- A parent has to be older than their child. A guardian has to be older than their ward, or at
-  least 18.
+- A guardian has to be older than their ward, or at least 18.
 - Two people, or two programs, can't have names that differ only in case, surrounding spaces, or
   U+200B to U+200D, U+2060 and U+FEFF anywhere. A name that clashes with no other is kept as typed.
+  Programs' names are compared by `read_programs`, and not by `describe`.
+
+### Decided by the owner
+- Each job gets its own headroom, in the period that it's paid by. It holds if nobody else's income
+  changes.
+- A group is over the limit if what's known is already over, even while an income is unknown. No
+  income is negative, so a loss from self-employment can't be entered.
+- An unknown income doesn't hold up the answer if the program disregards all of it.
+- Weekly pay is compared with a monthly limit exactly, over a year of 52 weeks.
+- If the rules put someone in two groups, the two become one.
+- A parent has to be older than their child, and there's no field for step-parents. One who isn't
+  older is entered only as the parent's spouse.
+- A sibling's sibling isn't taken for a sibling.
+- Where disregards partly overlap, the first applies, even if the second leaves out more.
+- A home that's only unlikely is accepted. That includes an age of 130, a spouse of 3, a couple who
+  are siblings, two partners, and adults who are each other's guardians.
+- `23,500` in a list of limits is refused, since it could be one limit or two. That's any comma with
+  no space after it, between whole dollars and an amount from 100 to 999.99. `[100,300]` and up
+  are two limits if the period is less than a year, since $100,300 a month isn't a likely limit.
