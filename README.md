@@ -121,13 +121,14 @@ be true, such as a wrong age or amount, isn't noticed.
 
 The proofs are about calls that return. Overflow is checked at run time, and the largest amount that
 can be entered, about $92 quadrillion, is tested. The rules on a single value, such as that limits
-don't fall, are checked at run time too. A file that breaks one is refused, and code that does
-panics.
+don't fall or that an age is at most 130, are checked at run time too. A file that breaks one is
+refused, and code that does panics.
 
 Random homes of up to twelve people are compared with a slow model, for their groups, verdicts,
 totals, unknown incomes and cliffs. They're screened again with a raise of each headroom and of a
 cent more. Generated rules and limits test that one which could never apply, or has a thousands
-separator, is refused.
+separator, is refused. Random reports test that no comma separates two people if a name has one.
+Names that differ only by zero-width characters are tested to be refused, wherever those stand.
 
 Time grows with the square of a home's size. 20,000 people under the example programs take about
 8 seconds.

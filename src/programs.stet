@@ -98,7 +98,7 @@ pub data Screening {
 }
 
 pub fn Program.screen(self, home: Home) -> Screening {
-  // Nobody is screened with an age that can't be theirs, however the home was made.
+  // Nobody is screened with an age that can't be theirs. This fails if `Age` loses its bound.
   claim every person in home.people { person.age <= 130 }
 
   // Nobody is in two assessed groups.
