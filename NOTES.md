@@ -1,26 +1,31 @@
 # Notes
 
 ## Open questions
-- **What if a name has a semicolon, or another script's comma?** Only "," changes the separator, and
-  no name is refused for its punctuation. So "Lee; Ana" can still be read as two people.
+- **Is `"only_for": []` a slip?** It could mean everyone or nobody, so it's refused, as an empty
+  `serves` is. An empty `waived_for` or `no_cap_for` means nobody.
+- **Can `above_percent` be over 100?** It's refused, as a disregard's `percent` is.
+- **Should `waived_for` be refused if it describes everyone whom the program doesn't leave out?** It's
+  accepted. It's only refused if it describes everyone by itself.
 
 ## Rules that must always hold
 1. Within one program, nobody is in two assessed groups.
 2. People are assessed together if the program's rules join them, directly or through others, and
    never otherwise.
-3. An income that we don't know is never taken for zero. Nobody is told that they may qualify, or
-   that they don't, if the missing amount could change that.
-4. If I earn exactly the headroom that I was told, my group is still eligible. One cent more, and
-   it isn't.
-5. A group is within the limit just when its income, less what the program disregards, is at most
-   the limit for its size.
+3. An income or an expense that we don't know is never taken for zero. If my group is told "within"
+   or "over", it's told the same whatever the unknown amounts turn out to be.
+4. If I earn exactly the headroom that I was told, my group still passes every test that isn't
+   waived. One cent more puts it over, unless I was told "at least".
+5. A group is within just when, in every test that isn't waived, its income less the disregards and
+   deductions is at most the limit for its size.
 6. A slip in what I typed, such as a misspelled name or rule, is refused and never guessed at.
 7. Nobody is ever screened with an age above 130.
 8. If a name in my home has a comma, no comma in the report separates two people.
 9. A parent join is refused for never applying only if it really could join nobody.
+10. A larger expense never hurts its person's group, and never changes another group's answer.
 
 ## Other rules
-- Only income is tested. Assets, expenses and residence aren't, so the report says "may qualify".
+- Only income is tested, less any deductions. Assets and residence aren't, so the report says "may
+  qualify".
 - A raise changes nothing else. A benefit that would fall with it stays as it was entered.
 - Someone whom a program leaves out adds nothing to any group's size or income, and doesn't link
   their relatives. Their children are still siblings.
@@ -36,20 +41,33 @@
 - A `parent` join is refused if its `under_age`, its `except` and the program's `leaves_out`, between
   them, rule out every child with an older parent. An unlikely pair, such as 0 and 1, is enough to
   accept it.
-- A program's limits can't fall as a group grows.
+- Neither limits nor a standard deduction can fall as a group grows.
 - A group that's larger than the list of limits isn't tested, unless there's `each_extra_person`.
+  If one test that isn't waived has no limit for it, none of the tests is shown.
 - Totals are shown rounded up to a cent, and headroom is rounded down.
+- An excess is rounded up to a cent. It has "at least" just if the unknowns could make that figure
+  larger, in the test that's named.
+- An expense with an amount needs `per`, and its `person` is spelled as in their own entry. It counts
+  only for that person's group, so nobody deducts the expenses of someone who's left out.
+- Each person's unknown expenses of one kind get one line, even if a cap means that they can't matter.
+  `the home's expenses` are only asked for if a deduction could cover some member's.
+- A deduction has either `standard` alone, or `expense` and its options. `tests` is refused beside
+  even an empty `disregards`, and so is an empty `no_cap_for` without `cap`.
+- In the library, a test needs a name unless it's its program's only one. Each test has its own
+  period there, where a file gives them all the program's.
 - Someone with no earned income gets the headroom for a new job with monthly wages. The list of
   raises only has the jobs that people already have.
 - Every relative who's named has to live in the home, and be spelled as in their own entry.
 - A home is refused if it's empty, or if someone has two spouses, is their own relative or ancestor,
   is their own parent's spouse or partner, or is entered twice in `buy_food_together`.
 - A guardian has to be older than their ward, or at least 18.
-- Two people, or two programs, can't have names that differ only in case, surrounding spaces, or
-  U+200B to U+200D, U+2060 and U+FEFF anywhere. A name that clashes with no other is kept as typed.
+- Two people, two programs, or two tests of one program, can't have names that differ only in case,
+  surrounding spaces, or U+200B to U+200D, U+2060 and U+FEFF anywhere. A name that clashes with no
+  other is kept as typed.
   Programs' names are compared by `read_programs`, and not by `describe`.
 
 ### Decided by the owner
+- Only "," in a name changes the separator between people. No name is refused for its punctuation.
 - Each job gets its own headroom, in the period that it's paid by. It holds if nobody else's income
   changes.
 - A group is over the limit if what's known is already over, even while an income is unknown. No
