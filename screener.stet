@@ -6,6 +6,7 @@ pub module
 
 import ./src/cliffs
 import ./src/counting
+import ./src/expenses
 import ./src/groups
 import ./src/home
 import ./src/income_test
@@ -24,6 +25,8 @@ pub type Status = people.Status
 pub type Kind = people.Kind
 pub type Income = people.Income
 pub type Person = people.Person
+pub type ExpenseKind = expenses.ExpenseKind
+pub type Expense = expenses.Expense
 pub type Home = home.Home
 pub type PersonId = home.PersonId
 pub type Problem = home.Problem

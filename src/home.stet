@@ -1,5 +1,6 @@
 // The people who live at one address, checked so that what's said of them makes sense.
 import graph
+import ./expenses { Budget, Expense }
 import ./people { Name, Person, name_key }
 
 const adult_age = 18
@@ -9,6 +10,8 @@ pub type PersonId = Size
 
 pub type Home {
   pub readonly people: List<Person>,
+  // This is none until they've been asked, and empty for no expenses.
+  pub readonly expenses: List<Expense>?,
   // For each person, which of the lists of people who buy food together they're in, if any.
   food_lists: List<Size?>,
 } where food_lists.size == people.size
@@ -24,6 +27,7 @@ pub type Problem =
   | guardian_too_young(guardian: Name, ward: Name)
   | parent_is_partner(parent: Name, child: Name)
   | buys_food_twice(Name)
+  | expense_of_stranger(expense: Size, person: Name)
 
 pub Problem is Shown {
   fn text(self) -> Text {
@@ -40,14 +44,23 @@ pub Problem is Shown {
       :parent_is_partner(parent, child) =>
         "{child} and {parent} are entered both as a couple and as parent and child"
       :buys_food_twice(name) => "{name} is entered twice among those who buy food together"
+      :expense_of_stranger(at, name) =>
+        "in entry {at + 1} of `expenses`, nobody in the home is named {name}"
     }
   }
 }
 
 // Anyone who isn't in one of the lists buys food alone.
-pub fn Home.new(take people: List<Person>, buy_food_together: [List<Name>]) -> Home fails Problem {
+pub fn Home.new(
+  take people: List<Person>,
+  buy_food_together: [List<Name>],
+  take expenses: List<Expense>? = none,
+) -> Home fails Problem {
   // The home is just what was entered.
-  claim if succeeds { identical(result.people, old people) }
+  claim if succeeds {
+    identical(result.people, old people) and result.expenses == old expenses
+  }
+
   claim if succeeds {
     every a in 0..result.people.size, b in 0..result.people.size {
       result.buy_food_together(a, b) == any names in buy_food_together {
@@ -66,6 +79,13 @@ pub fn Home.new(take people: List<Person>, buy_food_together: [List<Name>]) -> H
     every child in result.people { is_no_parents_partner(child, result.people) }
   }
 
+  // Each expense belongs to someone who lives here.
+  claim if succeeds and result.expenses is some(listed) {
+    every expense in listed {
+      any person in result.people { person.name == expense.person }
+    }
+  }
+
   if people.is_empty() { fail :nobody }
   ids = ids_by_name(people)
   for person in people { check_relatives(person, ids) }
@@ -77,13 +97,25 @@ pub fn Home.new(take people: List<Person>, buy_food_together: [List<Name>]) -> H
   }
 
   food_lists = find_food_lists(people, ids, buy_food_together)
-  Home { people, food_lists }
+  if expenses is some(listed) and listed.find_where(each => not ids.has(each.person)) is some(at) {
+    fail :expense_of_stranger(at, listed[at].person)
+  }
+
+  Home { people, expenses, food_lists }
 }
 
 pub fn Home.buy_food_together(self, a: PersonId, b: PersonId) -> Bool {
   require a < @people.size, b < @people.size
 
   @food_lists[a] is not none and @food_lists[a] == @food_lists[b]
+}
+
+internal fn Home.budget_of(self, ids: [PersonId]) -> Budget {
+  require every id in ids { id < @people.size }
+
+  members = ids.map(id => @people[id])
+  listed = @expenses else return Budget { members }
+  Budget { members, expenses: listed.filter(expense => expense.is_paid_by(members)) }
 }
 
 fn find_food_lists(people: [Person], ids: Map<Text, PersonId>, lists: [List<Name>]) -> List<Size?>

@@ -106,3 +106,11 @@ test "each person who buys food lives here, and is in one list" {
   expect Home(people, [["Ana", "Cy"]]) fails :no_such_person("Cy")
   expect Home(people, [["Ana", "Ben"], ["Ben"]]) fails :buys_food_twice("Ben")
 }
+
+test "a group's budget has just its own members' expenses, as they were entered" {
+  people = ["Ana", "Ben", "Sam"].map(name => Person { name, age: 40 })
+  expenses = ["Ben", "Sam", "Ana"].map(person => Expense { person, kind: :care })
+  expect Home(people, [], expenses).budget_of([0, 1]).expenses is some(own)
+    and own == [expenses[0], expenses[2]]
+  expect Home(people, []).budget_of([0, 1]).expenses is none
+}

@@ -2,6 +2,7 @@
 // misspelled rule would otherwise be skipped.
 import json { Json, RawJson }
 import ./counting { Counting, Disregard }
+import ./expenses { Expense }
 import ./groups { Definition }
 import ./home { Home }
 import ./income_test { IncomeTest, Limits }
@@ -13,7 +14,11 @@ const brackets = ascii_set("[]")
 
 pub data Invalid { message: Text }
 
-data HomeEntry is Json { people: List<Person>, buy_food_together: List<List<Name>> }
+data HomeEntry is Json {
+  people: List<Person>,
+  buy_food_together: List<List<Name>>,
+  expenses: List<Expense>? = none,
+}
 
 data ProgramEntry is Json {
   name: Name,
@@ -30,7 +35,7 @@ data TypedLimits is Json { by_size: RawJson }
 
 pub fn read_home(source: [u8]) -> Home fails Invalid {
   entry = decode<HomeEntry>(source)
-  Home(entry.people, entry.buy_food_together) catch problem {
+  Home(entry.people, entry.buy_food_together, entry.expenses) catch problem {
     fail Invalid { message: "{problem}" }
   }
 }

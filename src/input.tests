@@ -50,6 +50,50 @@ test "a slip in an income is refused, with its place" {
     == "line 2: people[0].incomes[0]{problem}"
 }
 
+fn home_spending(expenses: Str) -> Text {
+  `{"buy_food_together": [], "people": [{"name": "Ana", "age": 38}], "expenses": ` + expenses + "}"
+}
+
+test "expenses that are missing or null are unknown, and an empty list is no expenses" {
+  expect read_home(each(home_with(""), home_spending("null"))).expenses is none
+  expect read_home(home_spending("[]")).expenses is some([])
+}
+
+test "an expense whose amount is missing or null is unknown, and not zero" {
+  typed = `[{"person": "Ana", "kind": "care"` + each("", `, "amount": null`) + "}]"
+  expect read_home(home_spending(typed)).expenses is some([care])
+    and care == Expense { person: "Ana", kind: :care, amount: none }
+}
+
+test "a slip in an expense is refused, with its place" {
+  (fields, problem) = each(
+    (
+      `"person": "Anna", "kind": "care"`,
+      "in entry 2 of `expenses`, nobody in the home is named Anna",
+    ),
+    (
+      `"person": "ana", "kind": "care"`,
+      "in entry 2 of `expenses`, nobody in the home is named ana",
+    ),
+    (`"kind": "care"`, "line 1: expenses[1].person: is needed"),
+    (
+      `"person": "Ana", "kind": "rent"`,
+      "line 1: expenses[1].kind: must be shelter, care, medical or support",
+    ),
+    (
+      `"person": "Ana", "kind": "care", "amount": 5`,
+      "line 1: expenses[1]: has an amount, so it needs `per`",
+    ),
+    (
+      `"person": "Ana", "kind": "care", "amount": -5, "per": "week"`,
+      "line 1: expenses[1].amount: can't be negative",
+    ),
+  )
+
+  expect home_problem(home_spending(`[{"person": "Ana", "kind": "care"}, {` + fields + "}]"))
+    == problem
+}
+
 test "a slip in a home is refused" {
   expect income_problem(`{"kind": "wage"}`).contains("kind: must be wages, self_employment")
   expect home_problem(home_with(`, "spouse": "Bne"`)) == "nobody in the home is named Bne"

@@ -1,0 +1,18 @@
+// What the people in a home have to pay.
+import ./money { Period, Usd }
+import ./people { Name, Person }
+
+pub type ExpenseKind = shelter | care | medical | support
+
+// An expense with no amount is one that the person has, but whose amount isn't known.
+pub data Expense { person: Name, kind: ExpenseKind, amount: Usd? = none, per: Period? = none }
+  where amount is none or per is not none, "has an amount, so it needs `per`"
+
+internal fn Expense.is_paid_by(self, members: [Person]) -> Bool {
+  claim result == any member in members { member.name == @person }
+
+  members.any(member => member.name == @person)
+}
+
+// What one group has coming in and going out. `expenses` is none if the home hasn't been asked.
+pub data Budget { members: List<Person>, expenses: List<Expense>? = none }
