@@ -15,6 +15,7 @@ import ./src/money
 import ./src/people
 import ./src/programs
 import ./src/report
+import ./src/verdicts
 
 // The home.
 pub type Usd = money.Usd
@@ -52,9 +53,11 @@ pub type Cents = money.Cents
 pub type Job = people.Job
 pub type Room = counting.Room
 pub type Totals = income_test.Totals
-pub type Missing = income_test.Missing
-pub type Headroom = income_test.Headroom
-pub type Verdict = income_test.Verdict
+pub type Missing = verdicts.Missing
+pub type Findings = verdicts.Findings
+pub type Headroom = verdicts.Headroom
+pub type Excess = verdicts.Excess
+pub type Verdict = verdicts.Verdict
 pub type Assessment = programs.Assessment
 pub type Screening = programs.Screening
 pub type Cliff = cliffs.Cliff

@@ -1,10 +1,10 @@
 // Follows one job across all the programs, to show where a raise would end each eligibility.
 import ./counting { Room }
 import ./home { PersonId }
-import ./income_test { Headroom }
 import ./money { Cents }
 import ./people { Job }
 import ./programs { Assessment, Screening }
+import ./verdicts { Headroom }
 
 // `program` is a position among the screenings, and `raise` is the smallest that puts the earner's
 // group over its limit, for each of the job's pay periods.

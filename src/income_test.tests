@@ -1,6 +1,12 @@
-import ./counting { Disregard }
+import ./counting { Disregard, Room }
 import ./helpers { adult_with, income }
 import ./people { Income, Who }
+import ./verdicts { Excess, Missing, Verdict }
+
+// The verdict of a program that has just this test.
+fn IncomeTest.judge(self, members: [Person]) -> Verdict {
+  verdicts.judge([self], Budget { members })
+}
 
 // The limit is $1,000 a month for one person, and $1,500 for two.
 fn monthly(take disregards: List<Disregard> = []) -> IncomeTest {
@@ -22,25 +28,28 @@ test "with no step, a group larger than the table isn't tested" {
 test "income of exactly the limit is within it, and a cent more is over" {
   ana = adult_with([income(:wages, 900)])
   expect monthly().judge([ana, adult_with([income(:pension, 600)])]) is :within(..)
-  expect monthly().judge([ana, adult_with([income(:pension, 600.01)])]) is :over(_, [])
+  expect monthly().judge([ana, adult_with([income(:pension, 600.01)])]) is :over(found, _)
+    and found.missing == []
 }
 
 test "a fraction of a cent over the limit shows as a cent" {
-  expect monthly().judge([adult_with([income(:wages, 12_000.01, :year)])])
-    == :over(Totals { income: 100_001, counted: 100_001, limit: 100_000 }, [])
+  expect monthly().judge([adult_with([income(:wages, 12_000.01, :year)])]) is :over(found, excess)
+    and found.totals == [Totals { income: 100_001, counted: 100_001, limit: 100_000 }]
+    and found.missing == []
+    and excess == Excess { failed: 0, least: 1, could_be_more: false }
 }
 
 test "each member has their own allowance" {
   worker = adult_with([income(:wages, 840)])
-  expect monthly([Disregard { first: 90 }]).judge([worker, worker]) is :within(totals, ..)
-    and totals == Totals { income: 168_000, counted: 150_000, limit: 150_000 }
+  expect monthly([Disregard { first: 90 }]).judge([worker, worker]) is :within(found, ..)
+    and found.totals == [Totals { income: 168_000, counted: 150_000, limit: 150_000 }]
 }
 
 test "an unknown income leaves the answer open, and says whose it is" {
   expect monthly().judge([adult_with([]), adult_with([Income { kind: :pension }])])
-    == :undecided(Totals { income: 0, counted: 0, limit: 150_000 }, [
-      Missing { member: 1, kinds: [:pension] },
-    ])
+      is :undecided(found)
+    and found.totals == [Totals { income: 0, counted: 0, limit: 150_000 }]
+    and found.missing == [Missing { member: 1, kinds: [:pension] }]
 
   expect monthly().judge([Person { name: "Mia", age: 4 }]) is :undecided(..)
 }
@@ -48,14 +57,15 @@ test "an unknown income leaves the answer open, and says whose it is" {
 test "everyone who has an unknown income is named" {
   rules = IncomeTest { ..monthly(), limits: Limits { by_size: [1000], each_extra_person: 0 } }
   unsure = adult_with([Income { kind: :rent }])
-  expect rules.judge([unsure, unsure, adult_with([]), unsure, unsure]) is :undecided(_, missing)
-    and missing.map(gap => gap.member) == [0, 1, 3, 4]
+  expect rules.judge([unsure, unsure, adult_with([]), unsure, unsure]) is :undecided(found)
+    and found.missing.map(gap => gap.member) == [0, 1, 3, 4]
 }
 
 test "a group that's already over stays over, whatever is unknown" {
   gifts = Income { kind: :gifts }
   expect monthly().judge([adult_with([income(:wages, 1000), gifts])]) is :undecided(..)
-  expect monthly().judge([adult_with([income(:wages, 1000.01), gifts])]) is :over(_, [_])
+  expect monthly().judge([adult_with([income(:wages, 1000.01), gifts])]) is :over(found, _)
+    and found.missing.size == 1
 }
 
 test "an unknown income that's wholly disregarded doesn't hold up the answer" {

@@ -4,11 +4,12 @@ import ./cliffs { Cliff, Outlook }
 import ./counting { Counting, Disregard }
 import ./groups { Definition, Join, Tie }
 import ./home { Home, PersonId }
-import ./income_test { Headroom, IncomeTest, Limits, Missing, Totals, Verdict }
+import ./income_test { IncomeTest, Limits, Totals }
 import ./money { Period, Usd }
 import ./people { Age, Income, Job, Kind, Name, Person, Status, Who }
 import ./programs { Assessment, Program, Screening }
 import ./report
+import ./verdicts { Headroom, Missing, Verdict }
 
 // There are few ages and kinds, so that rules often meet people at their edges.
 const ages: List<Int> = [4, 17, 18, 19, 40]
@@ -308,17 +309,10 @@ fn check_verdict(case: Case, group: Assessment) {
   rules = case.program.income_test
   members = group.members.map(id => case.people[id])
   expect answer_of(group.verdict) == model_answer(rules, members)
-  match group.verdict {
-    :within(totals, headrooms) => {
-      expect totals == model_totals(rules, members)
-      check_headrooms(case, group, headrooms)
-    }
-    :over(totals, missing) | :undecided(totals, missing) => {
-      expect totals == model_totals(rules, members)
-      expect missing == model_missing(rules.counting, members)
-    }
-    :no_limit => {}
-  }
+  :within(found, _) | :over(found, _) | :undecided(found) = group.verdict else return
+  expect found.totals == [model_totals(rules, members)]
+  expect found.missing == model_missing(rules.counting, members)
+  if group.verdict is :within(_, headrooms) { check_headrooms(case, group, headrooms) }
 }
 
 fn is_served(case: Case, id: PersonId) -> Bool {
@@ -359,7 +353,7 @@ test "the random cases often reach each answer, and each kind of group" {
   expect groups.count(group => group.served != group.members) >= 30
   expect groups.count(group => group.members.size >= 8) >= 10
   expect groups.count(
-    group => group.verdict is :over(_, [_, _, _, ..]) | :undecided(_, [_, _, _, ..])
+    group => group.verdict is :over(found, _) | :undecided(found) and found.missing.size >= 3
   ) >= 10
 }
 

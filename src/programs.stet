@@ -1,8 +1,9 @@
 // Screens a home for one assistance program.
 import ./groups { Definition }
 import ./home { Home, PersonId }
-import ./income_test { IncomeTest, Verdict }
+import ./income_test { IncomeTest }
 import ./people { Name, Person, Who }
+import ./verdicts { Verdict, is_verdict, judge }
 
 pub type Serves = List<Who> where not it.is_empty(), "can't be empty"
 
@@ -111,11 +112,11 @@ pub fn Program.screen(self, home: Home) -> Screening {
 
   // Its verdict is the one for its own members' incomes.
   claim every group in result.groups {
-    @income_test.is_verdict(group.members.map(id => home.people[id]), group.verdict)
+    is_verdict([@income_test], home.budget_of(group.members), group.verdict)
   }
 
   claim every group in result.groups {
-    group.verdict == @income_test.judge(group.members.map(id => home.people[id]))
+    group.verdict == judge([@income_test], home.budget_of(group.members))
   }
 
   // A household is assessed if the program is for someone in it, and those are the ones served.
@@ -173,7 +174,7 @@ pub fn Program.screen(self, home: Home) -> Screening {
       continue
     }
 
-    verdict = @income_test.judge(members.map(id => home.people[id]))
+    verdict = judge([@income_test], home.budget_of(members))
     groups.push(Assessment { members, served, verdict })
   }
 

@@ -31,9 +31,9 @@ test "a children's program tests the whole family, and skips a group with no chi
   expect screening.groups is [group]
     and group.members == [2, 3]
     and group.served == [3]
-    and group.verdict is :within(totals, _)
-    and totals.counted == 140_000
-    and totals.limit == 150_000
+    and group.verdict is :within(found, _)
+    and found.totals[0].counted == 140_000
+    and found.totals[0].limit == 150_000
 }
 
 test "a program is for anyone whom one of its descriptions fits" {
@@ -88,8 +88,8 @@ test "gifts can be left out for everyone, and $20 of the rest for seniors" {
   gifts = Disregard { kinds: [:gifts], percent: 100 }
   program = program_with([gifts, Disregard { of: Who { from_age: 60 }, first: 20 }])
   rosa = Person { name: "Rosa", age: 71, incomes: [income(:gifts, 500), income(:pension, 1020)] }
-  expect program.screen(Home([rosa], [])).groups[0].verdict is :within(totals, _)
-    and totals.counted == 100_000
+  expect program.screen(Home([rosa], [])).groups[0].verdict is :within(found, _)
+    and found.totals[0].counted == 100_000
 }
 
 test "only a disregard of 100% may take a kind from a later one for other people" {

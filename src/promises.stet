@@ -1,23 +1,23 @@
 // What a family can rely on after they've been told a verdict. Each promise compares two verdicts,
 // from before and after their incomes change. Nothing here is built into the program.
 import ./counting { Counting }
-import ./income_test { Headroom, IncomeTest, Verdict }
+import ./expenses { Budget }
+import ./income_test { IncomeTest }
 import ./people { Job, Kind, Person }
+import ./verdicts { Headroom, Verdict, is_verdict }
 
 // A raise of up to the headroom keeps the group within the limit, and any more puts it over.
 pub proof fn headroom_is_exact(
-  rules: IncomeTest,
-  before: [Person],
-  after: [Person],
+  tests: [IncomeTest],
+  before: Budget,
+  after: Budget,
   first: Verdict,
   second: Verdict,
   headroom: Headroom,
   raise: Int,
 ) {
-  require raise >= 0, headroom.member < before.size, after.size == before.size
-  require rules.is_verdict(before, first), rules.is_verdict(after, second)
-  require earns_more(before[headroom.member], after[headroom.member], headroom.job, raise)
-  require every i in 0..before.size { i == headroom.member or identical(after[i], before[i]) }
+  require is_verdict(tests, before, first), is_verdict(tests, after, second)
+  require one_earns_more(before, after, headroom.member, headroom.job, raise)
 
   claim if first is :within(_, headrooms) and headrooms.has(headroom) {
     if headroom.room is :up_to(most) and raise > most {
@@ -26,34 +26,35 @@ pub proof fn headroom_is_exact(
       second is :within(..)
     }
   }
-
-  spec at = headroom.member
-  spec counting = rules.counting
-  raise_is_counted(counting, before[at], after[at], headroom.job, raise)
-  one_member_changes(counting, before, after, at)
-  if headroom.room is :up_to(most) {
-    larger_raise_adds_more(counting, before[at], headroom.job, raise, most)
-    larger_raise_adds_more(counting, before[at], headroom.job, most + 1, raise)
-  }
 }
 
 // Whatever the unknown incomes turn out to be, a group that was told "within" or "over" was told
 // the truth.
 pub proof fn unknowns_cannot_change_a_verdict(
-  rules: IncomeTest,
-  before: [Person],
-  after: [Person],
+  tests: [IncomeTest],
+  before: Budget,
+  after: Budget,
   first: Verdict,
   second: Verdict,
 ) {
-  require before.size >= 1, after.size == before.size
-  require rules.is_verdict(before, first), rules.is_verdict(after, second)
-  require every i in 0..before.size { could_turn_out(before[i], after[i]) }
+  require is_verdict(tests, before, first), is_verdict(tests, after, second)
+  require after.members.size == before.members.size
+  require every i in 0..before.members.size { could_turn_out(before.members[i], after.members[i]) }
 
   claim if first is :within(..) { second is :within(..) }
   claim if first is :over(..) { second is :over(..) }
+}
 
-  group_turns_out(rules.counting, before, after)
+// One member's job pays more, and nothing else has changed.
+pub spec fn one_earns_more(before: Budget, after: Budget, at: Int, job: Job, raise: Int) -> Bool {
+  raise >= 0
+    and 0 <= at < before.members.size
+    and after.members.size == before.members.size
+    and earns_more(before.members[at], after.members[at], job, raise)
+    and (every i in 0..before.members.size {
+      i == at or identical(after.members[i], before.members[i])
+    })
+    and after.expenses == before.expenses
 }
 
 spec fn is_same_person(before: Person, after: Person) -> Bool {

@@ -3,10 +3,11 @@ import printf
 import ./cliffs
 import ./counting { Room }
 import ./home { Home, PersonId }
-import ./income_test { Headroom, Missing, Totals }
+import ./income_test { Totals }
 import ./money { Period, dollars }
 import ./people { Job, Kind, Person }
 import ./programs { Assessment, Program, Screening }
+import ./verdicts { Headroom, Missing }
 
 pub fn describe(home: Home, programs: [Program]) -> Text {
   screenings = programs.map(program => program.screen(home))
@@ -55,13 +56,9 @@ fn headline(home: Home, group: Assessment, per: Period, separator: Str) -> Text 
   match group.verdict {
     :within(..) if group.served == group.members => "may qualify"
     :within(..) => "within the limit, so {names(home, group.served, separator)} may qualify"
-    :over(totals, missing) => {
-      excess = "{dollars(totals.counted - totals.limit)} {per.phrase}"
-      if missing.is_empty() {
-        "over the limit by {excess}"
-      } else {
-        "over the limit by at least {excess}"
-      }
+    :over(_, excess) => {
+      at_least = if excess.could_be_more { "at least " } else { "" }
+      "over the limit by {at_least}{dollars(excess.least)} {per.phrase}"
     }
     :undecided(..) => "can't tell yet"
     :no_limit => "can't tell, since the program gives no limit for {group.members.size} people"
@@ -70,13 +67,11 @@ fn headline(home: Home, group: Assessment, per: Period, separator: Str) -> Text 
 
 fn group_details(home: Home, group: Assessment, per: Period) -> List<Text> {
   members = group.members.map(id => home.people[id])
-  match group.verdict {
-    :within(totals, headrooms) =>
-      [totals_line(members, totals, per)] + headroom_lines(members, headrooms)
-    :over(totals, missing) | :undecided(totals, missing) => [totals_line(members, totals, per)]
-      + missing.map(gap => missing_line(members[gap.member], gap))
-    :no_limit => []
-  }
+  :within(found, _) | :over(found, _) | :undecided(found) = group.verdict else return []
+  var lines = found.totals.map(totals => totals_line(members, totals, per))
+  lines += found.missing.map(gap => missing_line(members[gap.member], gap))
+  if group.verdict is :within(_, headrooms) { lines += headroom_lines(members, headrooms) }
+  lines
 }
 
 fn totals_line(members: [Person], totals: Totals, per: Period) -> Text {

@@ -4,12 +4,12 @@
 import ./cliffs { is_for_job, outlook, room_for }
 import ./groups { incomes_do_not_regroup }
 import ./home { Home, PersonId }
-import ./income_test { Headroom }
 import ./people { Income, Job, Kind, Person }
 import ./programs { Assessment, Program, Screening }
 import ./promises {
   could_turn_out, earns_more, headroom_is_exact, unknowns_cannot_change_a_verdict,
 }
+import ./verdicts { Headroom, is_verdict }
 
 // After a raise of up to the headroom, the same group is assessed and is within the limit. After
 // any more, it's over.
@@ -43,13 +43,19 @@ pub proof fn entered_raise_meets_headroom(
       and program.screen(after) returns second
       and first.groups.has(group) {
     spec earner = group.members[headroom.member]
-    spec was = group.members.map(id => before.people[id])
-    spec now = group.members.map(id => after.people[id])
+    spec was = before.budget_of(group.members)
+    spec now = after.budget_of(group.members)
     assessed_again(program, before, after, group)
     raise_adds_to_the_year(before.people[earner], after.people[earner], headroom.job, raise)
     if second.groups.first_where(each => is_same_group(group, each)) is some(again) {
       headroom_is_exact(
-        program.income_test, was, now, group.verdict, again.verdict, headroom, raise,
+        [program.income_test],
+        was,
+        now,
+        group.verdict,
+        again.verdict,
+        headroom,
+        raise,
       )
     }
   }
@@ -124,8 +130,7 @@ pub proof fn unknown_pay_has_no_limit(
       and screening.groups.has(group)
       and group.verdict is :within(_, headrooms)
       and headrooms.has(headroom) {
-    spec members = group.members.map(id => home.people[id])
-    prove program.income_test.is_verdict(members, group.verdict)
+    prove is_verdict([program.income_test], home.budget_of(group.members), group.verdict)
   }
 }
 
@@ -153,15 +158,21 @@ pub proof fn entered_unknowns_change_no_verdict(
   if program.screen(before) returns first
       and program.screen(after) returns second
       and first.groups.has(group) {
-    spec was = group.members.map(id => before.people[id])
-    spec now = group.members.map(id => after.people[id])
+    spec was = before.budget_of(group.members)
+    spec now = after.budget_of(group.members)
     assessed_again(program, before, after, group)
     prove every id in group.members { could_turn_out(before.people[id], after.people[id]) } by {
       filling_in_only_adds(before.people[id], after.people[id])
     }
 
     if second.groups.first_where(each => is_same_group(group, each)) is some(again) {
-      unknowns_cannot_change_a_verdict(program.income_test, was, now, group.verdict, again.verdict)
+      unknowns_cannot_change_a_verdict(
+        [program.income_test],
+        was,
+        now,
+        group.verdict,
+        again.verdict,
+      )
     }
   }
 }

@@ -136,7 +136,7 @@ test "a program is accepted just when each kind of person it serves could be ass
 fn counted(program: Program, person: Person, kind: Kind) -> i128 {
   home = Home([Person { ..person, incomes: [Income { kind, amount: 100, per: :year }] }], [])
   match program.screen(home).groups[0].verdict {
-    :within(totals, _) | :over(totals, _) => totals.counted
+    :within(found, _) | :over(found, _) => found.totals[0].counted
     else => panic("the income is known, and there's a limit for one")
   }
 }

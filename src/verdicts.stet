@@ -1,0 +1,210 @@
+// Gives a group one verdict, from all of the tests that it has to pass.
+import ./counting { Room }
+import ./expenses { Budget }
+import ./income_test { IncomeTest, Totals, Worksheet }
+import ./money { Cents }
+import ./people { Job, Kind, Person }
+
+// `member` is a position among the people who were tested.
+pub data Missing { member: Size, kinds: List<Kind> }
+
+// The totals of each test, and what's still to find out for any of them.
+pub data Findings { totals: List<Totals>, missing: List<Missing> }
+
+// The room that one job has, if no other income in the group changes.
+pub data Headroom { member: Size, job: Job, room: Room }
+
+// `failed` is the position of the first test that fails whatever the unknowns are, and `least` is
+// the least that it could fail by, rounded up.
+pub data Excess { failed: Size, least: Cents, could_be_more: Bool }
+
+pub type Verdict =
+  | within(Findings, List<Headroom>)
+  | over(Findings, Excess)
+  | undecided(Findings)  // It depends on what's missing.
+  | no_limit             // A test gives no limit for a group of this size.
+
+pub fn judge(tests: [IncomeTest], budget: Budget) -> Verdict {
+  require not budget.members.is_empty()
+
+  claim is_verdict(tests, budget, result)
+
+  // The figures that are shown are the group's own, and agree with the verdict.
+  claim if result is :within(found, _) | :over(found, _) | :undecided(found) {
+    are_findings(tests, budget, found)
+  }
+
+  claim if result is :within(found, _) {
+    every totals in found.totals { totals.counted <= totals.limit }
+  }
+
+  claim if result is :over(found, excess) {
+    found.totals[excess.failed].counted > found.totals[excess.failed].limit
+  }
+
+  var sheets = List<Worksheet>()
+  for rules in tests { sheets.push(rules.work_out(budget) else return :no_limit) }
+  found = Findings {
+    totals: sheets.map(sheet => sheet.totals),
+    missing: find_missing(tests, budget.members),
+  }
+
+  if sheets.find_where(sheet => sheet.spare < 0) is some(failed) {
+    sheet = sheets[failed]
+    least = sheet.totals.counted - sheet.totals.limit
+    return :over(found, Excess { failed, least, could_be_more: not sheet.is_income_known })
+  }
+
+  if not sheets.all(sheet => sheet.is_income_known) { return :undecided(found) }
+  :within(found, find_headrooms(tests, budget, sheets))
+}
+
+fn find_missing(tests: [IncomeTest], members: [Person]) -> List<Missing> {
+  claim names_all_missing(tests, members, result)
+
+  var missing = List<Missing>()
+  for member, person in members {
+    kinds = missing_kinds(tests, person)
+    if not kinds.is_empty() { missing.push(Missing { member, kinds }) }
+  }
+
+  missing
+}
+
+fn missing_kinds(tests: [IncomeTest], person: Person) -> List<Kind> {
+  claim every kind: Kind { result.has(kind) == is_missing(tests, person, kind) }
+
+  by_test = tests.map(rules => rules.counting.missing_kinds(person))
+  Kind.all.filter(kind => by_test.any(kinds => kinds.has(kind)))
+}
+
+fn find_headrooms(tests: [IncomeTest], budget: Budget, sheets: [Worksheet]) -> List<Headroom> {
+  proved require are_passed(tests, budget, sheets)
+
+  claim are_headrooms(tests, budget, result)
+
+  var headrooms = List<Headroom>()
+  for member, person in budget.members {
+    headrooms.append(person.jobs()
+      .map(job => Headroom { member, job, room: find_room(tests, sheets, person, job) }))
+  }
+
+  headrooms
+}
+
+fn find_room(tests: [IncomeTest], sheets: [Worksheet], person: Person, job: Job) -> Room {
+  var room: Room = :unlimited
+  for at, rules in tests {
+    room = narrower(room, rules.counting.room(person, job, sheets[at].spare))
+  }
+
+  room
+}
+
+fn narrower(one: Room, other: Room) -> Room {
+  :up_to(first) = one else return other
+  :up_to(second) = other else return one
+  if first < second { one } else { other }
+}
+
+// All that a verdict says of a group, apart from its findings.
+pub spec fn is_verdict(tests: [IncomeTest], budget: Budget, verdict: Verdict) -> Bool {
+  if any rules in tests { not rules.has_limit(budget.members.size) } { return verdict is :no_limit }
+
+  is_over = any rules in tests { rules.surely_fails(budget) }
+  is_within = every rules in tests { rules.surely_passes(budget) }
+  match verdict {
+    :over(_, excess) => is_over and is_excess(tests, budget, excess)
+    :within(_, headrooms) => not is_over and is_within and are_headrooms(tests, budget, headrooms)
+    :undecided(_) => not is_over and not is_within
+    :no_limit => false
+  }
+}
+
+pub spec fn is_excess(tests: [IncomeTest], budget: Budget, excess: Excess) -> Bool {
+  rules = tests.get(excess.failed) else return false
+  rules.surely_fails(budget)
+    and (every at in 0..excess.failed { not tests[at].surely_fails(budget) })
+    and rules.is_rounded_up(excess.least, rules.excess(budget, 0))
+    and excess.could_be_more == not rules.is_all_known(budget.members)
+}
+
+pub spec fn are_findings(tests: [IncomeTest], budget: Budget, found: Findings) -> Bool {
+  found.totals.size == tests.size
+    and (every at, rules in tests { rules.are_totals(budget, found.totals[at]) })
+    and names_all_missing(tests, budget.members, found.missing)
+}
+
+spec fn are_passed(tests: [IncomeTest], budget: Budget, sheets: [Worksheet]) -> Bool {
+  sheets.size == tests.size and every at, rules in tests {
+    rules.is_worksheet(budget, sheets[at]) and sheets[at].spare >= 0
+  }
+}
+
+pub spec fn is_missing(tests: [IncomeTest], person: Person, kind: Kind) -> Bool {
+  any rules in tests { rules.counting.is_missing(person, kind) }
+}
+
+// Each member who has something still to find out is listed once, with just those kinds of income.
+pub spec fn names_all_missing(tests: [IncomeTest], members: [Person], missing: [Missing]) -> Bool {
+  (every gap in missing {
+    gap.member < members.size and not gap.kinds.is_empty() and every kind: Kind {
+      gap.kinds.has(kind) == is_missing(tests, members[gap.member], kind)
+    }
+  })
+    and (every i in 0..missing.size, j in 0..i { missing[j].member < missing[i].member })
+    and every member in 0..members.size {
+      every kind: Kind {
+        if is_missing(tests, members[member], kind) {
+          any gap in missing { gap.member == member }
+        }
+      }
+    }
+}
+
+// Whether the known incomes pass every test, once the job pays this many cents more each period.
+pub spec fn all_pass(
+  tests: [IncomeTest],
+  budget: Budget,
+  person: Person,
+  job: Job,
+  raise: Int,
+) -> Bool {
+  every rules in tests {
+    rules.excess(budget, rules.counting.added_by(person, job, raise)) <= 0
+  }
+}
+
+pub spec fn is_room(
+  tests: [IncomeTest],
+  budget: Budget,
+  person: Person,
+  job: Job,
+  room: Room,
+) -> Bool {
+  match room {
+    :up_to(most) => most >= 0
+      and all_pass(tests, budget, person, job, most)
+      and not all_pass(tests, budget, person, job, most + 1)
+    :unlimited => every rules in tests { rules.counting.ignores(person, job.kind) }
+  }
+}
+
+pub spec fn are_headrooms(tests: [IncomeTest], budget: Budget, headrooms: [Headroom]) -> Bool {
+  members = budget.members
+  (every headroom in headrooms {
+    headroom.member < members.size
+      and members[headroom.member].has_job(headroom.job)
+      and is_room(tests, budget, members[headroom.member], headroom.job, headroom.room)
+  })
+    and (every member in 0..members.size {
+      any headroom in headrooms { headroom.member == member }
+    })
+    and every member in 0..members.size {
+      every job: Job {
+        if members[member].has_job(job) {
+          any headroom in headrooms { headroom.member == member and headroom.job == job }
+        }
+      }
+    }
+}
