@@ -44,6 +44,7 @@ pub type Counting = counting.Counting
 pub type BySize = income_test.BySize
 pub type Limits = income_test.Limits
 pub type IncomeTest = income_test.IncomeTest
+pub type Tests = programs.Tests
 pub type Serves = programs.Serves
 pub type Program = programs.Program
 pub type Conflict = programs.Conflict

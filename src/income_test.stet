@@ -2,7 +2,7 @@
 import ./counting { Counting, Parts, known_parts, least_income }
 import ./expenses { Budget }
 import ./money { Cents, Usd }
-import ./people { Kind, Name, Person }
+import ./people { Kind, Name, Person, Who }
 
 // A limit that falls is a slip, such as a dropped digit, or 1,300 read as the two limits 1 and 300.
 pub type BySize = List<Usd>
@@ -31,7 +31,18 @@ spec fn Limits.cents_for(self, size: Int) -> Int {
 }
 
 // The limits are for the same period as the disregards. A program's only test needs no name.
-pub data IncomeTest { name: Name? = none, counting: Counting, limits: Limits }
+pub data IncomeTest {
+  name: Name? = none,
+  counting: Counting,
+  limits: Limits,
+  waived_for: List<Who> = [],
+}
+
+pub fn IncomeTest.is_waived(self, members: [Person]) -> Bool {
+  claim result == any member in members, who in @waived_for { who.describes(member) }
+
+  members.any(member => member.fits_any(@waived_for))
+}
 
 // Amounts for the test's period. The first two only have the incomes that are known. They're
 // rounded up, so `counted` is over `limit` just when the exact amount is.

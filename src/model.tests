@@ -306,7 +306,7 @@ fn check_headrooms(case: Case, group: Assessment, headrooms: [Headroom]) {
 }
 
 fn check_verdict(case: Case, group: Assessment) {
-  rules = case.program.income_test
+  rules = case.program.tests[0]
   members = group.members.map(id => case.people[id])
   expect answer_of(group.verdict) == model_answer(rules, members)
   :within(found, _) | :over(found, _) | :undecided(found) = group.verdict else return
@@ -363,7 +363,7 @@ fn model_cliff(case: Case, members: [PersonId], earner: PersonId, job: Job) -> I
   while over - within > 1 {
     raise = (within + over) / 2
     people = with_raise(case.people, earner, job, raise)
-    answer = model_answer(case.program.income_test, members.map(id => people[id]))
+    answer = model_answer(case.program.tests[0], members.map(id => people[id]))
     if answer == :over { over = raise } else { within = raise }
   }
 
@@ -377,7 +377,7 @@ fn model_outlook(cases: [Case], earner: PersonId, job: Job) -> Outlook {
     households = model_groups(case)
     members = households.first_where(members => members.has(earner)) else continue
     if not members.any(id => is_served(case, id)) { continue }
-    match model_answer(case.program.income_test, members.map(id => case.people[id])) {
+    match model_answer(case.program.tests[0], members.map(id => case.people[id])) {
       :within => if model_cliff(case, members, earner, job) is some(raise) {
         outlook.cliffs.insert(outlook.cliffs.count(cliff => cliff.raise <= raise), Cliff {
           program,
@@ -396,7 +396,7 @@ fn model_outlook(cases: [Case], earner: PersonId, job: Job) -> Outlook {
 fn at_its_limit(case: Case) -> Case {
   households = model_groups(case)
   members = households.first() else return case
-  counting = case.program.income_test.counting
+  counting = case.program.tests[0].counting
   counted = members.sum(id => model_counted(counting, case.people[id], 0))
   limit = Usd.units(counted.ceil_div(100 * times_a_year(counting.per)))
   rules = IncomeTest { counting, limits: Limits { by_size: [limit], each_extra_person: 0 } }

@@ -160,6 +160,12 @@ pub fn Who.describes(self, person: Person) -> Bool {
   if @status is some(status) { person.statuses.has(status) } else { true }
 }
 
+internal fn Person.fits_any(self, whos: [Who]) -> Bool {
+  claim result == any who in whos { who.describes(self) }
+
+  whos.any(who => who.describes(self))
+}
+
 // With no `end`, it's whether this describes everyone.
 pub fn Who.describes_all_under(self, end: Age?) -> Bool {
   end == 0 or Who { under_age: end }.is_covered_by([self])

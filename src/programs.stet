@@ -2,28 +2,33 @@
 import ./groups { Definition }
 import ./home { Home, PersonId }
 import ./income_test { IncomeTest }
-import ./people { Name, Person, Who }
+import ./people { Name, Person, Who, name_key }
 import ./verdicts { Verdict, is_verdict, judge }
 
 pub type Serves = List<Who> where not it.is_empty(), "can't be empty"
+pub type Tests = List<IncomeTest> where not it.is_empty(), "can't be empty"
 
 pub type Program {
   pub readonly name: Name,
   pub readonly household: Definition,
-  pub readonly income_test: IncomeTest,
+  pub readonly tests: Tests,
   // Only these people can qualify, though everyone in their group counts toward its size and
   // income.
   pub readonly serves: Serves,
 }
 
-// Rules that would keep another from applying. The numbers are positions in `disregards`, `serves`
-// or `joins`.
+// Rules that would keep another from applying. The numbers are positions in `disregards`, `serves`,
+// `joins` or `tests`.
 pub type Conflict =
   | hidden_disregard(earlier: Size, later: Size)
   | unused_disregard(Size)
   | all_left_out
   | served_left_out(Size)
   | unused_parent_join(Size)
+  | unnamed_test(Size)
+  | same_test_name(Name)
+  | always_waived
+  | in_test(Name, Conflict)
 
 pub Conflict is Shown {
   fn text(self) -> Text {
@@ -38,21 +43,42 @@ pub Conflict is Shown {
       :unused_parent_join(at) =>
         "entry {at + 1} of `joins` joins nobody, since `except` or `leaves_out` always describes"
           + " the parent or the child"
+      :unnamed_test(at) => "test {at + 1} needs a name, since there are several"
+      :same_test_name(name) => "two tests are named {name}"
+      :always_waived => "`waived_for` describes everyone"
+      :in_test(name, conflict) => "in the {name} test, {conflict}"
     }
   }
 }
 
+// A program that has just one test.
 pub fn Program.new(
   take name: Name,
   take household: Definition,
   take income_test: IncomeTest,
   take serves: Serves = [Who {}],
 ) -> Program fails Conflict {
+  claim if succeeds {
+    result.name == old name
+      and result.household == old household
+      and result.tests == [old income_test]
+      and result.serves == old serves
+  }
+
+  Program.with_tests(name, household, [income_test], serves)
+}
+
+pub fn Program.with_tests(
+  take name: Name,
+  take household: Definition,
+  take tests: Tests,
+  take serves: Serves = [Who {}],
+) -> Program fails Conflict {
   // The program is just what was entered.
   claim if succeeds {
     result.name == old name
       and result.household == old household
-      and result.income_test == old income_test
+      and result.tests == old tests
       and result.serves == old serves
   }
 
@@ -66,15 +92,7 @@ pub fn Program.new(
     at < entered.joins.size and entered.is_unused_parent_join(entered.joins[at])
   }
 
-  disregards = income_test.counting.disregards
-  for later, disregard in disregards {
-    if disregards[..later].find_where(rule => rule.hides(disregard)) is some(earlier) {
-      fail :hidden_disregard(earlier, later)
-    }
-
-    if disregard.is_unused_after(disregards[..later]) { fail :unused_disregard(later) }
-  }
-
+  check_tests(tests)
   everyone = Who {}
   if everyone.is_covered_by(household.leaves_out) { fail :all_left_out }
   if serves.find_where(who => who.is_covered_by(household.leaves_out)) is some(at) {
@@ -85,12 +103,44 @@ pub fn Program.new(
     fail :unused_parent_join(at)
   }
 
-  Program { name, household, income_test, serves }
+  Program { name, household, tests, serves }
 }
 
-// A `member` in the verdict is a position in `members`. If the verdict is :within, the members in
-// `served` may qualify.
-pub data Assessment { members: List<PersonId>, served: List<PersonId>, verdict: Verdict }
+fn check_tests(tests: [IncomeTest]) fails Conflict {
+  var keys = Set<Text>()
+  for at, rules in tests {
+    if rules.name is some(name) {
+      if not keys.add(name_key(name)) { fail :same_test_name(name) }
+      check_test(rules) catch conflict { fail :in_test(name, conflict) }
+    } else {
+      if tests.size > 1 { fail :unnamed_test(at) }
+      check_test(rules)
+    }
+  }
+}
+
+fn check_test(rules: IncomeTest) fails Conflict {
+  disregards = rules.counting.disregards
+  for later, disregard in disregards {
+    if disregards[..later].find_where(rule => rule.hides(disregard)) is some(earlier) {
+      fail :hidden_disregard(earlier, later)
+    }
+
+    if disregard.is_unused_after(disregards[..later]) { fail :unused_disregard(later) }
+  }
+
+  everyone = Who {}
+  if everyone.is_covered_by(rules.waived_for) { fail :always_waived }
+}
+
+// A `member` in the verdict is a position in `members`, and its totals and its `failed` go by
+// position in `tests`. If the verdict is :within, the members in `served` may qualify.
+pub data Assessment {
+  members: List<PersonId>,
+  served: List<PersonId>,
+  tests: List<Size>,  // Those that aren't waived, as positions among the program's.
+  verdict: Verdict,
+}
 
 pub data Screening {
   groups: List<Assessment>,
@@ -110,13 +160,17 @@ pub fn Program.screen(self, home: Home) -> Screening {
   // Each assessed group is one of the program's households.
   claim every group in result.groups { @household.form_groups(home).has(group.members) }
 
-  // Its verdict is the one for its own members' incomes.
+  // Its verdict goes by its own members' incomes and expenses, and the tests that aren't waived.
   claim every group in result.groups {
-    is_verdict([@income_test], home.budget_of(group.members), group.verdict)
+    group.tests == @tests_for(home.budget_of(group.members).members)
   }
 
   claim every group in result.groups {
-    group.verdict == judge([@income_test], home.budget_of(group.members))
+    is_verdict(@tests_at(group.tests), home.budget_of(group.members), group.verdict)
+  }
+
+  claim every group in result.groups {
+    group.verdict == judge(@tests_at(group.tests), home.budget_of(group.members))
   }
 
   // A household is assessed if the program is for someone in it, and those are the ones served.
@@ -174,13 +228,31 @@ pub fn Program.screen(self, home: Home) -> Screening {
       continue
     }
 
-    verdict = judge([@income_test], home.budget_of(members))
-    groups.push(Assessment { members, served, verdict })
+    budget = home.budget_of(members)
+    tests = @tests_for(budget.members)
+    groups.push(Assessment { members, served, tests, verdict: judge(@tests_at(tests), budget) })
   }
 
   everyone = List<PersonId>.filled_by(home.people.size, id => id)
   left_out = everyone.filter(id => not @household.includes(home.people[id]))
   Screening { groups, not_served, left_out }
+}
+
+// The positions of the tests that aren't waived for these people.
+internal fn Program.tests_for(self, members: [Person]) -> List<Size> {
+  claim every at: Size {
+    result.has(at) == (at < @tests.size and not @tests[at].is_waived(members))
+  }
+
+  claim every i in 0..result.size, j in 0..i { result[j] < result[i] }
+
+  List<Size>.filled_by(@tests.size, at => at).filter(at => not @tests[at].is_waived(members))
+}
+
+internal fn Program.tests_at(self, positions: [Size]) -> List<IncomeTest> {
+  require every at in positions { at < @tests.size }
+
+  positions.map(at => @tests[at])
 }
 
 pub fn Program.is_for(self, person: Person) -> Bool {

@@ -103,3 +103,29 @@ test "disregards of 100% can leave a smaller one unused" {
   adults = Disregard { of: Who { from_age: 18 }, percent: 100 }
   expect program_with([minors, adults, Disregard { percent: 20 }]) fails :unused_disregard(2)
 }
+
+fn named(take name: Name) -> IncomeTest { IncomeTest { ..monthly([]), name } }
+
+fn program_of(take tests: Tests) -> Program {
+  Program.with_tests("Food", Definition { joins: [] }, tests)
+}
+
+test "several tests need names that can be told apart" {
+  expect program_of([named("Gross"), named("Net")]) succeeds
+  expect program_of([named("Gross"), monthly([])]) fails :unnamed_test(1)
+  expect program_of([
+    named("Net"),
+    named("Gross"),
+    named(each("net", " Net", "N\u{200b}et")),
+  ]) fails :same_test_name(_)
+}
+
+test "a test can't be waived for everyone" {
+  minors = Who { under_age: 18 }
+  expect program_of([
+    IncomeTest { ..named("Net"), waived_for: [minors, Who { from_age: 19 }] },
+  ]) succeeds
+  expect program_of([
+    IncomeTest { ..named("Net"), waived_for: [minors, Who { from_age: 18 }] },
+  ]) fails :in_test("Net", :always_waived)
+}

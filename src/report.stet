@@ -3,7 +3,7 @@ import printf
 import ./cliffs
 import ./counting { Room }
 import ./home { Home, PersonId }
-import ./income_test { Totals }
+import ./income_test { IncomeTest, Totals }
 import ./money { Period, dollars }
 import ./people { Job, Kind, Person }
 import ./programs { Assessment, Program, Screening }
@@ -32,12 +32,11 @@ fn printable(lines: [Text]) -> Text {
 
 fn program_section(home: Home, program: Program, screening: Screening) -> List<Text> {
   var lines: List<Text> = [program.name]
-  per = program.income_test.counting.per
   separator = name_separator(home)
   for group in screening.groups {
     members = names(home, group.members, separator)
-    lines.push("  {members}: {headline(home, group, per, separator)}")
-    for line in group_details(home, group, per) { lines.push("    {line}") }
+    lines.push("  {members}: {headline(home, program, group, separator)}")
+    for line in group_details(home, program, group) { lines.push("    {line}") }
   }
 
   if not screening.not_served.is_empty() {
@@ -52,26 +51,41 @@ fn program_section(home: Home, program: Program, screening: Screening) -> List<T
   lines
 }
 
-fn headline(home: Home, group: Assessment, per: Period, separator: Str) -> Text {
+fn headline(home: Home, program: Program, group: Assessment, separator: Str) -> Text {
   match group.verdict {
     :within(..) if group.served == group.members => "may qualify"
     :within(..) => "within the limit, so {names(home, group.served, separator)} may qualify"
     :over(_, excess) => {
+      rules = program.tests[group.tests[excess.failed]]
+      limit = if rules.name is some(name) { "{name} limit" } else { "limit" }
       at_least = if excess.could_be_more { "at least " } else { "" }
-      "over the limit by {at_least}{dollars(excess.least)} {per.phrase}"
+      "over the {limit} by {at_least}{dollars(excess.least)} {rules.counting.per.phrase}"
     }
     :undecided(..) => "can't tell yet"
     :no_limit => "can't tell, since the program gives no limit for {group.members.size} people"
   }
 }
 
-fn group_details(home: Home, group: Assessment, per: Period) -> List<Text> {
+fn group_details(home: Home, program: Program, group: Assessment) -> List<Text> {
   members = group.members.map(id => home.people[id])
   :within(found, _) | :over(found, _) | :undecided(found) = group.verdict else return []
-  var lines = found.totals.map(totals => totals_line(members, totals, per))
+  var lines = List<Text>()
+  for at, rules in program.tests {
+    if group.tests.find(at) is some(tested) {
+      lines += test_lines(rules, members, found.totals[tested])
+    } else {
+      lines.push("{rules.name else "Income test"}: waived.")
+    }
+  }
+
   lines += found.missing.map(gap => missing_line(members[gap.member], gap))
   if group.verdict is :within(_, headrooms) { lines += headroom_lines(members, headrooms) }
   lines
+}
+
+fn test_lines(rules: IncomeTest, members: [Person], totals: Totals) -> List<Text> {
+  label = if rules.name is some(name) { "{name}: " } else { "" }
+  [label + totals_line(members, totals, rules.counting.per)]
 }
 
 fn totals_line(members: [Person], totals: Totals, per: Period) -> Text {

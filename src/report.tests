@@ -79,7 +79,7 @@ test "each job's raises are listed under it, in its own period and by their prog
   generous = aid([Disregard { percent: 50 }])
   expect raises(
     [child("Mia"), ana],
-    [Program("Fuel", generous.household, generous.income_test), aid()],
+    [Program("Fuel", generous.household, generous.tests[0]), aid()],
   )
     == [
       "  Ana's wages of $120.00 a week",
@@ -142,7 +142,7 @@ test "a group that's over is told that its total is partial, and what's missing"
 test "a job is listed with its own pay, its cliffs and the programs that can't be judged" {
   ana = adult_with([income(:pension, 100), income(:wages, 300), Income { kind: :gifts }])
   gifts = Disregard { kinds: [:gifts], percent: 100 }
-  expect raises([ana], [aid([gifts]), Program("Fuel", aid().household, aid().income_test)]) == [
+  expect raises([ana], [aid([gifts]), Program("Fuel", aid().household, aid().tests[0])]) == [
     "  Ana's wages of $300.00 a month",
     "    $600.01 more a month ends Aid.",
     "    Can't tell for Fuel.",
@@ -155,4 +155,23 @@ test "each kind of income is asked for by its own name" {
       + " disability benefits, veterans' benefits, unemployment benefits, child support, alimony,"
       + " cash assistance, foster care payments, student aid, rental income, investment income,"
       + " gifts, other income."
+}
+
+test "a test is waived for a member, and not for someone who's left out" {
+  plain = aid().tests[0]
+  program = Program.with_tests("Aid", aid().household, [
+    IncomeTest { ..plain, name: "Gross", waived_for: [Who { from_age: 60 }] },
+    IncomeTest { ..plain, name: "Net" },
+  ])
+
+  ana = adult_with([income(:wages, 1200)])
+  rosa = Person { name: "Rosa", age: 60, incomes: [] }
+  expect section([ana, rosa], program)[1..] == [
+    "  Ana, Rosa: over the Net limit by $200.00 a month",
+    "    Gross: waived.",
+    "    Net: Income is $1,200.00 a month, and $1,200.00 of it counts. The limit for 2 is $1,000.00.",
+  ]
+
+  expect section([ana, Person { ..rosa, statuses: [:lodger] }], program)[1]
+    == "  Ana: over the Gross limit by $200.00 a month"
 }

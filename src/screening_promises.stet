@@ -49,7 +49,7 @@ pub proof fn entered_raise_meets_headroom(
     raise_adds_to_the_year(before.people[earner], after.people[earner], headroom.job, raise)
     if second.groups.first_where(each => is_same_group(group, each)) is some(again) {
       headroom_is_exact(
-        [program.income_test],
+        program.tests_at(group.tests),
         was,
         now,
         group.verdict,
@@ -130,7 +130,7 @@ pub proof fn unknown_pay_has_no_limit(
       and screening.groups.has(group)
       and group.verdict is :within(_, headrooms)
       and headrooms.has(headroom) {
-    prove is_verdict([program.income_test], home.budget_of(group.members), group.verdict)
+    prove is_verdict(program.tests_at(group.tests), home.budget_of(group.members), group.verdict)
   }
 }
 
@@ -167,7 +167,7 @@ pub proof fn entered_unknowns_change_no_verdict(
 
     if second.groups.first_where(each => is_same_group(group, each)) is some(again) {
       unknowns_cannot_change_a_verdict(
-        [program.income_test],
+        program.tests_at(group.tests),
         was,
         now,
         group.verdict,
