@@ -8,7 +8,7 @@ import ./home { Home }
 import ./income_test { IncomeTest, Limits }
 import ./money { Period, Usd }
 import ./people { Name, Person, Who, name_key }
-import ./programs { Program, Serves }
+import ./programs { Program, Serves, Tests }
 
 const brackets = ascii_set("[]")
 
@@ -20,17 +20,33 @@ data HomeEntry is Json {
   expenses: List<Expense>? = none,
 }
 
-data ProgramEntry is Json {
+data ProgramEntry {
   name: Name,
   household: Definition,
   serves: Serves = [Who {}],
   per: Period,
-  disregards: List<Disregard> = [],
+  disregards: List<Disregard>? = none,
+  limits: Limits? = none,
+  tests: TestEntries? = none,
+}
+  where tests is not none or limits is not none, "needs `limits` or `tests`",
+    tests is none or (limits is none and disregards is none),
+    "has `tests`, so it can't have its own `limits` or `disregards`"
+
+ProgramEntry is Json { null_is_none = false }
+
+type TestEntries = List<TestEntry> where not it.is_empty(), "can't be empty"
+
+data TestEntry is Json {
+  name: Name,
   limits: Limits,
+  disregards: List<Disregard> = [],
+  waived_for: List<Who> = [],
 }
 
 // A program's limits as they were typed, since only the spacing tells 1,300 from 1, 300.
-data TypedProgram is Json { limits: TypedLimits }
+data TypedProgram is Json { limits: TypedLimits? = none, tests: List<TypedTest> = [] }
+data TypedTest is Json { limits: TypedLimits }
 data TypedLimits is Json { by_size: RawJson }
 
 pub fn read_home(source: [u8]) -> Home fails Invalid {
@@ -49,17 +65,11 @@ pub fn read_programs(source: [u8]) -> List<Program> fails Invalid {
       fail Invalid { message: "two programs are named {entry.name}" }
     }
 
-    by_size = typed[at].limits.by_size.text()
-    if find_split_limit(by_size, entry.limits.by_size, entry.per) is some(limit) {
-      fail Invalid {
-        message: "in {entry.name}, {limit} could be one limit or two: leave out the comma, or put a"
-          + " space after it",
-      }
+    tests = read_tests(entry, typed[at]) catch e {
+      fail Invalid { message: "in {entry.name}, {e.message}" }
     }
 
-    counting = Counting { per: entry.per, disregards: entry.disregards }
-    income_test = IncomeTest { counting, limits: entry.limits }
-    program = Program(entry.name, entry.household, income_test, entry.serves) catch conflict {
+    program = Program.with_tests(entry.name, entry.household, tests, entry.serves) catch conflict {
       fail Invalid { message: "in {entry.name}, {conflict}" }
     }
 
@@ -68,6 +78,43 @@ pub fn read_programs(source: [u8]) -> List<Program> fails Invalid {
 
   if programs.is_empty() { fail Invalid { message: "there are no programs" } }
   programs
+}
+
+fn read_tests(program: ProgramEntry, typed: TypedProgram) -> Tests fails Invalid {
+  if program.limits is some(limits) and typed.limits is some(as_typed) {
+    check_commas(as_typed.by_size, limits.by_size, program.per, "limit")
+    counting = Counting { per: program.per, disregards: program.disregards else [] }
+    return [IncomeTest { counting, limits }]
+  }
+
+  entries = program.tests else panic("a program with no limits has tests")
+  var tests = List<IncomeTest>()
+  for at, entry in entries {
+    rules = read_test(entry, typed.tests[at], program.per) catch e {
+      fail Invalid { message: "in the {entry.name} test, {e.message}" }
+    }
+
+    tests.push(rules)
+  }
+
+  tests
+}
+
+fn read_test(entry: TestEntry, typed: TypedTest, per: Period) -> IncomeTest fails Invalid {
+  check_commas(typed.limits.by_size, entry.limits.by_size, per, "limit")
+  IncomeTest {
+    name: entry.name,
+    counting: Counting { per, disregards: entry.disregards },
+    limits: entry.limits,
+    waived_for: entry.waived_for,
+  }
+}
+
+fn check_commas(typed: RawJson, amounts: [Usd], per: Period, noun: Str) fails Invalid {
+  amount = find_split_limit(typed.text(), amounts, per) else return
+  fail Invalid {
+    message: "{amount} could be one {noun} or two: leave out the comma, or put a space after it",
+  }
 }
 
 // Finds a limit such as 23,500, which JSON reads as two. A list that's only written tightly, such
