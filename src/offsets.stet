@@ -1,0 +1,82 @@
+// Takes a group's deductions off its income, once their amounts have been worked out.
+import ./counting { Parts, Percent }
+import ./expenses { ExpenseKind }
+
+// A fraction of a Part. A test can take a percentage of what's left once for each kind of expense,
+// and this is fine enough that none of those is rounded.
+pub type Grains = i128
+pub const grains_per_part: Int = 100.pow(ExpenseKind.all.size)
+
+pub type Amount = Parts where it >= 0
+
+// Takes the part of `amount` that's above a `percent` of the income left, up to `cap`. With no
+// `amount`, it's as if that were enormous.
+pub data Offset { amount: Amount?, percent: Percent = 0, cap: Amount? = none }
+
+pub fn Offset.taken_from(self, left: Grains) -> Grains {
+  require @percent == 0 or left % 100 == 0  // So nothing is rounded.
+
+  claim result == @terms().taken_from(left)
+
+  most = if @cap is some(cap) { min(cap * grains_per_part, left) } else { left }
+  amount = @amount else return most
+  min(max(amount * grains_per_part - left / 100 * @percent, 0), most)
+}
+
+pub fn net_income(offsets: [Offset], income: Parts) -> Grains {
+  claim result == left_after(terms_of(offsets), income)
+
+  var left = income * grains_per_part
+  for offset in offsets { left -= offset.taken_from(left) }
+  left
+}
+
+// The largest income that leaves no more than the limit, or none if every income does.
+pub fn largest_income(offsets: [Offset], limit: Amount) -> Parts? {
+  claim every income: Int {
+    (left_after(terms_of(offsets), income) <= limit * grains_per_part)
+      == (result is not some(most) or income <= most)
+  }
+
+  if offsets.any(offset => offset.amount is none and offset.cap is none) { return none }
+
+  // More income never leaves less, so this doubles the gap until it's too wide, and then halves it.
+  var passing: Parts = limit, failing: Parts = limit + 1
+  while net_income(offsets, failing) <= limit * grains_per_part { failing += failing - passing }
+  while failing - passing > 1 {
+    middle = (passing + failing) / 2
+    if net_income(offsets, middle) <= limit * grains_per_part {
+      passing = middle
+    } else {
+      failing = middle
+    }
+  }
+
+  passing
+}
+
+// An Offset as claims see it, with amounts of any size.
+pub spec data Terms { amount: Int?, percent: Percent, cap: Int? }
+
+pub spec fn Offset.terms(self) -> Terms { Terms { amount: @amount, percent: @percent, cap: @cap } }
+pub spec fn terms_of(offsets: [Offset]) -> [Terms] { offsets.map(offset => offset.terms()) }
+
+pub spec fn Terms.taken_from(self, left: Int) -> Int {
+  above = if @amount is some(amount) {
+    max(amount * grains_per_part - left / 100 * @percent, 0)
+  } else {
+    left
+  }
+
+  capped = if @cap is some(cap) { min(above, cap * grains_per_part) } else { above }
+  min(capped, left)
+}
+
+// The Grains that are left of an income of this many Parts.
+pub spec fn left_after(terms: [Terms], income: Int) -> Int {
+  claim income < 0 or result >= 0
+
+  last = terms.last() else return income * grains_per_part
+  left = left_after(terms[..terms.size - 1], income)
+  left - last.taken_from(left)
+}
