@@ -41,7 +41,7 @@ pub type Percent = counting.Percent
 pub type Kinds = counting.Kinds
 pub type Disregard = counting.Disregard
 pub type Counting = counting.Counting
-pub type BySize = income_test.BySize
+pub type BySize = money.BySize
 pub type Limits = income_test.Limits
 pub type IncomeTest = income_test.IncomeTest
 pub type Tests = programs.Tests

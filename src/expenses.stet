@@ -1,6 +1,6 @@
 // What the people in a home have to pay.
 import ./money { Period, Usd }
-import ./people { Name, Person }
+import ./people { Name, Person, Who }
 
 pub type ExpenseKind = shelter | care | medical | support
 
@@ -16,3 +16,10 @@ internal fn Expense.is_paid_by(self, members: [Person]) -> Bool {
 
 // What one group has coming in and going out. `expenses` is none if the home hasn't been asked.
 pub data Budget { members: List<Person>, expenses: List<Expense>? = none }
+
+// Whether any member fits any of these.
+pub fn Budget.has_member(self, whos: [Who]) -> Bool {
+  claim result == any member in @members { member.fits_any(whos) }
+
+  @members.any(member => member.fits_any(whos))
+}

@@ -1,14 +1,8 @@
 // Tests a group's counted income against the limit for its size.
 import ./counting { Counting, Parts, known_parts, least_income }
 import ./expenses { Budget }
-import ./money { Cents, Usd }
+import ./money { BySize, Cents, Usd }
 import ./people { Kind, Name, Person, Who }
-
-// A limit that falls is a slip, such as a dropped digit, or 1,300 read as the two limits 1 and 300.
-pub type BySize = List<Usd>
-  where not it.is_empty(), "can't be empty",
-    every i in 1..it.size { it[i - 1] <= it[i] },
-    "can't fall as a group grows, so check each amount, and write 1,300 as 1300"
 
 // `by_size` begins with the limit for one person. Past its end, each further person adds
 // `each_extra_person`, and without that a larger group has no limit to be tested against.
@@ -36,12 +30,6 @@ pub data IncomeTest {
   counting: Counting,
   limits: Limits,
   waived_for: List<Who> = [],
-}
-
-pub fn IncomeTest.is_waived(self, members: [Person]) -> Bool {
-  claim result == any member in members, who in @waived_for { who.describes(member) }
-
-  members.any(member => member.fits_any(@waived_for))
 }
 
 // Amounts for the test's period. The first two only have the incomes that are known. They're

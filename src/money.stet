@@ -3,6 +3,13 @@
 // An amount that someone entered.
 pub type Usd = Decimal(2) where it >= 0, "can't be negative"
 
+// An amount for each size of group, from one person up. One that falls is a slip, such as a dropped
+// digit, or 1,300 read as the two amounts 1 and 300.
+pub type BySize = List<Usd>
+  where not it.is_empty(), "can't be empty",
+    every i in 1..it.size { it[i - 1] <= it[i] },
+    "can't fall as a group grows, so check each amount, and write 1,300 as 1300"
+
 // An amount that was worked out. It's wider than Usd, so that no amount has to be refused for the
 // sake of a sum.
 pub type Cents = i128

@@ -4,6 +4,7 @@ import ./home { Home, PersonId }
 import ./income_test { IncomeTest }
 import ./people { Name, Person, Who, name_key }
 import ./verdicts { Verdict, is_verdict, judge }
+import ./expenses
 
 pub type Serves = List<Who> where not it.is_empty(), "can't be empty"
 pub type Tests = List<IncomeTest> where not it.is_empty(), "can't be empty"
@@ -161,9 +162,7 @@ pub fn Program.screen(self, home: Home) -> Screening {
   claim every group in result.groups { @household.form_groups(home).has(group.members) }
 
   // Its verdict goes by its own members' incomes and expenses, and the tests that aren't waived.
-  claim every group in result.groups {
-    group.tests == @tests_for(home.budget_of(group.members).members)
-  }
+  claim every group in result.groups { group.tests == @tests_for(home.budget_of(group.members)) }
 
   claim every group in result.groups {
     is_verdict(@tests_at(group.tests), home.budget_of(group.members), group.verdict)
@@ -229,7 +228,7 @@ pub fn Program.screen(self, home: Home) -> Screening {
     }
 
     budget = home.budget_of(members)
-    tests = @tests_for(budget.members)
+    tests = @tests_for(budget)
     groups.push(Assessment { members, served, tests, verdict: judge(@tests_at(tests), budget) })
   }
 
@@ -238,15 +237,17 @@ pub fn Program.screen(self, home: Home) -> Screening {
   Screening { groups, not_served, left_out }
 }
 
-// The positions of the tests that aren't waived for these people.
-internal fn Program.tests_for(self, members: [Person]) -> List<Size> {
+// The positions of the tests that aren't waived for this group.
+internal fn Program.tests_for(self, budget: expenses.Budget) -> List<Size> {
   claim every at: Size {
-    result.has(at) == (at < @tests.size and not @tests[at].is_waived(members))
+    result.has(at) == (at < @tests.size and not budget.has_member(@tests[at].waived_for))
   }
 
   claim every i in 0..result.size, j in 0..i { result[j] < result[i] }
 
-  List<Size>.filled_by(@tests.size, at => at).filter(at => not @tests[at].is_waived(members))
+  List<Size>
+    .filled_by(@tests.size, at => at)
+    .filter(at => not budget.has_member(@tests[at].waived_for))
 }
 
 internal fn Program.tests_at(self, positions: [Size]) -> List<IncomeTest> {
