@@ -6,6 +6,7 @@ pub module
 
 import ./src/cliffs
 import ./src/counting
+import ./src/deductions
 import ./src/expenses
 import ./src/groups
 import ./src/home
@@ -43,6 +44,11 @@ pub type Disregard = counting.Disregard
 pub type Counting = counting.Counting
 pub type BySize = money.BySize
 pub type Limits = income_test.Limits
+pub type OnlyFor = deductions.OnlyFor
+pub type Threshold = deductions.Threshold
+pub type Cap = deductions.Cap
+pub type ExpenseRule = deductions.ExpenseRule
+pub type Deduction = deductions.Deduction
 pub type IncomeTest = income_test.IncomeTest
 pub type Tests = programs.Tests
 pub type Serves = programs.Serves
@@ -55,6 +61,7 @@ pub type Job = people.Job
 pub type Room = counting.Room
 pub type Totals = income_test.Totals
 pub type Missing = verdicts.Missing
+pub type MissingExpense = verdicts.MissingExpense
 pub type Findings = verdicts.Findings
 pub type Headroom = verdicts.Headroom
 pub type Excess = verdicts.Excess

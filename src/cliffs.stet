@@ -7,8 +7,9 @@ import ./programs { Assessment, Screening }
 import ./verdicts { Headroom }
 
 // `program` is a position among the screenings, and `raise` is the smallest that puts the earner's
-// group over its limit, for each of the job's pay periods.
-pub data Cliff { program: Size, raise: Cents }
+// group over its limit, for each of the job's pay periods. If it isn't certain, whether it does
+// depends on an unknown expense.
+pub data Cliff { program: Size, raise: Cents, is_certain: Bool = true }
 
 // `undecided` has the programs that may have a cliff too, but can't be judged yet.
 pub data Outlook { cliffs: List<Cliff>, undecided: List<Size> }
@@ -17,13 +18,15 @@ pub fn outlook(screenings: [Screening], earner: PersonId, job: Job) -> Outlook {
   // Each cliff is a cent past this job's headroom in that program.
   claim every cliff in result.cliffs {
     cliff.program < screenings.size
-      and room_for(screenings[cliff.program], earner, job) is some(:up_to(most))
+      and room_for(screenings[cliff.program], earner, job) is some(room)
+      and room is :up_to(most) | :at_least(most)
       and cliff.raise == most + 1
+      and cliff.is_certain == (room is :up_to(_))
   }
 
   // No cliff is dropped. Each is listed once, and the nearest comes first.
   claim every program, screening in screenings {
-    if room_for(screening, earner, job) is some(:up_to(_)) {
+    if room_for(screening, earner, job) is some(:up_to(_) | :at_least(_)) {
       any cliff in result.cliffs { cliff.program == program }
     }
   }
@@ -49,7 +52,9 @@ pub fn outlook(screenings: [Screening], earner: PersonId, job: Job) -> Outlook {
         headroom = headrooms.first_where(
           each => group.members[each.member] == earner and each.job == job
         ) else panic("the job is one of the earner's")
-        if headroom.room is :up_to(most) { cliffs.push(Cliff { program, raise: most + 1 }) }
+        if headroom.room is :up_to(most) | :at_least(most) {
+          cliffs.push(Cliff { program, raise: most + 1, is_certain: headroom.room is :up_to(_) })
+        }
       }
       :undecided(..) | :no_limit => undecided.push(program)
       :over(..) => {}

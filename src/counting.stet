@@ -113,8 +113,9 @@ pub fn Counting.missing_kinds(self, person: Person) -> List<Kind> {
   Kind.all.filter(kind => person.has_unknown(kind) and not @ignores(person, kind))
 }
 
-// How much more a job could pay, for each of its own pay periods.
-pub type Room = up_to(Cents) | unlimited
+// How much more a job could pay, for each of its own pay periods. It's :at_least if the answer for
+// a cent more depends on an unknown expense.
+pub type Room = up_to(Cents) | at_least(Cents) | unlimited
 
 // The largest raise that adds no more than `spare` to what's counted.
 pub fn Counting.room(self, person: Person, job: Job, spare: Parts) -> Room {
@@ -182,6 +183,7 @@ pub spec fn Counting.is_room(self, person: Person, job: Job, spare: Int, room: R
   match room {
     :up_to(most) =>
       most >= 0 and @added_by(person, job, most) <= spare < @added_by(person, job, most + 1)
+    :at_least(_) => false
     :unlimited => @ignores(person, job.kind)
   }
 }

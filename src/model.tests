@@ -300,6 +300,10 @@ fn check_headrooms(case: Case, group: Assessment, headrooms: [Headroom]) {
         expect answer_after_raise(case, id, headroom.job, Int(most)) == :within
         expect answer_after_raise(case, id, headroom.job, Int(most) + 1) == :over
       }
+      :at_least(most) => {
+        expect answer_after_raise(case, id, headroom.job, Int(most)) == :within
+        expect answer_after_raise(case, id, headroom.job, Int(most) + 1) == :undecided
+      }
       :unlimited => expect answer_after_raise(case, id, headroom.job, 1 << 50) == :within
     }
   }

@@ -19,7 +19,7 @@ pub type Program {
 }
 
 // Rules that would keep another from applying. The numbers are positions in `disregards`, `serves`,
-// `joins` or `tests`.
+// `joins`, `tests` or `deductions`.
 pub type Conflict =
   | hidden_disregard(earlier: Size, later: Size)
   | unused_disregard(Size)
@@ -29,6 +29,7 @@ pub type Conflict =
   | unnamed_test(Size)
   | same_test_name(Name)
   | always_waived
+  | repeated_deduction(earlier: Size, later: Size)
   | in_test(Name, Conflict)
 
 pub Conflict is Shown {
@@ -47,6 +48,8 @@ pub Conflict is Shown {
       :unnamed_test(at) => "test {at + 1} needs a name, since there are several"
       :same_test_name(name) => "two tests are named {name}"
       :always_waived => "`waived_for` describes everyone"
+      :repeated_deduction(earlier, later) =>
+        "deductions {earlier + 1} and {later + 1} are of the same kind"
       :in_test(name, conflict) => "in the {name} test, {conflict}"
     }
   }
@@ -132,6 +135,12 @@ fn check_test(rules: IncomeTest) fails Conflict {
 
   everyone = Who {}
   if everyone.is_covered_by(rules.waived_for) { fail :always_waived }
+  for later, deduction in rules.deductions {
+    if rules.deductions[..later].find_where(each => each.label() == deduction.label())
+        is some(earlier) {
+      fail :repeated_deduction(earlier, later)
+    }
+  }
 }
 
 // A `member` in the verdict is a position in `members`, and its totals and its `failed` go by

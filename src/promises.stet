@@ -6,7 +6,8 @@ import ./income_test { IncomeTest }
 import ./people { Job, Kind, Person }
 import ./verdicts { Headroom, Verdict, is_verdict }
 
-// A raise of up to the headroom keeps the group within the limit, and any more puts it over.
+// A raise of up to the headroom keeps the group within the limit, and any more puts it over. If
+// they were told "at least", a cent more leaves the answer open.
 pub proof fn headroom_is_exact(
   tests: [IncomeTest],
   before: Budget,
@@ -22,6 +23,8 @@ pub proof fn headroom_is_exact(
   claim if first is :within(_, headrooms) and headrooms.has(headroom) {
     if headroom.room is :up_to(most) and raise > most {
       second is :over(..)
+    } else if headroom.room is :at_least(most) and raise > most {
+      second is :undecided(..) or (raise > most + 1 and second is :over(..))
     } else {
       second is :within(..)
     }

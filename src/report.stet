@@ -7,7 +7,7 @@ import ./income_test { IncomeTest, Totals }
 import ./money { Period, dollars }
 import ./people { Job, Kind, Person }
 import ./programs { Assessment, Program, Screening }
-import ./verdicts { Headroom, Missing }
+import ./verdicts { Headroom, Missing, MissingExpense }
 
 pub fn describe(home: Home, programs: [Program]) -> Text {
   screenings = programs.map(program => program.screen(home))
@@ -79,13 +79,21 @@ fn group_details(home: Home, program: Program, group: Assessment) -> List<Text> 
   }
 
   lines += found.missing.map(gap => missing_line(members[gap.member], gap))
+  lines += found.missing_expenses.map(missing_expense_line)
   if group.verdict is :within(_, headrooms) { lines += headroom_lines(members, headrooms) }
   lines
 }
 
 fn test_lines(rules: IncomeTest, members: [Person], totals: Totals) -> List<Text> {
   label = if rules.name is some(name) { "{name}: " } else { "" }
-  [label + totals_line(members, totals, rules.counting.per)]
+  var lines: List<Text> = [label + totals_line(members, totals, rules.counting.per)]
+  var items = List<Text>()
+  for at, deduction in rules.deductions {
+    items.push("{deduction.label()} {dollars(totals.deducted[at])}")
+  }
+
+  if not items.is_empty() { lines.push("  Deducted: {items.join(", ")}.") }
+  lines
 }
 
 fn totals_line(members: [Person], totals: Totals, per: Period) -> Text {
@@ -97,6 +105,13 @@ fn totals_line(members: [Person], totals: Totals, per: Period) -> Text {
 fn missing_line(person: Person, missing: Missing) -> Text {
   if person.incomes is none { return "Still to find out: all of {person.name}'s income." }
   "Still to find out: {person.name}'s {missing.kinds.map(kind => kind.phrase).join(", ")}."
+}
+
+fn missing_expense_line(missing: MissingExpense) -> Text {
+  match missing {
+    :whole_list => "Still to find out: the home's expenses."
+    :amount(person, kind) => "Still to find out: {person}'s {kind.name} expenses."
+  }
 }
 
 // People who have no job share a line if their headrooms are the same.
@@ -122,6 +137,7 @@ fn headroom_lines(members: [Person], headrooms: [Headroom]) -> List<Text> {
 fn room_phrase(room: Room, per: Period) -> Text {
   match room {
     :up_to(most) => "{dollars(most)} {per.phrase}"
+    :at_least(most) => "at least {dollars(most)} {per.phrase}"
     :unlimited => "any amount"
   }
 }
@@ -136,8 +152,9 @@ fn raise_lines(home: Home, programs: [Program], screenings: [Screening]) -> List
       if outlook.cliffs.is_empty() and outlook.undecided.is_empty() { continue }
       lines.push("  {job_name(person, job)}")
       for cliff in outlook.cliffs {
+        ends = if cliff.is_certain { "ends" } else { "may end" }
         lines.push(
-          "    {dollars(cliff.raise)} more {job.per.phrase} ends {programs[cliff.program].name}."
+          "    {dollars(cliff.raise)} more {job.per.phrase} {ends} {programs[cliff.program].name}."
         )
       }
 

@@ -1,15 +1,22 @@
 // Gives a group one verdict, from all of the tests that it has to pass.
 import ./counting { Room }
-import ./expenses { Budget }
+import ./deductions { Guess }
+import ./expenses { Budget, ExpenseKind }
 import ./income_test { IncomeTest, Totals, Worksheet }
 import ./money { Cents }
-import ./people { Job, Kind, Person }
+import ./people { Job, Kind, Name, Person }
 
 // `member` is a position among the people who were tested.
 pub data Missing { member: Size, kinds: List<Kind> }
 
+pub type MissingExpense = whole_list | amount(person: Name, kind: ExpenseKind)
+
 // The totals of each test, and what's still to find out for any of them.
-pub data Findings { totals: List<Totals>, missing: List<Missing> }
+pub data Findings {
+  totals: List<Totals>,
+  missing: List<Missing>,
+  missing_expenses: List<MissingExpense>,
+}
 
 // The room that one job has, if no other income in the group changes.
 pub data Headroom { member: Size, job: Job, room: Room }
@@ -47,15 +54,20 @@ pub fn judge(tests: [IncomeTest], budget: Budget) -> Verdict {
   found = Findings {
     totals: sheets.map(sheet => sheet.totals),
     missing: find_missing(tests, budget.members),
+    missing_expenses: find_missing_expenses(tests, budget),
   }
 
-  if sheets.find_where(sheet => sheet.spare < 0) is some(failed) {
+  if sheets.find_where(sheet => sheet.least_counted > sheet.totals.limit) is some(failed) {
     sheet = sheets[failed]
-    least = sheet.totals.counted - sheet.totals.limit
-    return :over(found, Excess { failed, least, could_be_more: not sheet.is_income_known })
+    least = sheet.least_counted - sheet.totals.limit
+    could_be_more = not sheet.is_income_known or sheet.totals.counted > sheet.least_counted
+    return :over(found, Excess { failed, least, could_be_more })
   }
 
-  if not sheets.all(sheet => sheet.is_income_known) { return :undecided(found) }
+  if not sheets.all(sheet => sheet.is_income_known and sheet.spare >= 0) {
+    return :undecided(found)
+  }
+
   :within(found, find_headrooms(tests, budget, sheets))
 }
 
@@ -78,6 +90,25 @@ fn missing_kinds(tests: [IncomeTest], person: Person) -> List<Kind> {
   Kind.all.filter(kind => by_test.any(kinds => kinds.has(kind)))
 }
 
+fn find_missing_expenses(tests: [IncomeTest], budget: Budget) -> List<MissingExpense> {
+  covering = tests.flat_map(rules => rules.deductions.filter_map(deduction => {
+    if deduction is :expense(rule) { rule } else { none }
+  }))
+
+  listed = budget.expenses else {
+    return if covering.any(rule => budget.has_member(rule.only_for)) { [:whole_list] } else { [] }
+  }
+
+  var missing = Set<MissingExpense>()
+  for expense in listed {
+    if expense.amount is none and covering.any(rule => rule.covers(budget.members, expense)) {
+      missing.add(:amount(expense.person, expense.kind))
+    }
+  }
+
+  missing.keys()
+}
+
 fn find_headrooms(tests: [IncomeTest], budget: Budget, sheets: [Worksheet]) -> List<Headroom> {
   proved require are_passed(tests, budget, sheets)
 
@@ -94,17 +125,16 @@ fn find_headrooms(tests: [IncomeTest], budget: Budget, sheets: [Worksheet]) -> L
 
 fn find_room(tests: [IncomeTest], sheets: [Worksheet], person: Person, job: Job) -> Room {
   var room: Room = :unlimited
-  for at, rules in tests {
-    room = narrower(room, rules.counting.room(person, job, sheets[at].spare))
-  }
+  for at, rules in tests { room = narrower(room, rules.room(sheets[at], person, job)) }
 
   room
 }
 
+// In a tie, one test that's sure to fail at a cent more settles it.
 fn narrower(one: Room, other: Room) -> Room {
-  :up_to(first) = one else return other
-  :up_to(second) = other else return one
-  if first < second { one } else { other }
+  :up_to(first) | :at_least(first) = one else return other
+  :up_to(second) | :at_least(second) = other else return one
+  if first < second or (first == second and one is :up_to(_)) { one } else { other }
 }
 
 // All that a verdict says of a group, apart from its findings.
@@ -125,8 +155,10 @@ pub spec fn is_excess(tests: [IncomeTest], budget: Budget, excess: Excess) -> Bo
   rules = tests.get(excess.failed) else return false
   rules.surely_fails(budget)
     and (every at in 0..excess.failed { not tests[at].surely_fails(budget) })
-    and rules.is_rounded_up(excess.least, rules.excess(budget, 0))
-    and excess.could_be_more == not rules.is_all_known(budget.members)
+    and rules.is_rounded_up(excess.least, rules.excess(budget, 0, :enormous))
+    and excess.could_be_more
+      == (not rules.is_all_known(budget.members)
+        or rules.excess(budget, 0, :nothing) > rules.in_grains(excess.least))
 }
 
 pub spec fn are_findings(tests: [IncomeTest], budget: Budget, found: Findings) -> Bool {
@@ -169,9 +201,10 @@ pub spec fn all_pass(
   person: Person,
   job: Job,
   raise: Int,
+  guess: Guess,
 ) -> Bool {
   every rules in tests {
-    rules.excess(budget, rules.counting.added_by(person, job, raise)) <= 0
+    rules.excess(budget, rules.counting.added_by(person, job, raise), guess) <= 0
   }
 }
 
@@ -183,9 +216,10 @@ pub spec fn is_room(
   room: Room,
 ) -> Bool {
   match room {
-    :up_to(most) => most >= 0
-      and all_pass(tests, budget, person, job, most)
-      and not all_pass(tests, budget, person, job, most + 1)
+    :up_to(most) | :at_least(most) => most >= 0
+      and all_pass(tests, budget, person, job, most, :nothing)
+      and not all_pass(tests, budget, person, job, most + 1, :nothing)
+      and (room is :at_least(_)) == all_pass(tests, budget, person, job, most + 1, :enormous)
     :unlimited => every rules in tests { rules.counting.ignores(person, job.kind) }
   }
 }
