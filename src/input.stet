@@ -1,12 +1,13 @@
 // Reads a home, or a list of programs, from JSON. A field that isn't known is refused, since a
 // misspelled rule would otherwise be skipped.
 import json { Json, RawJson }
-import ./counting { Counting, Disregard }
-import ./expenses { Expense }
+import ./counting { Counting, Disregard, Percent }
+import ./deductions { Cap, Deduction, ExpenseRule, OnlyFor }
+import ./expenses { Expense, ExpenseKind }
 import ./groups { Definition }
 import ./home { Home }
 import ./income_test { IncomeTest, Limits }
-import ./money { Period, Usd }
+import ./money { BySize, Period, Usd }
 import ./people { Name, Person, Who, name_key }
 import ./programs { Program, Serves, Tests }
 
@@ -41,12 +42,31 @@ data TestEntry is Json {
   name: Name,
   limits: Limits,
   disregards: List<Disregard> = [],
+  deductions: List<DeductionEntry> = [],
   waived_for: List<Who> = [],
 }
 
-// A program's limits as they were typed, since only the spacing tells 1,300 from 1, 300.
+data DeductionEntry is Json {
+  standard: BySize? = none,
+  expense: ExpenseKind? = none,
+  only_for: OnlyFor? = none,
+  above: Usd? = none,
+  above_percent: Percent? = none,
+  cap: Usd? = none,
+  no_cap_for: List<Who>? = none,
+}
+  where (standard is none) != (expense is none), "needs `standard` or `expense`, and not both",
+    standard is none
+      or (only_for is none and above is none and above_percent is none and cap is none),
+    "has `standard`, so it can't have any other field",
+    above is none or above_percent is none, "can't have both `above` and `above_percent`",
+    no_cap_for is none or cap is not none, "has `no_cap_for`, but no `cap`"
+
+// Limits and standard deductions as they were typed, since only the spacing tells 1,300 from
+// 1, 300.
 data TypedProgram is Json { limits: TypedLimits? = none, tests: List<TypedTest> = [] }
-data TypedTest is Json { limits: TypedLimits }
+data TypedTest is Json { limits: TypedLimits, deductions: List<TypedDeduction> = [] }
+data TypedDeduction is Json { standard: RawJson? = none }
 data TypedLimits is Json { by_size: RawJson }
 
 pub fn read_home(source: [u8]) -> Home fails Invalid {
@@ -102,12 +122,32 @@ fn read_tests(program: ProgramEntry, typed: TypedProgram) -> Tests fails Invalid
 
 fn read_test(entry: TestEntry, typed: TypedTest, per: Period) -> IncomeTest fails Invalid {
   check_commas(typed.limits.by_size, entry.limits.by_size, per, "limit")
+  for at, deduction in entry.deductions {
+    if deduction.standard is some(amounts) and typed.deductions[at].standard is some(as_typed) {
+      check_commas(as_typed, amounts, per, "standard deduction")
+    }
+  }
+
   IncomeTest {
     name: entry.name,
     counting: Counting { per, disregards: entry.disregards },
     limits: entry.limits,
+    deductions: entry.deductions.map(read_deduction),
     waived_for: entry.waived_for,
   }
+}
+
+fn read_deduction(entry: DeductionEntry) -> Deduction {
+  if entry.standard is some(amounts) { return :standard(amounts) }
+  var rule = ExpenseRule { kind: entry.expense else panic("it's standard, or for an expense") }
+  if entry.only_for is some(whos) { rule.only_for = whos }
+  if entry.above is some(amount) { rule.above = :dollars(amount) }
+  if entry.above_percent is some(percent) { rule.above = :percent(percent) }
+  if entry.cap is some(amount) {
+    rule.cap = Cap { amount, lifted_for: entry.no_cap_for else [] }
+  }
+
+  :expense(rule)
 }
 
 fn check_commas(typed: RawJson, amounts: [Usd], per: Period, noun: Str) fails Invalid {

@@ -4,7 +4,7 @@ import ./home { Home, PersonId }
 import ./income_test { IncomeTest }
 import ./people { Name, Person, Who, name_key }
 import ./verdicts { Verdict, is_verdict, judge }
-import ./expenses
+import ./expenses { Budget }
 
 pub type Serves = List<Who> where not it.is_empty(), "can't be empty"
 pub type Tests = List<IncomeTest> where not it.is_empty(), "can't be empty"
@@ -247,7 +247,7 @@ pub fn Program.screen(self, home: Home) -> Screening {
 }
 
 // The positions of the tests that aren't waived for this group.
-internal fn Program.tests_for(self, budget: expenses.Budget) -> List<Size> {
+internal fn Program.tests_for(self, budget: Budget) -> List<Size> {
   claim every at: Size {
     result.has(at) == (at < @tests.size and not budget.has_member(@tests[at].waived_for))
   }
