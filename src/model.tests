@@ -2,6 +2,8 @@
 import random { Rng }
 import ./cliffs { Cliff, Outlook }
 import ./counting { Counting, Disregard }
+import ./deductions { Cap, Deduction, ExpenseRule }
+import ./expenses { Expense, ExpenseKind }
 import ./groups { Definition, Join, Tie }
 import ./home { Home, PersonId }
 import ./income_test { IncomeTest, Limits, Totals }
@@ -9,13 +11,20 @@ import ./money { Period, Usd }
 import ./people { Age, Income, Job, Kind, Name, Person, Status, Who }
 import ./programs { Assessment, Program, Screening }
 import ./report
-import ./verdicts { Headroom, Missing, Verdict }
+import ./verdicts { Excess, Headroom, Missing, MissingExpense, Verdict }
 
 // There are few ages and kinds, so that rules often meet people at their edges.
 const ages: List<Int> = [4, 17, 18, 19, 40]
 const kinds: List<Kind> = [:wages, :self_employment, :pension]
 
-data Case { people: List<Person>, food: List<List<Name>>, program: Program }
+data Case {
+  people: List<Person>,
+  food: List<List<Name>>,
+  expenses: List<Expense>?,
+  program: Program,
+}
+
+fn Case.screen(self) -> Screening { @program.screen(Home(@people, @food, @expenses)) }
 
 fn pick<T: Copy>(edit rng: Rng, choices: [T]) -> T { choices[rng.below(choices.size)] }
 
@@ -57,22 +66,39 @@ fn random_person(edit rng: Rng, age: Age, earlier: [Person]) -> Person {
   Person { ..person, incomes }
 }
 
-// Returns none if the rules that were drawn conflict.
-fn draw_program(edit rng: Rng) -> Program? {
-  var household = Definition { joins: [] }, disregards = List<Disregard>()
-  for _ in 0..rng.below(4) {
-    by = pick(edit rng, Tie.all)
-    var join = Join { by }
-    if by.has_child and rng.below(3) > 0 { join = Join { by, under_age: pick(edit rng, ages) } }
-    if rng.below(3) == 0 {
-      who = random_who(edit rng)
-      if not who.describes_all_under(join.under_age) { join.except = who }
+fn random_expenses(edit rng: Rng, people: [Person]) -> List<Expense>? {
+  if rng.below(6) == 0 { return none }
+  List.filled_by(rng.below(4 * people.size), _ => Expense {
+    person: pick(edit rng, people).name,
+    kind: pick(edit rng, ExpenseKind.all),
+    amount: if rng.below(6) == 0 { none } else { Usd.units(rng.below(20_000)) },
+    per: pick(edit rng, Period.all),
+  })
+}
+
+fn random_deductions(edit rng: Rng) -> List<Deduction> {
+  amounts = List.filled_by(1 + rng.below(3), _ => Usd.units(rng.below(10_000))).sorted()
+  var drawn: List<Deduction> = [:standard(amounts)]
+  for kind in ExpenseKind.all {
+    var rule = ExpenseRule { kind }
+    if rng.below(3) == 0 { rule.only_for = [random_who(edit rng), random_who(edit rng)] }
+    if rng.below(2) == 0 { rule.above = :dollars(Usd.units(rng.below(5000))) }
+    if rng.below(2) == 0 { rule.above = :percent(pick(edit rng, [1, 7, 50, 100])) }
+    if rng.below(3) > 0 {
+      lifted_for = List.filled_by(rng.below(2), _ => random_who(edit rng))
+      rule.cap = Cap { amount: Usd.units(rng.below(10_000)), lifted_for }
     }
 
-    household.joins.push(join)
+    drawn.push(:expense(rule))
   }
 
-  while rng.below(4) == 0 { household.leaves_out.push(random_who(edit rng)) }
+  rng.shuffle(edit drawn)
+  drawn.truncate(rng.below(8))
+  drawn
+}
+
+fn random_plain_test(edit rng: Rng, per: Period) -> IncomeTest {
+  var disregards = List<Disregard>()
   for _ in 0..rng.below(4) {
     var disregard = Disregard { first: Usd.units(1 + rng.below(30_000)) }
     disregard.percent = pick(edit rng, [0, 20, 33, 99, 100])
@@ -91,10 +117,39 @@ fn draw_program(edit rng: Rng) -> Program? {
     each_extra_person: if rng.below(4) > 0 { Usd.units(rng.below(50_000)) } else { none },
   }
 
-  counting = Counting { per: pick(edit rng, Period.all), disregards }
+  IncomeTest { counting: Counting { per, disregards }, limits }
+}
+
+// Returns none if the rules that were drawn conflict.
+fn draw_program(edit rng: Rng) -> Program? {
+  var household = Definition { joins: [] }
+  for _ in 0..rng.below(4) {
+    by = pick(edit rng, Tie.all)
+    var join = Join { by }
+    if by.has_child and rng.below(3) > 0 { join = Join { by, under_age: pick(edit rng, ages) } }
+    if rng.below(3) == 0 {
+      who = random_who(edit rng)
+      if not who.describes_all_under(join.under_age) { join.except = who }
+    }
+
+    household.joins.push(join)
+  }
+
+  while rng.below(4) == 0 { household.leaves_out.push(random_who(edit rng)) }
+  per = pick(edit rng, Period.all)
+  var tests: List<IncomeTest> = [random_plain_test(edit rng, per)]
+  if rng.below(2) == 0 {
+    tests = List.filled_by(1 + rng.below(3), at => IncomeTest {
+      ..random_plain_test(edit rng, per),
+      name: "Test {at}",
+      deductions: random_deductions(edit rng),
+      waived_for: List.filled_by(rng.below(2), _ => random_who(edit rng)),
+    })
+  }
+
   var serves = List.filled_by(rng.below(4), _ => random_who(edit rng))
   if serves.is_empty() { serves.push(Who {}) }
-  Program("Aid", household, IncomeTest { counting, limits }, serves) catch _ { return none }
+  Program.with_tests("Aid", household, tests, serves) catch _ { return none }
 }
 
 fn random_program(edit rng: Rng) -> Program {
@@ -118,7 +173,12 @@ fn random_case(seed: u64) -> Case {
   }
 
   rng.shuffle(edit people)
-  Case { people, food, program: random_program(edit rng) }
+  Case {
+    people,
+    food,
+    expenses: random_expenses(edit rng, people),
+    program: random_program(edit rng),
+  }
 }
 
 fn fits(who: Who, person: Person) -> Bool {
@@ -212,34 +272,149 @@ fn model_limit(rules: IncomeTest, size: Int) -> Usd? {
 
 const enormous = 1_000_000_000_000
 
-// An answer stands only if it's the same whether the unknown incomes are nothing or enormous.
-fn model_answer(rules: IncomeTest, members: [Person]) -> Answer {
-  per_period = model_limit(rules, members.size) else return :no_limit
-  limit = per_period.units * times_a_year(rules.counting.per) * 100
-  if members.sum(member => model_counted(rules.counting, member, 0)) > limit { return :over }
-  most = members.sum(member => model_counted(rules.counting, member, enormous))
-  if most > limit { :undecided } else { :within }
+// The model's unit of money. It has room for a disregard's percentage and five more.
+const per_cent: i128 = 1_000_000_000_000
+
+fn units(amount: Usd, per: Period) -> i128 { per_cent * amount.units * times_a_year(per) }
+fn fits_one(whos: [Who], person: Person) -> Bool { whos.any(who => fits(who, person)) }
+
+// In a home that wasn't asked, anyone may have any kind of expense.
+fn model_spent(rule: ExpenseRule, person: Person, expenses: List<Expense>?, guess: i128) -> i128 {
+  var total: i128 = 0
+  for expense in expenses else [Expense { person: person.name, kind: rule.kind }] {
+    if expense.person != person.name or expense.kind != rule.kind { continue }
+    total += expense.amount.map(amount => units(amount, expense.per else :year)) else guess
+  }
+
+  total
 }
 
-fn model_totals(rules: IncomeTest, members: [Person]) -> Totals {
+type Luck = worst | neither | best
+
+// Returns the income after disregards, and then what's left after each deduction. At worst the
+// unknown incomes are enormous, and at best the unknown expenses are.
+fn model_balances(
+  rules: IncomeTest,
+  members: [Person],
+  expenses: List<Expense>?,
+  luck: Luck,
+) -> List<i128> {
   per = rules.counting.per
+  earned = if luck == :worst { enormous } else { 0 }
+  spent = if luck == :best { per_cent * enormous * 1000 } else { 0 }
+  var left = per_cent / 100 * members.sum(member => model_counted(rules.counting, member, earned))
+  var balances: List<i128> = [left]
+  for deduction in rules.deductions {
+    var taken: i128 = 0
+    match deduction {
+      :standard(amounts) => for amount in amounts.first_items(members.size) {
+        taken = units(amount, per)
+      }
+      :expense(rule) => {
+        for member in members {
+          if fits_one(rule.only_for, member) { taken += model_spent(rule, member, expenses, spent) }
+        }
+
+        taken -= match rule.above {
+          :dollars(amount) => units(amount, per)
+          :percent(percent) => left * percent / 100
+        }
+
+        if rule.cap is some(cap) and not members.any(member => fits_one(cap.lifted_for, member)) {
+          taken = min(taken, units(cap.amount, per))
+        }
+      }
+    }
+
+    if taken > 0 { left = max(left - taken, 0) }
+    balances.push(left)
+  }
+
+  balances
+}
+
+fn model_totals(
+  rules: IncomeTest,
+  members: [Person],
+  expenses: List<Expense>?,
+  luck: Luck,
+) -> Totals {
+  per = rules.counting.per
+  cent = units(0.01, per)
   income = members.sum(member => model_counted(Counting { per, disregards: [] }, member, 0))
-  counted = members.sum(member => model_counted(rules.counting, member, 0))
+  balances = model_balances(rules, members, expenses, luck)
   Totals {
     income: income.ceil_div(100 * times_a_year(per)),
-    counted: counted.ceil_div(100 * times_a_year(per)),
+    counted: (balances[balances.size - 1] + cent - 1) / cent,
     limit: (model_limit(rules, members.size) else panic("the group was tested")).units,
+    deducted: List.filled_by(balances.size - 1, at => (balances[at] - balances[at + 1]) / cent),
   }
 }
 
+fn model_tests(case: Case, members: [Person]) -> List<IncomeTest> {
+  case.program.tests.filter(rules => not members.any(member => fits_one(rules.waived_for, member)))
+}
+
+fn model_excesses(case: Case, members: [Person], luck: Luck) -> List<i128> {
+  model_tests(case, members).map(rules => {
+    totals = model_totals(rules, members, case.expenses, luck)
+    totals.counted - totals.limit
+  })
+}
+
+// An answer stands only if it's the same at best and at worst.
+fn model_answer(case: Case, members: [Person]) -> Answer {
+  if model_tests(case, members).any(rules => model_limit(rules, members.size) is none) {
+    return :no_limit
+  }
+
+  if model_excesses(case, members, :best).any(excess => excess > 0) { return :over }
+  if model_excesses(case, members, :worst).any(excess => excess > 0) { :undecided } else { :within }
+}
+
+fn model_excess(case: Case, members: [Person]) -> Excess {
+  least = model_excesses(case, members, :best)
+  failed = least.find_where(excess => excess > 0) else panic("the group is over")
+  could_be_more = model_excesses(case, members, :worst)[failed] > least[failed]
+  Excess { failed, least: least[failed], could_be_more }
+}
+
+fn could_deduct(tests: [IncomeTest], person: Person, kind: ExpenseKind) -> Bool {
+  tests
+    .flat_map(rules => rules.deductions)
+    .any(
+      deduction => deduction is :expense(rule)
+        and rule.kind == kind
+        and fits_one(rule.only_for, person)
+    )
+}
+
+fn model_missing_expenses(case: Case, members: [Person]) -> List<MissingExpense> {
+  tests = model_tests(case, members)
+  possible =
+    members.flat_map(member => ExpenseKind.all.map(kind => Expense { person: member.name, kind }))
+  var missing = List<MissingExpense>()
+  for expense in case.expenses else possible {
+    payer = members.first_where(member => member.name == expense.person) else continue
+    if expense.amount is none and could_deduct(tests, payer, expense.kind) {
+      missing.push_unique(
+        if case.expenses is none { :whole_list } else { :amount(payer.name, expense.kind) }
+      )
+    }
+  }
+
+  missing
+}
+
 // An unknown income has to be found out if an enormous amount of it would count.
-fn model_missing(rules: Counting, members: [Person]) -> List<Missing> {
+fn model_missing(tests: [IncomeTest], members: [Person]) -> List<Missing> {
   var missing = List<Missing>()
   for member, person in members {
     incomes = person.incomes else Kind.all.map(kind => Income { kind })
     needed = Kind.all.filter(kind => {
+      earner = Person { ..person, incomes: [Income { kind }] }
       incomes.any(income => income.kind == kind and income.amount is none)
-        and model_counted(rules, Person { ..person, incomes: [Income { kind }] }, enormous) > 0
+        and tests.any(rules => model_counted(rules.counting, earner, enormous) > 0)
     })
 
     if not needed.is_empty() { missing.push(Missing { member, kinds: needed }) }
@@ -283,8 +458,7 @@ fn with_raise(before: [Person], id: PersonId, job: Job, cents: Int) -> List<Pers
 }
 
 fn answer_after_raise(case: Case, id: PersonId, job: Job, cents: Int) -> Answer {
-  people = with_raise(case.people, id, job, cents)
-  groups = case.program.screen(Home(people, case.food)).groups
+  groups = Case { ..case, people: with_raise(case.people, id, job, cents) }.screen().groups
   group = groups.first_where(group => group.members.has(id)) else panic("they were assessed before")
   answer_of(group.verdict)
 }
@@ -310,12 +484,15 @@ fn check_headrooms(case: Case, group: Assessment, headrooms: [Headroom]) {
 }
 
 fn check_verdict(case: Case, group: Assessment) {
-  rules = case.program.tests[0]
   members = group.members.map(id => case.people[id])
-  expect answer_of(group.verdict) == model_answer(rules, members)
+  tests = model_tests(case, members)
+  expect group.tests.map(at => case.program.tests[at]) == tests
+  expect answer_of(group.verdict) == model_answer(case, members)
   :within(found, _) | :over(found, _) | :undecided(found) = group.verdict else return
-  expect found.totals == [model_totals(rules, members)]
-  expect found.missing == model_missing(rules.counting, members)
+  expect found.totals == tests.map(rules => model_totals(rules, members, case.expenses, :neither))
+  expect found.missing == model_missing(tests, members)
+  expect found.missing_expenses == model_missing_expenses(case, members)
+  if group.verdict is :over(_, excess) { expect excess == model_excess(case, members) }
   if group.verdict is :within(_, headrooms) { check_headrooms(case, group, headrooms) }
 }
 
@@ -324,7 +501,7 @@ fn is_served(case: Case, id: PersonId) -> Bool {
 }
 
 fn check_screening(case: Case) -> Screening {
-  screening = case.program.screen(Home(case.people, case.food))
+  screening = case.screen()
   households = model_groups(case)
   expect screening.groups.map(group => group.members)
     == households.filter(members => members.any(id => is_served(case, id)))
@@ -356,19 +533,29 @@ test "the random cases often reach each answer, and each kind of group" {
   expect screenings.count(screening => not screening.left_out.is_empty()) >= 30
   expect groups.count(group => group.served != group.members) >= 30
   expect groups.count(group => group.members.size >= 8) >= 10
+  expect groups.count(group => group.tests.is_empty()) >= 10
+  expect groups.count(group => group.verdict is :over(_, excess) and excess.failed > 0) >= 10
+  expect groups.count(group => group.verdict is :undecided(found) and found.missing == []) >= 10
+  expect groups.count(
+    group => group.verdict is :over(found, excess) and excess.could_be_more and found.missing == []
+  ) >= 10
+  expect groups.count(
+    group => group.verdict is :within(_, [first, ..]) and first.room is :at_least(_)
+  ) >= 30
   expect groups.count(
     group => group.verdict is :over(found, _) | :undecided(found) and found.missing.size >= 3
   ) >= 10
 }
 
-// Searches for the least raise that puts the group over, without working out any headroom.
+// Searches for the least raise after which the group isn't within, without working out any
+// headroom.
 fn model_cliff(case: Case, members: [PersonId], earner: PersonId, job: Job) -> Int? {
   var within = 0, over = enormous + 1
   while over - within > 1 {
     raise = (within + over) / 2
     people = with_raise(case.people, earner, job, raise)
-    answer = model_answer(case.program.tests[0], members.map(id => people[id]))
-    if answer == :over { over = raise } else { within = raise }
+    answer = model_answer(case, members.map(id => people[id]))
+    if answer != :within { over = raise } else { within = raise }
   }
 
   if over > enormous { none } else { over }
@@ -381,11 +568,13 @@ fn model_outlook(cases: [Case], earner: PersonId, job: Job) -> Outlook {
     households = model_groups(case)
     members = households.first_where(members => members.has(earner)) else continue
     if not members.any(id => is_served(case, id)) { continue }
-    match model_answer(case.program.tests[0], members.map(id => case.people[id])) {
+    match model_answer(case, members.map(id => case.people[id])) {
       :within => if model_cliff(case, members, earner, job) is some(raise) {
+        raised = with_raise(case.people, earner, job, raise)
         outlook.cliffs.insert(outlook.cliffs.count(cliff => cliff.raise <= raise), Cliff {
           program,
           raise,
+          is_certain: model_answer(case, members.map(id => raised[id])) == :over,
         })
       }
       :undecided | :no_limit => outlook.undecided.push(program)
@@ -413,7 +602,7 @@ fn check_outlooks(seed: u64) -> List<Outlook> {
   first = random_case(seed)
   cases = [first, at_its_limit(first)]
     + List.filled_by(3, _ => Case { ..first, program: random_program(edit rng) })
-  screenings = cases.map(case => case.program.screen(Home(case.people, case.food)))
+  screenings = cases.map(case => case.screen())
   for earner, person in first.people {
     for job in model_jobs(person) {
       outlook = cliffs.outlook(screenings, earner, job)
@@ -432,6 +621,7 @@ test "the random outlooks often have several cliffs, or one that's a cent away" 
   outlooks = List.filled_by(200, seed => check_outlooks(u64(seed))).join([])
   expect outlooks.count(outlook => outlook.cliffs.size >= 3) >= 30
   expect outlooks.count(outlook => outlook.cliffs.any(cliff => cliff.raise == 1)) >= 30
+  expect outlooks.count(outlook => outlook.cliffs.any(cliff => not cliff.is_certain)) >= 30
   expect outlooks.count(outlook => outlook.undecided.size >= 2) >= 30
 }
 
