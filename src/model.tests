@@ -640,3 +640,66 @@ test "a comma in one name turns just the commas between people to semicolons" (s
   expect report.describe(Home(people, case.food), offered)
     == plain.replace(", P", "; P").replace("Pat", "Pat, Jr.")
 }
+
+fn any_amount(edit rng: Rng) -> Usd { Usd.units(rng.below(pick(edit rng, [1, 5000, 10_000_000]))) }
+
+// Enters an amount for everything that's unknown.
+fn filled_in(edit rng: Rng, take case: Case) -> Case {
+  var expenses = case.expenses else random_expenses(edit rng, case.people) else []
+  for edit expense in expenses {
+    if expense.amount is none { expense.amount = any_amount(edit rng) }
+  }
+
+  for edit person in case.people {
+    var incomes = person.incomes else kinds.map(kind => Income { kind, per: :month })
+    for edit income in incomes {
+      if income.amount is none { income.amount = any_amount(edit rng) }
+    }
+
+    person.incomes = incomes
+  }
+
+  Case { ..case, expenses }
+}
+
+test "within and over stand, whatever the unknowns turn out to be" (seed: u64) {
+  var rng = random.new(~seed)
+  case = random_case(seed)
+  for _ in 0..5 {
+    again = filled_in(edit rng, case).screen().groups
+    for at, group in case.screen().groups {
+      expect again[at].verdict is not :undecided(_)
+      expect group.verdict is :undecided(_)
+        or answer_of(again[at].verdict) == answer_of(group.verdict)
+    }
+  }
+}
+
+fn figure(headroom: Headroom) -> i128 {
+  if headroom.room is :up_to(most) | :at_least(most) { most } else { enormous }
+}
+
+test "a further expense never hurts its person's group, or changes another's" (seed: u64) {
+  var rng = random.new(~seed)
+  case = random_case(seed)
+  listed = case.expenses else return
+  for kind in ExpenseKind.all {
+    payer = rng.below(case.people.size)
+    further = Expense {
+      person: case.people[payer].name,
+      kind,
+      amount: any_amount(edit rng),
+      per: :month,
+    }
+
+    again = Case { ..case, expenses: listed + [further] }.screen().groups
+    for at, group in case.screen().groups {
+      if not group.members.has(payer) { expect again[at] == group }
+      if again[at].verdict is :over(..) { expect group.verdict is :over(..) }
+      :within(_, before) = group.verdict else continue
+      for job, headroom in before {
+        expect again[at].verdict is :within(_, after) and figure(after[job]) >= figure(headroom)
+      }
+    }
+  }
+}

@@ -6,12 +6,17 @@ work=$(mktemp -d)
 trap 'rm -rf "$work"' EXIT
 cd "$work"
 
-# The people are 1,000 couples, and each person earns $500 a month.
+# The people are 1,000 couples, and each person earns $500 a month and pays $300 for shelter.
 awk 'BEGIN {
   printf "{\"buy_food_together\": [], \"people\": ["
   for (i = 0; i < 2000; i++) {
     printf "%s{\"name\": \"P%d\", \"age\": 40, \"spouse\": \"P%d\",", i ? "," : "", i, 1999 - i
     print " \"incomes\": [{\"kind\": \"wages\", \"amount\": 500, \"per\": \"month\"}]}"
+  }
+  printf "], \"expenses\": ["
+  for (i = 0; i < 2000; i++) {
+    printf "%s{\"person\": \"P%d\", \"kind\": \"shelter\",", i ? "," : "", i
+    print " \"amount\": 300, \"per\": \"month\"}"
   }
   print "]}"
 }' > home.json
@@ -38,6 +43,24 @@ expect_lines 2000 'wages of $500.00 a month could rise by $1.00 a month.'
 expect_lines 2000 'wages of $500.00 a month could rise by $7.00 a month.'
 expect_lines 2000 '$1.01 more a month ends By couple.'
 expect_lines 2000 '$7.01 more a month ends By address.'
+
+cat > net.json <<'END'
+[
+  {"name": "Net by couple", "household": {"joins": [{"by": "spouse"}]}, "per": "month",
+   "tests": [{"name": "Net", "limits": {"by_size": [600, 903]},
+              "deductions": [{"expense": "shelter", "above_percent": 50}]}]},
+  {"name": "Net by address", "household": {"joins": [{"by": "address"}]}, "per": "month",
+   "tests": [{"name": "Net", "limits": {"by_size": [209], "each_extra_person": 200},
+              "deductions": [{"expense": "shelter"}]}]}
+]
+END
+
+"$PROGRAM" home.json net.json > out
+
+expect_lines 1000 'Deducted: shelter $100.00.'
+expect_lines 1 'Deducted: shelter $600,000.00.'
+expect_lines 2000 '$2.01 more a month ends Net by couple.'
+expect_lines 2000 '$9.01 more a month ends Net by address.'
 
 # A report that can't be written is an error.
 if [ -w /dev/full ]; then
