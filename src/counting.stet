@@ -113,6 +113,12 @@ pub fn Counting.missing_kinds(self, person: Person) -> List<Kind> {
   Kind.all.filter(kind => person.has_unknown(kind) and not @ignores(person, kind))
 }
 
+internal fn Counting.knows_all_of(self, person: Person) -> Bool {
+  claim result == every kind: Kind { not @is_missing(person, kind) }
+
+  @missing_kinds(person).first() is none
+}
+
 // How much more a job could pay, for each of its own pay periods. It's :at_least if the answer for
 // a cent more depends on an unknown expense.
 pub type Room = up_to(Cents) | at_least(Cents) | unlimited
@@ -197,4 +203,25 @@ proof fn raise_past_allowance(rules: Counting, person: Person, job: Job, raise: 
 
   claim rules.added_by(person, job, raise)
     == max(raise * job.per.times_a_year - unused, 0) * rules.percent_counted(pool)
+}
+
+pub proof fn more_counts_for_more(rules: Counting, pool: Int, less: Int, more: Int) {
+  claim if less <= more { rules.share(pool, less) <= rules.share(pool, more) }
+}
+
+pub proof fn larger_raise_adds_more(
+  rules: Counting,
+  person: Person,
+  job: Job,
+  less: Int,
+  more: Int,
+) {
+  claim if less <= more {
+    rules.added_by(person, job, less) <= rules.added_by(person, job, more)
+  }
+
+  spec pool = rules.pool_of(person, job.kind)
+  spec cents = rules.pooled(person, pool)
+  spec times = job.per.times_a_year
+  more_counts_for_more(rules, pool, cents + less * times, cents + more * times)
 }

@@ -49,6 +49,8 @@ internal fn Deduction.offset(self, per: Period, budget: Budget, guess: Guess) ->
 }
 
 fn ExpenseRule.offset(self, per: Period, budget: Budget, guess: Guess) -> Offset {
+  claim result.terms() == @terms(per, budget, guess)
+
   var offset = Offset { amount: @total(budget, guess) }
   match @above {
     :dollars(floor) => offset.amount = offset.amount.map(total => max(total - parts(floor, per), 0))

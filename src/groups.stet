@@ -220,7 +220,7 @@ pub spec fn Definition.can_split_off(self, home: Home, side: [PersonId]) -> Bool
   }
 }
 
-// Incomes play no part in who is grouped with whom.
+// Incomes and expenses play no part in who is grouped with whom.
 pub proof fn incomes_do_not_regroup(
   rules: Definition,
   before: Home,
@@ -229,7 +229,7 @@ pub proof fn incomes_do_not_regroup(
   other: List<PersonId>,
   id: PersonId,
 ) {
-  require before.differs_only_in_incomes(after), one.has(id), other.has(id)
+  require before.differs_only_in_money(after), one.has(id), other.has(id)
 
   claim if rules.form_groups(before).has(one) and rules.form_groups(after).has(other) {
     one == other
@@ -247,7 +247,7 @@ pub proof fn incomes_do_not_regroup(
 }
 
 proof fn same_joins(rules: Definition, before: Home, after: Home) {
-  require before.differs_only_in_incomes(after)
+  require before.differs_only_in_money(after)
 
   claim every a in 0..before.people.size, b in 0..before.people.size {
     rules.joins_pair(before, a, b) == rules.joins_pair(after, a, b)

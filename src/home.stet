@@ -113,6 +113,12 @@ pub fn Home.buy_food_together(self, a: PersonId, b: PersonId) -> Bool {
 internal fn Home.budget_of(self, ids: [PersonId]) -> Budget {
   require every id in ids { id < @people.size }
 
+  claim identical(result.members, ids.map(id => @people[id]))
+  claim (result.expenses is none) == (@expenses is none)
+  claim if @expenses is some(all) and result.expenses is some(own) {
+    own == all.filter(expense => expense.is_paid_by(result.members))
+  }
+
   members = ids.map(id => @people[id])
   listed = @expenses else return Budget { members }
   Budget { members, expenses: listed.filter(expense => expense.is_paid_by(members)) }
@@ -228,9 +234,9 @@ fn id_of(name: Name, ids: Map<Text, PersonId>) -> PersonId {
   ids.get(name) else panic("the relatives' names have been checked")
 }
 
-pub spec fn Home.differs_only_in_incomes(self, other: Home) -> Bool {
+pub spec fn Home.differs_only_in_money(self, other: Home) -> Bool {
   other.people.size == @people.size
-    and (every id in 0..@people.size { @people[id].differs_only_in_incomes(other.people[id]) })
+    and (every id in 0..@people.size { @people[id].differs_only_in_money(other.people[id]) })
     and every a in 0..@people.size, b in 0..@people.size {
       @buy_food_together(a, b) == other.buy_food_together(a, b)
     }

@@ -1,10 +1,11 @@
 // Tests a group's counted income against the limit for its size.
-import ./counting { Counting, Parts, Room, known_parts, least_income }
+import ./counting { Counting, Parts, Room, known_parts, larger_raise_adds_more, least_income }
 import ./deductions { Deduction, Guess }
 import ./expenses { Budget }
 import ./money { BySize, Cents, Usd }
 import ./offsets {
-  Grains, Offset, Terms, grains_per_part, largest_income, left_after, net_income, terms_of,
+  Grains, Offset, Terms, grains_per_part, is_largest, largest_divides_incomes, largest_income,
+  leaves_no_more, left_after, net_income, terms_of,
 }
 import ./people { Job, Kind, Name, Person, Who }
 
@@ -73,10 +74,16 @@ internal fn IncomeTest.work_out(self, budget: Budget) -> Worksheet? {
     income += least_income(member)
   }
 
+  prove counted == @counted(budget.members)
+  prove income == budget.members.sum(member => known_parts(member))
   known = @offsets(budget, :nothing)
   at_best = @offsets(budget, :enormous)
   allowed = limit * 100 * @counting.per.times_a_year
+  prove allowed * grains_per_part == @in_grains(@limits.cents_for(budget.members.size))
   largest = largest_income(known, allowed) else panic("known expenses have an amount")
+  most_spare = largest_income(at_best, allowed).map(most => most - counted)
+  prove @is_spare(budget, :nothing, largest - counted)
+  prove @is_spare(budget, :enormous, most_spare)
   Worksheet {
     totals: Totals {
       income: @round_up(income * grains_per_part),
@@ -84,10 +91,10 @@ internal fn IncomeTest.work_out(self, budget: Budget) -> Worksheet? {
       limit,
       deducted: @itemize(known, counted),
     },
-    is_income_known: budget.members.all(member => @counting.missing_kinds(member).is_empty()),
+    is_income_known: budget.members.all(member => @counting.knows_all_of(member)),
     spare: largest - counted,
     least_counted: @round_up(net_income(at_best, counted)),
-    most_spare: largest_income(at_best, allowed).map(most => most - counted),
+    most_spare,
   }
 }
 
@@ -124,12 +131,23 @@ fn IncomeTest.round_up(self, grains: Grains) -> Cents {
 
 // The room that this test leaves a job, in a group that passes it.
 internal fn IncomeTest.room(self, sheet: Worksheet, person: Person, job: Job) -> Room {
-  require sheet.spare >= 0
+  require 0 <= sheet.spare <= (sheet.most_spare else sheet.spare)
 
-  sure = @counting.room(person, job, sheet.spare)
-  if sheet.most_spare == sheet.spare { return sure }
-  at_best = sheet.most_spare.map(spare => @counting.room(person, job, spare))
-  if sure is :up_to(most) and at_best != sure { :at_least(most) } else { sure }
+  claim (result == :unlimited) == @counting.ignores(person, job.kind)
+  claim if result is :up_to(most) | :at_least(most) {
+    @counting.is_room(person, job, sheet.spare, :up_to(most))
+      and (result is :up_to(_))
+        == (sheet.most_spare is some(spare) and spare < @counting.added_by(person, job, most + 1))
+  }
+
+  :up_to(most) = @counting.room(person, job, sheet.spare) else return :unlimited
+  most_spare = sheet.most_spare else return :at_least(most)
+  if most_spare == sheet.spare { return :up_to(most) }
+  at_best = @counting.room(person, job, most_spare)
+  spec best = if at_best is :up_to(cents) { cents } else { 0 }
+  proof larger_raise_adds_more(@counting, person, job, most + 1, best)
+  proof larger_raise_adds_more(@counting, person, job, best + 1, most)
+  if at_best == :up_to(most) { at_best } else { :at_least(most) }
 }
 
 internal spec fn IncomeTest.has_limit(self, size: Int) -> Bool {
@@ -178,9 +196,12 @@ internal spec fn IncomeTest.is_worksheet(self, budget: Budget, sheet: Worksheet)
 }
 
 spec fn IncomeTest.is_spare(self, budget: Budget, guess: Guess, spare: Int?) -> Bool {
-  every added: Int {
-    (@excess(budget, added, guess) <= 0) == (spare is not some(most) or added <= most)
-  }
+  limit = @in_grains(@limits.cents_for(budget.members.size))
+  is_largest(@terms(budget, guess), limit, @with_spare(budget, spare))
+}
+
+spec fn IncomeTest.with_spare(self, budget: Budget, spare: Int?) -> Int? {
+  @counted(budget.members) + try spare
 }
 
 // The figures that are shown are the group's own.
@@ -209,4 +230,80 @@ internal spec fn IncomeTest.is_rounded_up(self, shown: Int, grains: Int) -> Bool
 
 internal spec fn IncomeTest.in_grains(self, cents: Int) -> Int {
   cents * @counting.per.times_a_year * 100 * grains_per_part
+}
+
+pub proof fn unknown_expenses_can_only_help(rules: IncomeTest, budget: Budget, added: Int) {
+  claim rules.net(budget, added, :enormous) <= rules.net(budget, added, :nothing)
+
+  spec income = rules.counted(budget.members) + added
+  leaves_no_more(rules.terms(budget, :nothing), rules.terms(budget, :enormous), income, income)
+}
+
+pub proof fn larger_raise_leaves_more(
+  rules: IncomeTest,
+  budget: Budget,
+  person: Person,
+  job: Job,
+  less: Int,
+  more: Int,
+  guess: Guess,
+) {
+  spec smaller = rules.counting.added_by(person, job, less)
+  spec larger = rules.counting.added_by(person, job, more)
+
+  claim if less <= more {
+    rules.excess(budget, smaller, guess) <= rules.excess(budget, larger, guess)
+  }
+
+  spec terms = rules.terms(budget, guess)
+  spec income = rules.counted(budget.members)
+  larger_raise_adds_more(rules.counting, person, job, less, more)
+  leaves_no_more(terms, terms, income + larger, income + smaller)
+}
+
+// What the figures say of the verdict.
+internal spec fn IncomeTest.agrees_with(self, budget: Budget, sheet: Worksheet) -> Bool {
+  least = sheet.least_counted - sheet.totals.limit
+  excess = @excess(budget, 0, :nothing)
+  (sheet.spare >= 0) == (excess <= 0)
+    and (sheet.totals.counted <= sheet.totals.limit) == (excess <= 0)
+    and (least > 0) == @surely_fails(budget)
+    and @is_rounded_up(least, @excess(budget, 0, :enormous))
+    and sheet.least_counted <= sheet.totals.counted
+    and (sheet.least_counted < sheet.totals.counted) == (excess > @in_grains(least))
+    and sheet.spare <= (sheet.most_spare else sheet.spare)
+}
+
+pub proof fn worksheet_agrees(rules: IncomeTest, budget: Budget, sheet: Worksheet) {
+  require rules.is_worksheet(budget, sheet)
+
+  claim rules.agrees_with(budget, sheet)
+
+  unknown_expenses_can_only_help(rules, budget, 0)
+  unknown_expenses_can_only_help(rules, budget, sheet.spare)
+  spares_are_exact(rules, budget, sheet, 0)
+  spares_are_exact(rules, budget, sheet, sheet.spare)
+}
+
+pub proof fn spares_are_exact(rules: IncomeTest, budget: Budget, sheet: Worksheet, added: Int) {
+  require rules.is_worksheet(budget, sheet)
+
+  claim (rules.excess(budget, added, :nothing) <= 0) == (added <= sheet.spare)
+  claim (rules.excess(budget, added, :enormous) <= 0)
+    == (sheet.most_spare is not some(most) or added <= most)
+
+  spec limit = rules.in_grains(rules.limits.cents_for(budget.members.size))
+  spec income = rules.counted(budget.members) + added
+  largest_divides_incomes(
+    rules.terms(budget, :nothing),
+    limit,
+    rules.with_spare(budget, sheet.spare),
+    income,
+  )
+  largest_divides_incomes(
+    rules.terms(budget, :enormous),
+    limit,
+    rules.with_spare(budget, sheet.most_spare),
+    income,
+  )
 }

@@ -27,23 +27,35 @@ pub fn net_income(offsets: [Offset], income: Parts) -> Grains {
   claim result == left_after(terms_of(offsets), income)
 
   var left = income * grains_per_part
-  for offset in offsets { left -= offset.taken_from(left) }
+  for at, offset in offsets {
+    invariant left == left_after(terms_of(offsets)[..at], income)
+
+    left -= offset.taken_from(left)
+  }
+
   left
 }
 
 // The largest income that leaves no more than the limit, or none if every income does.
 pub fn largest_income(offsets: [Offset], limit: Amount) -> Parts? {
-  claim every income: Int {
-    (left_after(terms_of(offsets), income) <= limit * grains_per_part)
-      == (result is not some(most) or income <= most)
-  }
+  claim is_largest(terms_of(offsets), limit * grains_per_part, result)
 
   if offsets.any(offset => offset.amount is none and offset.cap is none) { return none }
 
   // More income never leaves less, so this doubles the gap until it's too wide, and then halves it.
   var passing: Parts = limit, failing: Parts = limit + 1
-  while net_income(offsets, failing) <= limit * grains_per_part { failing += failing - passing }
+  while net_income(offsets, failing) <= limit * grains_per_part {
+    invariant passing < failing
+
+    failing += failing - passing
+  }
+
+  spec terms = terms_of(offsets)
+  proof nothing_is_added(terms, limit)
   while failing - passing > 1 {
+    invariant passing < failing
+    invariant left_after(terms, passing) <= limit * grains_per_part < left_after(terms, failing)
+
     middle = (passing + failing) / 2
     if net_income(offsets, middle) <= limit * grains_per_part {
       passing = middle
@@ -79,4 +91,72 @@ pub spec fn left_after(terms: [Terms], income: Int) -> Int {
   last = terms.last() else return income * grains_per_part
   left = left_after(terms[..terms.size - 1], income)
   left - last.taken_from(left)
+}
+
+pub spec fn is_largest(terms: [Terms], limit: Int, largest: Int?) -> Bool {
+  most = largest else return limit >= 0 and takes_everything(terms)
+  left_after(terms, most) <= limit < left_after(terms, most + 1)
+}
+
+spec fn takes_everything(terms: [Terms]) -> Bool {
+  (every each in terms { (each.cap else 0) >= 0 })
+    and any each in terms { each.amount is none and each.cap is none }
+}
+
+pub proof fn largest_divides_incomes(terms: [Terms], limit: Int, largest: Int?, income: Int) {
+  require is_largest(terms, limit, largest)
+
+  claim (left_after(terms, income) <= limit) == (largest is not some(most) or income <= most)
+
+  if largest is some(most) {
+    leaves_no_more(terms, terms, most, income)
+    leaves_no_more(terms, terms, income, most + 1)
+  } else {
+    nothing_is_left(terms, income)
+  }
+}
+
+// Whether the two differ only in that `more` has amounts that are at least as large.
+pub spec fn takes_no_less(less: Terms, more: Terms) -> Bool {
+  more.percent == less.percent
+    and more.cap == less.cap
+    and (more.amount is not some(larger) or (less.amount is some(smaller) and smaller <= larger))
+}
+
+// Larger deductions and a smaller income never leave more, though each lowers the later thresholds.
+pub proof fn leaves_no_more(less: [Terms], more: [Terms], income: Int, smaller: Int) {
+  require more.size == less.size, every i in 0..less.size { takes_no_less(less[i], more[i]) }
+
+  claim if smaller <= income { left_after(more, smaller) <= left_after(less, income) }
+
+  if less.size > 0 {
+    spec last = less.size - 1
+    leaves_no_more(less[..last], more[..last], income, smaller)
+    one_leaves_no_more(
+      less[last],
+      more[last],
+      left_after(less[..last], income),
+      left_after(more[..last], smaller),
+    )
+  }
+}
+
+proof fn one_leaves_no_more(less: Terms, more: Terms, left: Int, smaller: Int) {
+  require takes_no_less(less, more)
+
+  claim if smaller <= left {
+    smaller - more.taken_from(smaller) <= left - less.taken_from(left)
+  }
+}
+
+proof fn nothing_is_added(terms: [Terms], income: Int) {
+  require income >= 0, every each in terms { (each.cap else 0) >= 0 }
+
+  claim left_after(terms, income) <= income * grains_per_part
+}
+
+proof fn nothing_is_left(terms: [Terms], income: Int) {
+  claim if takes_everything(terms) { left_after(terms, income) == 0 }
+
+  if terms.size > 0 { nothing_is_left(terms[..terms.size - 1], income) }
 }

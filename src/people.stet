@@ -106,7 +106,7 @@ pub fn Person.has_unknown(self, kind: Kind) -> Bool {
   incomes.any(income => income.kind == kind and income.amount is none)
 }
 
-pub spec fn Person.differs_only_in_incomes(self, other: Person) -> Bool {
+pub spec fn Person.differs_only_in_money(self, other: Person) -> Bool {
   identical(other, Person { ..self, incomes: other.incomes })
 }
 

@@ -1,10 +1,12 @@
 // What a family can rely on after they've been told a verdict. Each promise compares two verdicts,
-// from before and after their incomes change. Nothing here is built into the program.
-import ./counting { Counting }
-import ./expenses { Budget }
-import ./income_test { IncomeTest }
-import ./people { Job, Kind, Person }
-import ./verdicts { Headroom, Verdict, is_verdict }
+// from before and after their incomes or expenses change. Nothing here is built into the program.
+import ./counting { Counting, more_counts_for_more }
+import ./deductions { ExpenseRule, Guess }
+import ./expenses { Budget, Expense }
+import ./income_test { IncomeTest, unknown_expenses_can_only_help }
+import ./offsets { leaves_no_more, takes_no_less }
+import ./people { Job, Kind, Person, Who }
+import ./verdicts { Headroom, Verdict, all_pass, is_headroom, is_verdict, room_divides_raises }
 
 // A raise of up to the headroom keeps the group within the limit, and any more puts it over. If
 // they were told "at least", a cent more leaves the answer open.
@@ -29,9 +31,37 @@ pub proof fn headroom_is_exact(
       second is :within(..)
     }
   }
+
+  spec earner = before.members[headroom.member]
+  prove every rules in tests {
+    is_raised_under(rules, before, after, earner, headroom.job, raise)
+  } by {
+    raise_is_tested(rules, before, after, headroom.member, headroom.job, raise)
+  }
+
+  if first is :within(_, headrooms) and headrooms.has(headroom) {
+    room_divides_raises(tests, before, earner, headroom.job, headroom.room, raise)
+  }
 }
 
-// Whatever the unknown incomes turn out to be, a group that was told "within" or "over" was told
+pub proof fn unknown_pay_has_any_room(tests: [IncomeTest], budget: Budget, headroom: Headroom) {
+  require is_headroom(tests, budget, headroom),
+    every rules in tests { rules.is_all_known(budget.members) }
+
+  spec earner = budget.members[headroom.member]
+
+  claim if earner.has_unknown(headroom.job.kind) { headroom.room == :unlimited }
+
+  if earner.has_unknown(headroom.job.kind) and headroom.room is :up_to(most) | :at_least(most) {
+    prove every rules in tests { rules.counting.ignores(earner, headroom.job.kind) }
+    prove every rules in tests {
+      rules.counting.added_by(earner, headroom.job, most + 1)
+        == rules.counting.added_by(earner, headroom.job, most)
+    }
+  }
+}
+
+// Whatever the unknown amounts turn out to be, a group that was told "within" or "over" was told
 // the truth.
 pub proof fn unknowns_cannot_change_a_verdict(
   tests: [IncomeTest],
@@ -41,11 +71,84 @@ pub proof fn unknowns_cannot_change_a_verdict(
   second: Verdict,
 ) {
   require is_verdict(tests, before, first), is_verdict(tests, after, second)
-  require after.members.size == before.members.size
-  require every i in 0..before.members.size { could_turn_out(before.members[i], after.members[i]) }
+  require budget_could_turn_out(before, after)
 
   claim if first is :within(..) { second is :within(..) }
   claim if first is :over(..) { second is :over(..) }
+
+  prove every rules in tests {
+    (not rules.surely_passes(before)
+        or (rules.surely_passes(after) and not rules.surely_fails(after)))
+      and (not rules.surely_fails(before) or rules.surely_fails(after))
+  } by {
+    test_turns_out(rules, before, after)
+    unknown_expenses_can_only_help(rules, after, 0)
+  }
+}
+
+pub proof fn larger_expenses_never_hurt(
+  tests: [IncomeTest],
+  before: Budget,
+  after: Budget,
+  first: Verdict,
+  second: Verdict,
+) {
+  require is_verdict(tests, before, first), is_verdict(tests, after, second)
+  require spends_more(before, after)
+
+  claim is_no_worse(first, second)
+
+  prove every rules in tests {
+    rules.excess(after, 0, :nothing) <= rules.excess(before, 0, :nothing)
+      and rules.excess(after, 0, :enormous) <= rules.excess(before, 0, :enormous)
+  } by {
+    spending_is_deducted(rules, before, after, 0, :nothing)
+    spending_is_deducted(rules, before, after, 0, :enormous)
+  }
+
+  if first is :within(_, rooms_before) and second is :within(_, rooms_after) {
+    prove every was in rooms_before, now in rooms_after { is_no_narrower(was, now) } by {
+      spending_keeps_the_room(tests, before, after, was, now)
+    }
+  }
+}
+
+// A group that was within still is, with no smaller headroom, and one that wasn't over still isn't.
+pub spec fn is_no_worse(first: Verdict, second: Verdict) -> Bool {
+  :within(_, rooms_before) = first else return first is :over(..) or second is not :over(..)
+  :within(_, rooms_after) = second else return false
+  every was in rooms_before, now in rooms_after { is_no_narrower(was, now) }
+}
+
+spec fn is_no_narrower(was: Headroom, now: Headroom) -> Bool {
+  if was.member != now.member or was.job != now.job { return true }
+  :up_to(after) | :at_least(after) = now.room else return true
+  was.room is :up_to(before) | :at_least(before) and before <= after
+}
+
+// Any deduction would find known amounts that are at least as large, and the same unknown ones.
+pub spec fn spends_more(before: Budget, after: Budget) -> Bool {
+  identical(after.members, before.members) and every rule: ExpenseRule {
+    rule.known(after) >= rule.known(before) and rule.has_unknown(after) == rule.has_unknown(before)
+  }
+}
+
+pub spec fn budget_could_turn_out(before: Budget, after: Budget) -> Bool {
+  after.members.size == before.members.size
+    and (every i in 0..before.members.size { could_turn_out(before.members[i], after.members[i]) })
+    and every rule: ExpenseRule { total_could_turn_out(rule, before, after) }
+}
+
+pub spec fn total_could_turn_out(rule: ExpenseRule, before: Budget, after: Budget) -> Bool {
+  if rule.has_unknown(before) {
+    rule.known(after) >= rule.known(before)
+  } else {
+    rule.known(after) == rule.known(before) and not rule.has_unknown(after)
+  }
+}
+
+pub spec fn are_same_people(before: [Person], after: [Person]) -> Bool {
+  after.size == before.size and every i in 0..before.size { is_same_person(before[i], after[i]) }
 }
 
 // One member's job pays more, and nothing else has changed.
@@ -61,7 +164,7 @@ pub spec fn one_earns_more(before: Budget, after: Budget, at: Int, job: Job, rai
 }
 
 spec fn is_same_person(before: Person, after: Person) -> Bool {
-  after.age == before.age and after.statuses == before.statuses
+  after.name == before.name and after.age == before.age and after.statuses == before.statuses
 }
 
 // The job pays `raise` cents more in each of its periods, and no other income has changed.
@@ -137,21 +240,6 @@ proof fn raise_is_counted(rules: Counting, before: Person, after: Person, job: J
   )
 }
 
-proof fn more_counts_for_more(rules: Counting, pool: Int, less: Int, more: Int) {
-  claim if less <= more { rules.share(pool, less) <= rules.share(pool, more) }
-}
-
-proof fn larger_raise_adds_more(rules: Counting, person: Person, job: Job, less: Int, more: Int) {
-  claim if less <= more {
-    rules.added_by(person, job, less) <= rules.added_by(person, job, more)
-  }
-
-  spec pool = rules.pool_of(person, job.kind)
-  spec cents = rules.pooled(person, pool)
-  spec times = job.per.times_a_year
-  more_counts_for_more(rules, pool, cents + less * times, cents + more * times)
-}
-
 proof fn one_member_changes(rules: Counting, before: [Person], after: [Person], at: Int) {
   require 0 <= at < before.size, after.size == before.size
   require every i in 0..before.size { i == at or identical(after[i], before[i]) }
@@ -209,5 +297,158 @@ proof fn group_turns_out(rules: Counting, before: [Person], after: [Person]) {
     spec last = before.size - 1
     group_turns_out(rules, before[..last], after[..last])
     person_turns_out(rules, before[last], after[last])
+  }
+}
+
+pub proof fn same_people_fit(before: Budget, after: Budget, whos: List<Who>) {
+  require are_same_people(before.members, after.members)
+
+  claim every i in 0..before.members.size {
+    after.members[i].fits_any(whos) == before.members[i].fits_any(whos)
+  }
+
+  claim after.has_member(whos) == before.has_member(whos)
+}
+
+pub proof fn same_people_are_covered(rule: ExpenseRule, before: Budget, after: Budget) {
+  require are_same_people(before.members, after.members)
+
+  claim after.has_member(rule.only_for) == before.has_member(rule.only_for)
+  claim every expense: Expense {
+    rule.covers(after.members, expense) == rule.covers(before.members, expense)
+  }
+
+  claim if rule.cap is some(cap) {
+    after.has_member(cap.lifted_for) == before.has_member(cap.lifted_for)
+  }
+
+  same_people_fit(before, after, rule.only_for)
+  if rule.cap is some(cap) { same_people_fit(before, after, cap.lifted_for) }
+}
+
+spec fn is_raised_under(
+  rules: IncomeTest,
+  before: Budget,
+  after: Budget,
+  earner: Person,
+  job: Job,
+  raise: Int,
+) -> Bool {
+  added = rules.counting.added_by(earner, job, raise)
+  rules.is_all_known(after.members) == rules.is_all_known(before.members)
+    and rules.excess(after, 0, :nothing) == rules.excess(before, added, :nothing)
+    and rules.excess(after, 0, :enormous) == rules.excess(before, added, :enormous)
+}
+
+proof fn raise_is_tested(
+  rules: IncomeTest,
+  before: Budget,
+  after: Budget,
+  at: Int,
+  job: Job,
+  raise: Int,
+) {
+  require one_earns_more(before, after, at, job, raise)
+
+  claim is_raised_under(rules, before, after, before.members[at], job, raise)
+
+  raise_is_counted(rules.counting, before.members[at], after.members[at], job, raise)
+  one_member_changes(rules.counting, before.members, after.members, at)
+  same_terms(rules, before, after, :nothing)
+  same_terms(rules, before, after, :enormous)
+}
+
+proof fn same_terms(rules: IncomeTest, before: Budget, after: Budget, guess: Guess) {
+  require are_same_people(before.members, after.members), after.expenses == before.expenses
+
+  claim identical(rules.terms(after, guess), rules.terms(before, guess))
+
+  spec per = rules.counting.per
+  prove every deduction in rules.deductions {
+    identical(deduction.terms(per, after, guess), deduction.terms(per, before, guess))
+  } by {
+    if deduction is :expense(rule) {
+      same_people_are_covered(rule, before, after)
+      prove rule.known(after) == rule.known(before)
+    }
+  }
+}
+
+proof fn terms_turn_out(rules: IncomeTest, before: Budget, after: Budget, at: Int) {
+  require budget_could_turn_out(before, after), 0 <= at < rules.deductions.size
+
+  claim takes_no_less(rules.terms(before, :nothing)[at], rules.terms(after, :nothing)[at])
+  claim takes_no_less(rules.terms(after, :enormous)[at], rules.terms(before, :enormous)[at])
+
+  if rules.deductions[at] is :expense(rule) {
+    same_people_are_covered(rule, before, after)
+    prove total_could_turn_out(rule, before, after)
+  }
+}
+
+proof fn test_turns_out(rules: IncomeTest, before: Budget, after: Budget) {
+  require budget_could_turn_out(before, after)
+
+  claim if rules.surely_passes(before) { rules.surely_passes(after) }
+  claim if rules.surely_fails(before) { rules.surely_fails(after) }
+
+  group_turns_out(rules.counting, before.members, after.members)
+  prove every at in 0..rules.deductions.size {
+    takes_no_less(rules.terms(before, :nothing)[at], rules.terms(after, :nothing)[at])
+      and takes_no_less(rules.terms(after, :enormous)[at], rules.terms(before, :enormous)[at])
+  } by {
+    terms_turn_out(rules, before, after, at)
+  }
+
+  spec was = rules.counted(before.members)
+  spec now = rules.counted(after.members)
+  leaves_no_more(rules.terms(before, :nothing), rules.terms(after, :nothing), was, now)
+  leaves_no_more(rules.terms(after, :enormous), rules.terms(before, :enormous), now, was)
+}
+
+proof fn spending_is_deducted(
+  rules: IncomeTest,
+  before: Budget,
+  after: Budget,
+  added: Int,
+  guess: Guess,
+) {
+  require spends_more(before, after)
+
+  claim rules.excess(after, added, guess) <= rules.excess(before, added, guess)
+
+  spec income = rules.counted(before.members) + added
+  leaves_no_more(rules.terms(before, guess), rules.terms(after, guess), income, income)
+}
+
+proof fn spending_keeps_the_room(
+  tests: [IncomeTest],
+  before: Budget,
+  after: Budget,
+  was: Headroom,
+  now: Headroom,
+) {
+  require spends_more(before, after),
+    is_headroom(tests, before, was),
+    is_headroom(tests, after, now)
+  require every rules in tests { rules.excess(before, 0, :nothing) <= 0 }
+
+  claim is_no_narrower(was, now)
+
+  if now.room is :up_to(most) | :at_least(most) {
+    spec earner = before.members[was.member]
+    room_divides_raises(tests, before, earner, was.job, was.room, most + 1)
+    prove every rules in tests {
+      rules.excess(after, rules.counting.added_by(earner, was.job, most + 1), :nothing)
+        <= rules.excess(before, rules.counting.added_by(earner, was.job, most + 1), :nothing)
+    } by {
+      spending_is_deducted(
+        rules,
+        before,
+        after,
+        rules.counting.added_by(earner, was.job, most + 1),
+        :nothing,
+      )
+    }
   }
 }

@@ -1,18 +1,22 @@
 // Carries the promises in promises.stet from one group's yearly totals to what a caseworker does:
-// change an entered income, and screen the whole home again. Nothing here is built into the
+// change an entered amount, and screen the whole home again. Nothing here is built into the
 // program.
 import ./cliffs { is_for_job, outlook, room_for }
+import ./deductions { ExpenseRule, known_cost }
+import ./expenses { Budget, Expense }
 import ./groups { incomes_do_not_regroup }
 import ./home { Home, PersonId }
-import ./people { Income, Job, Kind, Person }
+import ./people { Income, Job, Kind, Name, Person }
 import ./programs { Assessment, Program, Screening }
 import ./promises {
-  could_turn_out, earns_more, headroom_is_exact, unknowns_cannot_change_a_verdict,
+  are_same_people, could_turn_out, earns_more, headroom_is_exact, is_no_worse,
+  larger_expenses_never_hurt, same_people_are_covered, same_people_fit, spends_more,
+  total_could_turn_out, unknown_pay_has_any_room, unknowns_cannot_change_a_verdict,
 }
 import ./verdicts { Headroom, is_verdict }
 
 // After a raise of up to the headroom, the same group is assessed and is within the limit. After
-// any more, it's over.
+// any more, it's over. But if they were told "at least", a cent more leaves the answer open.
 pub proof fn entered_raise_meets_headroom(
   program: Program,
   before: Home,
@@ -33,6 +37,8 @@ pub proof fn entered_raise_meets_headroom(
       is_same_group(group, again)
         and if headroom.room is :up_to(most) and raise > most {
           again.verdict is :over(..)
+        } else if headroom.room is :at_least(most) and raise > most {
+          again.verdict is :undecided(..) or (raise > most + 1 and again.verdict is :over(..))
         } else {
           again.verdict is :within(..)
         }
@@ -46,6 +52,7 @@ pub proof fn entered_raise_meets_headroom(
     spec was = before.budget_of(group.members)
     spec now = after.budget_of(group.members)
     assessed_again(program, before, after, group)
+    same_payers(was.members, now.members, before.expenses else [])
     raise_adds_to_the_year(before.people[earner], after.people[earner], headroom.job, raise)
     if second.groups.first_where(each => is_same_group(group, each)) is some(again) {
       headroom_is_exact(
@@ -62,6 +69,7 @@ pub proof fn entered_raise_meets_headroom(
 }
 
 // A raise ends a group's eligibility just when it reaches a cliff that's listed for that program.
+// One that isn't certain may only leave the answer open.
 pub proof fn raise_ends_eligibility_at_the_cliff(
   program: Program,
   before: Home,
@@ -85,8 +93,12 @@ pub proof fn raise_ends_eligibility_at_the_cliff(
       and outlook(screenings, earner, job) returns listed {
     any again in second.groups {
       is_same_group(group, again)
-        and if any cliff in listed.cliffs { cliff.program == at and cliff.raise <= raise } {
+        and if any cliff in listed.cliffs {
+          cliff.program == at and cliff.raise <= raise and cliff.is_certain
+        } {
           again.verdict is :over(..)
+        } else if any cliff in listed.cliffs { cliff.program == at and cliff.raise <= raise } {
+          again.verdict is :undecided(..) | :over(..)
         } else {
           again.verdict is :within(..)
         }
@@ -131,10 +143,11 @@ pub proof fn unknown_pay_has_no_limit(
       and group.verdict is :within(_, headrooms)
       and headrooms.has(headroom) {
     prove is_verdict(program.tests_at(group.tests), home.budget_of(group.members), group.verdict)
+    unknown_pay_has_any_room(program.tests_at(group.tests), home.budget_of(group.members), headroom)
   }
 }
 
-// Whatever is entered for the unknown incomes, a group that was told "within" or "over" is told the
+// Whatever is entered for the unknown amounts, a group that was told "within" or "over" is told the
 // same again.
 pub proof fn entered_unknowns_change_no_verdict(
   program: Program,
@@ -142,8 +155,9 @@ pub proof fn entered_unknowns_change_no_verdict(
   after: Home,
   group: Assessment,
 ) {
-  require before.differs_only_in_incomes(after)
+  require before.differs_only_in_money(after)
   require every id in 0..before.people.size { is_filled_in(before.people[id], after.people[id]) }
+  require are_filled_in(before.expenses, after.expenses)
 
   claim if program.screen(before) returns first
       and program.screen(after) returns second
@@ -165,6 +179,16 @@ pub proof fn entered_unknowns_change_no_verdict(
       filling_in_only_adds(before.people[id], after.people[id])
     }
 
+    prove every rule: ExpenseRule { total_could_turn_out(rule, was, now) } by {
+      filling_in_expenses_only_adds(
+        rule,
+        Budget { ..was, expenses: before.expenses },
+        Budget { ..now, expenses: after.expenses },
+      )
+      only_own_expenses_count(rule, before.expenses, was)
+      only_own_expenses_count(rule, after.expenses, now)
+    }
+
     if second.groups.first_where(each => is_same_group(group, each)) is some(again) {
       unknowns_cannot_change_a_verdict(
         program.tests_at(group.tests),
@@ -177,8 +201,51 @@ pub proof fn entered_unknowns_change_no_verdict(
   }
 }
 
+// Enter a larger amount for one expense, and its person's group is no worse off. Every other group
+// is told just what it was, down to its totals.
+pub proof fn larger_expense_hurts_nobody(
+  program: Program,
+  before: Home,
+  after: Home,
+  at: Size,
+  payer: Name,
+  group: Assessment,
+) {
+  require before.differs_only_in_money(after), identical(after.people, before.people)
+  require is_enlarged(before.expenses, after.expenses, at, payer)
+
+  claim if program.screen(before) returns first
+      and program.screen(after) returns second
+      and first.groups.has(group) {
+    any again in second.groups {
+      is_same_group(group, again)
+        and is_no_worse(group.verdict, again.verdict)
+        and (again.verdict == group.verdict
+          or any id in group.members { before.people[id].name == payer })
+    }
+  }
+
+  if program.screen(before) returns first
+      and program.screen(after) returns second
+      and first.groups.has(group) {
+    spec was = before.budget_of(group.members)
+    spec now = after.budget_of(group.members)
+    assessed_again(program, before, after, group)
+    enlarging_only_adds(before.expenses, after.expenses, at, payer, was, now)
+    if second.groups.first_where(each => is_same_group(group, each)) is some(again) {
+      larger_expenses_never_hurt(
+        program.tests_at(group.tests),
+        was,
+        now,
+        group.verdict,
+        again.verdict,
+      )
+    }
+  }
+}
+
 spec fn is_same_group(one: Assessment, other: Assessment) -> Bool {
-  one.members == other.members and one.served == other.served
+  one.members == other.members and one.served == other.served and one.tests == other.tests
 }
 
 // The homes are the same, but for a raise in one of the earner's jobs.
@@ -191,10 +258,11 @@ pub spec fn is_raised_in(
 ) -> Bool {
   raise >= 0
     and earner < before.people.size
-    and before.differs_only_in_incomes(after)
+    and before.differs_only_in_money(after)
     and (every id in 0..before.people.size {
       id == earner or identical(after.people[id], before.people[id])
     })
+    and after.expenses == before.expenses
     and is_raised(before.people[earner], after.people[earner], job, raise)
 }
 
@@ -231,20 +299,101 @@ spec fn is_filled_in(before: Person, after: Person) -> Bool {
   }
 }
 
+// The same, for a home's expenses, which keep their people too.
+spec fn are_filled_in(before: List<Expense>?, after: List<Expense>?) -> Bool {
+  was = before else return true
+  now = after else return false
+  now.size == was.size and every i in 0..was.size {
+    if was[i].amount is none {
+      now[i].kind == was[i].kind and now[i].person == was[i].person
+    } else {
+      now[i] == was[i]
+    }
+  }
+}
+
+// One of the payer's known expenses now costs at least as much a year, and no other has changed.
+spec fn is_enlarged(before: List<Expense>?, after: List<Expense>?, at: Size, payer: Name) -> Bool {
+  was = before else return false
+  now = after else return false
+  at < was.size
+    and now.size == was.size
+    and (every i in 0..was.size { i == at or now[i] == was[i] })
+    and was[at].person == payer
+    and now[at].person == payer
+    and now[at].kind == was[at].kind
+    and was[at].amount is not none
+    and now[at].amount is not none
+    and known_cost(now[at]) >= known_cost(was[at])
+}
+
+// The budget has just its members' share of the home's expenses.
+spec fn is_share(entered: List<Expense>?, budget: Budget) -> Bool {
+  all = entered else return budget.expenses is none
+  budget.expenses is some(own) and own == all.filter(expense => expense.is_paid_by(budget.members))
+}
+
+proof fn only_own_expenses_count(rule: ExpenseRule, entered: List<Expense>?, budget: Budget) {
+  require is_share(entered, budget)
+
+  claim rule.known(budget) == rule.known(Budget { ..budget, expenses: entered })
+  claim rule.has_unknown(budget) == rule.has_unknown(Budget { ..budget, expenses: entered })
+}
+
+proof fn same_payers(was: List<Person>, now: List<Person>, all: [Expense]) {
+  require are_same_people(was, now)
+
+  claim all.filter(expense => expense.is_paid_by(now))
+    == all.filter(expense => expense.is_paid_by(was))
+
+  filter_same(all, expense => expense.is_paid_by(now), expense => expense.is_paid_by(was))
+}
+
+proof fn filling_in_expenses_only_adds(rule: ExpenseRule, before: Budget, after: Budget) {
+  require are_same_people(before.members, after.members),
+    are_filled_in(before.expenses, after.expenses)
+
+  claim total_could_turn_out(rule, before, after)
+
+  same_people_are_covered(rule, before, after)
+}
+
+proof fn enlarging_only_adds(
+  before: List<Expense>?,
+  after: List<Expense>?,
+  at: Size,
+  payer: Name,
+  was: Budget,
+  now: Budget,
+) {
+  require is_enlarged(before, after, at, payer), is_share(before, was), is_share(after, now)
+  require identical(now.members, was.members)
+
+  claim spends_more(was, now)
+  claim identical(now, was) or any member in was.members { member.name == payer }
+
+  prove every rule: ExpenseRule {
+    rule.known(now) >= rule.known(was) and rule.has_unknown(now) == rule.has_unknown(was)
+  } by {
+    only_own_expenses_count(rule, before, was)
+    only_own_expenses_count(rule, after, now)
+  }
+}
+
 proof fn filling_in_only_adds(before: Person, after: Person) {
-  require before.differs_only_in_incomes(after), is_filled_in(before, after)
+  require before.differs_only_in_money(after), is_filled_in(before, after)
 
   claim could_turn_out(before, after)
 }
 
 proof fn raise_adds_to_the_year(before: Person, after: Person, job: Job, raise: Int) {
-  require before.differs_only_in_incomes(after), is_raised(before, after, job, raise)
+  require before.differs_only_in_money(after), is_raised(before, after, job, raise)
 
   claim earns_more(before, after, job, raise)
 }
 
 proof fn assessed_again(program: Program, before: Home, after: Home, group: Assessment) {
-  require before.differs_only_in_incomes(after)
+  require before.differs_only_in_money(after)
 
   claim if program.screen(before) returns first
       and program.screen(after) returns second
@@ -269,6 +418,9 @@ proof fn assessed_again(program: Program, before: Home, after: Home, group: Asse
       program.is_for(after.people[id]) == program.is_for(before.people[id])
     }
 
+    spec was = before.budget_of(group.members)
+    spec now = after.budget_of(group.members)
+    same_waivers(program, was, now)
     prove program.is_for_any(after, group.members)
     prove any again in second.groups { again.members == group.members }
     filter_same(
@@ -277,4 +429,18 @@ proof fn assessed_again(program: Program, before: Home, after: Home, group: Asse
       id => program.is_for(after.people[id]),
     )
   }
+}
+
+proof fn same_waivers(program: Program, before: Budget, after: Budget) {
+  require are_same_people(before.members, after.members)
+
+  claim program.tests_for(after) == program.tests_for(before)
+
+  prove every rules in program.tests {
+    after.has_member(rules.waived_for) == before.has_member(rules.waived_for)
+  } by {
+    same_people_fit(before, after, rules.waived_for)
+  }
+
+  same_members_sorted(program.tests_for(after), program.tests_for(before), (a, b) => a < b)
 }

@@ -2,7 +2,10 @@
 import ./counting { Room }
 import ./deductions { Guess }
 import ./expenses { Budget, ExpenseKind }
-import ./income_test { IncomeTest, Totals, Worksheet }
+import ./income_test {
+  IncomeTest, Totals, Worksheet, larger_raise_leaves_more, spares_are_exact,
+  unknown_expenses_can_only_help, worksheet_agrees,
+}
 import ./money { Cents }
 import ./people { Job, Kind, Name, Person }
 
@@ -50,7 +53,19 @@ pub fn judge(tests: [IncomeTest], budget: Budget) -> Verdict {
   }
 
   var sheets = List<Worksheet>()
-  for rules in tests { sheets.push(rules.work_out(budget) else return :no_limit) }
+  for at, rules in tests {
+    invariant sheets.size == at
+    invariant every done in 0..at {
+      tests[done].has_limit(budget.members.size) and tests[done].is_worksheet(budget, sheets[done])
+    }
+
+    sheets.push(rules.work_out(budget) else return :no_limit)
+  }
+
+  prove every at in 0..tests.size { tests[at].agrees_with(budget, sheets[at]) } by {
+    worksheet_agrees(tests[at], budget, sheets[at])
+  }
+
   found = Findings {
     totals: sheets.map(sheet => sheet.totals),
     missing: find_missing(tests, budget.members),
@@ -116,16 +131,50 @@ fn find_headrooms(tests: [IncomeTest], budget: Budget, sheets: [Worksheet]) -> L
 
   var headrooms = List<Headroom>()
   for member, person in budget.members {
-    headrooms.append(person.jobs()
-      .map(job => Headroom { member, job, room: find_room(tests, sheets, person, job) }))
+    invariant every headroom in headrooms { is_headroom(tests, budget, headroom) }
+    invariant has_every_job(budget.members[..member], headrooms)
+
+    own = person.jobs()
+      .map(job => Headroom { member, job, room: find_room(tests, budget, sheets, person, job) })
+    prove own[0].member == member
+    prove every job: Job {
+      if person.has_job(job) {
+        any headroom in own { headroom.member == member and headroom.job == job }
+      }
+    }
+
+    headrooms.append(own)
   }
 
   headrooms
 }
 
-fn find_room(tests: [IncomeTest], sheets: [Worksheet], person: Person, job: Job) -> Room {
+fn find_room(
+  tests: [IncomeTest],
+  budget: Budget,
+  sheets: [Worksheet],
+  person: Person,
+  job: Job,
+) -> Room {
+  proved require are_passed(tests, budget, sheets)
+
+  claim is_room(tests, budget, person, job, result)
+
   var room: Room = :unlimited
-  for at, rules in tests { room = narrower(room, rules.room(sheets[at], person, job)) }
+  for at, rules in tests {
+    invariant is_room(tests[..at], budget, person, job, room)
+
+    own = rules.room(sheets[at], person, job)
+    prove is_room([rules], budget, person, job, own) by {
+      if own is :up_to(most) | :at_least(most) {
+        spares_are_exact(rules, budget, sheets[at], rules.counting.added_by(person, job, most))
+        spares_are_exact(rules, budget, sheets[at], rules.counting.added_by(person, job, most + 1))
+      }
+    }
+
+    proof narrower_is_room(tests[..at + 1], budget, person, job, room, own)
+    room = narrower(room, own)
+  }
 
   room
 }
@@ -169,7 +218,9 @@ pub spec fn are_findings(tests: [IncomeTest], budget: Budget, found: Findings) -
 
 spec fn are_passed(tests: [IncomeTest], budget: Budget, sheets: [Worksheet]) -> Bool {
   sheets.size == tests.size and every at, rules in tests {
-    rules.is_worksheet(budget, sheets[at]) and sheets[at].spare >= 0
+    rules.is_worksheet(budget, sheets[at])
+      and rules.excess(budget, 0, :nothing) <= 0
+      and 0 <= sheets[at].spare <= (sheets[at].most_spare else sheets[at].spare)
   }
 }
 
@@ -225,15 +276,20 @@ pub spec fn is_room(
 }
 
 pub spec fn are_headrooms(tests: [IncomeTest], budget: Budget, headrooms: [Headroom]) -> Bool {
-  members = budget.members
-  (every headroom in headrooms {
-    headroom.member < members.size
-      and members[headroom.member].has_job(headroom.job)
-      and is_room(tests, budget, members[headroom.member], headroom.job, headroom.room)
+  has_every_job(budget.members, headrooms)
+    and every headroom in headrooms { is_headroom(tests, budget, headroom) }
+}
+
+pub spec fn is_headroom(tests: [IncomeTest], budget: Budget, headroom: Headroom) -> Bool {
+  headroom.member < budget.members.size
+    and budget.members[headroom.member].has_job(headroom.job)
+    and is_room(tests, budget, budget.members[headroom.member], headroom.job, headroom.room)
+}
+
+spec fn has_every_job(members: [Person], headrooms: [Headroom]) -> Bool {
+  (every member in 0..members.size {
+    any headroom in headrooms { headroom.member == member }
   })
-    and (every member in 0..members.size {
-      any headroom in headrooms { headroom.member == member }
-    })
     and every member in 0..members.size {
       every job: Job {
         if members[member].has_job(job) {
@@ -241,4 +297,85 @@ pub spec fn are_headrooms(tests: [IncomeTest], budget: Budget, headrooms: [Headr
         }
       }
     }
+}
+
+// A room says which raises pass, and not just that the two at its edge differ.
+pub proof fn room_divides_raises(
+  tests: [IncomeTest],
+  budget: Budget,
+  person: Person,
+  job: Job,
+  room: Room,
+  raise: Int,
+) {
+  require is_room(tests, budget, person, job, room)
+  require every rules in tests { rules.excess(budget, 0, :nothing) <= 0 }
+
+  spec passes = all_pass(tests, budget, person, job, raise, :nothing)
+  spec could_pass = all_pass(tests, budget, person, job, raise, :enormous)
+
+  claim passes == (room is not :up_to(most) | :at_least(most) or raise <= most)
+  claim if passes { could_pass }
+  claim if room is :up_to(most) and raise > most { not could_pass }
+
+  prove every rules in tests {
+    rules.net(budget, rules.counting.added_by(person, job, raise), :enormous)
+      <= rules.net(budget, rules.counting.added_by(person, job, raise), :nothing)
+  } by {
+    unknown_expenses_can_only_help(rules, budget, rules.counting.added_by(person, job, raise))
+  }
+
+  if room is :up_to(most) | :at_least(most) {
+    smaller_raise_passes(tests, budget, person, job, raise, most, :nothing)
+    smaller_raise_passes(tests, budget, person, job, most + 1, raise, :nothing)
+    smaller_raise_passes(tests, budget, person, job, most + 1, raise, :enormous)
+  } else {
+    prove every rules in tests { rules.counting.added_by(person, job, raise) == 0 }
+  }
+}
+
+proof fn smaller_raise_passes(
+  tests: [IncomeTest],
+  budget: Budget,
+  person: Person,
+  job: Job,
+  less: Int,
+  more: Int,
+  guess: Guess,
+) {
+  claim if less <= more and all_pass(tests, budget, person, job, more, guess) {
+    all_pass(tests, budget, person, job, less, guess)
+  }
+
+  if less <= more and all_pass(tests, budget, person, job, more, guess) {
+    prove every rules in tests {
+      rules.excess(budget, rules.counting.added_by(person, job, less), guess) <= 0
+    } by {
+      larger_raise_leaves_more(rules, budget, person, job, less, more, guess)
+    }
+  }
+}
+
+proof fn narrower_is_room(
+  tests: [IncomeTest],
+  budget: Budget,
+  person: Person,
+  job: Job,
+  one: Room,
+  other: Room,
+) {
+  require tests.size > 0, every rules in tests { rules.excess(budget, 0, :nothing) <= 0 }
+  require is_room(tests[..tests.size - 1], budget, person, job, one)
+  require is_room([tests[tests.size - 1]], budget, person, job, other)
+
+  claim is_room(tests, budget, person, job, narrower(one, other))
+
+  spec earlier = tests[..tests.size - 1]
+  spec last = tests[tests.size - 1]
+  if narrower(one, other) is :up_to(most) | :at_least(most) {
+    room_divides_raises(earlier, budget, person, job, one, most)
+    room_divides_raises(earlier, budget, person, job, one, most + 1)
+    room_divides_raises([last], budget, person, job, other, most)
+    room_divides_raises([last], budget, person, job, other, most + 1)
+  }
 }
