@@ -79,7 +79,6 @@ internal fn IncomeTest.work_out(self, budget: Budget) -> Worksheet? {
   known = @offsets(budget, :nothing)
   at_best = @offsets(budget, :enormous)
   allowed = limit * 100 * @counting.per.times_a_year
-  prove allowed * grains_per_part == @in_grains(@limits.cents_for(budget.members.size))
   largest = largest_income(known, allowed) else panic("known expenses have an amount")
   most_spare = largest_income(at_best, allowed).map(most => most - counted)
   prove @is_spare(budget, :nothing, largest - counted)
@@ -282,7 +281,6 @@ pub proof fn worksheet_agrees(rules: IncomeTest, budget: Budget, sheet: Workshee
   unknown_expenses_can_only_help(rules, budget, 0)
   unknown_expenses_can_only_help(rules, budget, sheet.spare)
   spares_are_exact(rules, budget, sheet, 0)
-  spares_are_exact(rules, budget, sheet, sheet.spare)
 }
 
 pub proof fn spares_are_exact(rules: IncomeTest, budget: Budget, sheet: Worksheet, added: Int) {
@@ -298,12 +296,6 @@ pub proof fn spares_are_exact(rules: IncomeTest, budget: Budget, sheet: Workshee
     rules.terms(budget, :nothing),
     limit,
     rules.with_spare(budget, sheet.spare),
-    income,
-  )
-  largest_divides_incomes(
-    rules.terms(budget, :enormous),
-    limit,
-    rules.with_spare(budget, sheet.most_spare),
     income,
   )
 }

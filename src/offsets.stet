@@ -27,11 +27,7 @@ pub fn net_income(offsets: [Offset], income: Parts) -> Grains {
   claim result == left_after(terms_of(offsets), income)
 
   var left = income * grains_per_part
-  for at, offset in offsets {
-    invariant left == left_after(terms_of(offsets)[..at], income)
-
-    left -= offset.taken_from(left)
-  }
+  for offset in offsets { left -= offset.taken_from(left) }
 
   left
 }
@@ -53,7 +49,6 @@ pub fn largest_income(offsets: [Offset], limit: Amount) -> Parts? {
   spec terms = terms_of(offsets)
   proof nothing_is_added(terms, limit)
   while failing - passing > 1 {
-    invariant passing < failing
     invariant left_after(terms, passing) <= limit * grains_per_part < left_after(terms, failing)
 
     middle = (passing + failing) / 2
@@ -111,8 +106,6 @@ pub proof fn largest_divides_incomes(terms: [Terms], limit: Int, largest: Int?, 
   if largest is some(most) {
     leaves_no_more(terms, terms, most, income)
     leaves_no_more(terms, terms, income, most + 1)
-  } else {
-    nothing_is_left(terms, income)
   }
 }
 
@@ -132,20 +125,6 @@ pub proof fn leaves_no_more(less: [Terms], more: [Terms], income: Int, smaller: 
   if less.size > 0 {
     spec last = less.size - 1
     leaves_no_more(less[..last], more[..last], income, smaller)
-    one_leaves_no_more(
-      less[last],
-      more[last],
-      left_after(less[..last], income),
-      left_after(more[..last], smaller),
-    )
-  }
-}
-
-proof fn one_leaves_no_more(less: Terms, more: Terms, left: Int, smaller: Int) {
-  require takes_no_less(less, more)
-
-  claim if smaller <= left {
-    smaller - more.taken_from(smaller) <= left - less.taken_from(left)
   }
 }
 
@@ -153,10 +132,4 @@ proof fn nothing_is_added(terms: [Terms], income: Int) {
   require income >= 0, every each in terms { (each.cap else 0) >= 0 }
 
   claim left_after(terms, income) <= income * grains_per_part
-}
-
-proof fn nothing_is_left(terms: [Terms], income: Int) {
-  claim if takes_everything(terms) { left_after(terms, income) == 0 }
-
-  if terms.size > 0 { nothing_is_left(terms[..terms.size - 1], income) }
 }

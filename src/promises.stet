@@ -5,7 +5,7 @@ import ./deductions { ExpenseRule, Guess }
 import ./expenses { Budget, Expense }
 import ./income_test { IncomeTest, unknown_expenses_can_only_help }
 import ./offsets { leaves_no_more, takes_no_less }
-import ./people { Job, Kind, Person, Who }
+import ./people { Job, Kind, Person }
 import ./verdicts { Headroom, Verdict, all_pass, is_headroom, is_verdict, room_divides_raises }
 
 // A raise of up to the headroom keeps the group within the limit, and any more puts it over. If
@@ -51,14 +51,6 @@ pub proof fn unknown_pay_has_any_room(tests: [IncomeTest], budget: Budget, headr
   spec earner = budget.members[headroom.member]
 
   claim if earner.has_unknown(headroom.job.kind) { headroom.room == :unlimited }
-
-  if earner.has_unknown(headroom.job.kind) and headroom.room is :up_to(most) | :at_least(most) {
-    prove every rules in tests { rules.counting.ignores(earner, headroom.job.kind) }
-    prove every rules in tests {
-      rules.counting.added_by(earner, headroom.job, most + 1)
-        == rules.counting.added_by(earner, headroom.job, most)
-    }
-  }
 }
 
 // Whatever the unknown amounts turn out to be, a group that was told "within" or "over" was told
@@ -103,7 +95,6 @@ pub proof fn larger_expenses_never_hurt(
       and rules.excess(after, 0, :enormous) <= rules.excess(before, 0, :enormous)
   } by {
     spending_is_deducted(rules, before, after, 0, :nothing)
-    spending_is_deducted(rules, before, after, 0, :enormous)
   }
 
   if first is :within(_, rooms_before) and second is :within(_, rooms_after) {
@@ -300,16 +291,6 @@ proof fn group_turns_out(rules: Counting, before: [Person], after: [Person]) {
   }
 }
 
-pub proof fn same_people_fit(before: Budget, after: Budget, whos: List<Who>) {
-  require are_same_people(before.members, after.members)
-
-  claim every i in 0..before.members.size {
-    after.members[i].fits_any(whos) == before.members[i].fits_any(whos)
-  }
-
-  claim after.has_member(whos) == before.has_member(whos)
-}
-
 pub proof fn same_people_are_covered(rule: ExpenseRule, before: Budget, after: Budget) {
   require are_same_people(before.members, after.members)
 
@@ -321,9 +302,6 @@ pub proof fn same_people_are_covered(rule: ExpenseRule, before: Budget, after: B
   claim if rule.cap is some(cap) {
     after.has_member(cap.lifted_for) == before.has_member(cap.lifted_for)
   }
-
-  same_people_fit(before, after, rule.only_for)
-  if rule.cap is some(cap) { same_people_fit(before, after, cap.lifted_for) }
 }
 
 spec fn is_raised_under(
@@ -354,6 +332,8 @@ proof fn raise_is_tested(
 
   raise_is_counted(rules.counting, before.members[at], after.members[at], job, raise)
   one_member_changes(rules.counting, before.members, after.members, at)
+
+  // A raise changes no deduction's terms, under either guess.
   same_terms(rules, before, after, :nothing)
   same_terms(rules, before, after, :enormous)
 }
@@ -367,22 +347,7 @@ proof fn same_terms(rules: IncomeTest, before: Budget, after: Budget, guess: Gue
   prove every deduction in rules.deductions {
     identical(deduction.terms(per, after, guess), deduction.terms(per, before, guess))
   } by {
-    if deduction is :expense(rule) {
-      same_people_are_covered(rule, before, after)
-      prove rule.known(after) == rule.known(before)
-    }
-  }
-}
-
-proof fn terms_turn_out(rules: IncomeTest, before: Budget, after: Budget, at: Int) {
-  require budget_could_turn_out(before, after), 0 <= at < rules.deductions.size
-
-  claim takes_no_less(rules.terms(before, :nothing)[at], rules.terms(after, :nothing)[at])
-  claim takes_no_less(rules.terms(after, :enormous)[at], rules.terms(before, :enormous)[at])
-
-  if rules.deductions[at] is :expense(rule) {
-    same_people_are_covered(rule, before, after)
-    prove total_could_turn_out(rule, before, after)
+    if deduction is :expense(rule) { same_people_are_covered(rule, before, after) }
   }
 }
 
@@ -396,8 +361,6 @@ proof fn test_turns_out(rules: IncomeTest, before: Budget, after: Budget) {
   prove every at in 0..rules.deductions.size {
     takes_no_less(rules.terms(before, :nothing)[at], rules.terms(after, :nothing)[at])
       and takes_no_less(rules.terms(after, :enormous)[at], rules.terms(before, :enormous)[at])
-  } by {
-    terms_turn_out(rules, before, after, at)
   }
 
   spec was = rules.counted(before.members)

@@ -10,8 +10,8 @@ import ./people { Income, Job, Kind, Name, Person }
 import ./programs { Assessment, Program, Screening }
 import ./promises {
   are_same_people, could_turn_out, earns_more, headroom_is_exact, is_no_worse,
-  larger_expenses_never_hurt, same_people_are_covered, same_people_fit, spends_more,
-  total_could_turn_out, unknown_pay_has_any_room, unknowns_cannot_change_a_verdict,
+  larger_expenses_never_hurt, same_people_are_covered, spends_more, total_could_turn_out,
+  unknown_pay_has_any_room, unknowns_cannot_change_a_verdict,
 }
 import ./verdicts { Headroom, is_verdict }
 
@@ -142,7 +142,6 @@ pub proof fn unknown_pay_has_no_limit(
       and screening.groups.has(group)
       and group.verdict is :within(_, headrooms)
       and headrooms.has(headroom) {
-    prove is_verdict(program.tests_at(group.tests), home.budget_of(group.members), group.verdict)
     unknown_pay_has_any_room(program.tests_at(group.tests), home.budget_of(group.members), headroom)
   }
 }
@@ -435,12 +434,6 @@ proof fn same_waivers(program: Program, before: Budget, after: Budget) {
   require are_same_people(before.members, after.members)
 
   claim program.tests_for(after) == program.tests_for(before)
-
-  prove every rules in program.tests {
-    after.has_member(rules.waived_for) == before.has_member(rules.waived_for)
-  } by {
-    same_people_fit(before, after, rules.waived_for)
-  }
 
   same_members_sorted(program.tests_for(after), program.tests_for(before), (a, b) => a < b)
 }

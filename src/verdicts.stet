@@ -131,7 +131,6 @@ fn find_headrooms(tests: [IncomeTest], budget: Budget, sheets: [Worksheet]) -> L
 
   var headrooms = List<Headroom>()
   for member, person in budget.members {
-    invariant every headroom in headrooms { is_headroom(tests, budget, headroom) }
     invariant has_every_job(budget.members[..member], headrooms)
 
     own = person.jobs()
@@ -162,6 +161,7 @@ fn find_room(
 
   var room: Room = :unlimited
   for at, rules in tests {
+    // So far, it's the room that the earlier tests leave.
     invariant is_room(tests[..at], budget, person, job, room)
 
     own = rules.room(sheets[at], person, job)
@@ -329,8 +329,6 @@ pub proof fn room_divides_raises(
     smaller_raise_passes(tests, budget, person, job, raise, most, :nothing)
     smaller_raise_passes(tests, budget, person, job, most + 1, raise, :nothing)
     smaller_raise_passes(tests, budget, person, job, most + 1, raise, :enormous)
-  } else {
-    prove every rules in tests { rules.counting.added_by(person, job, raise) == 0 }
   }
 }
 
