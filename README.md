@@ -20,8 +20,8 @@ The command exits with 0 after a report, 1 for a slip in a file, 2 for a wrong a
 that can't be read, and 3 if the report couldn't be written.
 
 ## The home
-The file has `people` and `buy_food_together`, which is a list of lists of names. Anyone who's in
-none of them buys food alone. See [examples/home.json](examples/home.json).
+The file has `people`, any `expenses`, and `buy_food_together`, which is a list of lists of names.
+Anyone who's in none of them buys food alone. See [examples/home.json](examples/home.json).
 
 | A person's field | What it holds |
 |-|-|
@@ -39,6 +39,10 @@ So does an `amount` that's left out or null.
   `rent`, `investment`, `gifts` or `other`.
 - `per` is `week`, `two_weeks`, `half_month`, `month` or `year`.
 
+`expenses` is a list, as in `[{"person": "Ana", "kind": "shelter", "amount": 900, "per": "month"}]`.
+`kind` is `shelter`, `care`, `medical` or `support`. As with incomes, `[]` means none, and a list or
+an `amount` that's left out or null is unknown. An expense only counts for its person's group.
+
 ## The programs
 The file is a list of programs. See [examples/programs.json](examples/programs.json). Below, a *who*
 picks people by any of `from_age`, `under_age` and `status`, as in
@@ -50,9 +54,75 @@ picks people by any of `from_age`, `under_age` and `status`, as in
 | `household.joins` | Rules that put two people in one group, as in `{"by": "parent", "under_age": 22}`. `by` is `spouse`, `partner`, `parent`, `guardian`, `sibling`, `food` or `address`. `under_age` applies to the child, or to both siblings. `except` is a *who*, and the rule skips a pair when either of the two fits it. So to limit the child's age alone, use the join's own `under_age`. |
 | `household.leaves_out` | Optional. A list of *who*s that are in no group. |
 | `serves` | Optional. A list of *who*s that can qualify. Their whole group still counts, and a group with none of them isn't tested. |
-| `per` | The period of its limits, and of each `first`. |
+| `per` | The period of its limits, disregards and deductions. |
 | `disregards` | Optional. Each leaves out the `first` dollars of a person's income, and a whole `percent` of the rest. `kinds` and `of` (a *who*) narrow it. An income falls under the first one that fits, and no other. |
 | `limits` | `by_size` lists them from one person up, and `each_extra_person` may continue the list. Write 1,300 as `1300`. |
+| `tests` | A list of income tests, in place of `limits` and `disregards`. |
+
+### Several tests, and deductions
+A group has to pass each of a program's `tests` that isn't waived.
+
+| A test's field | What it holds |
+|-|-|
+| `name` | Its name in the report. |
+| `limits`, `disregards` | As above. `disregards` is optional. |
+| `waived_for` | Optional. A list of *who*s. The test is waived if any member fits one. |
+| `deductions` | Optional. They come off the whole group's income after disregards, in order, and never take it below zero. There can be one standard deduction, and one for each kind of expense. |
+
+- `{"standard": [204, 217]}` goes by the group's size, and its last amount serves larger groups.
+- `{"expense": "shelter"}` adds up the members' expenses of that kind. `only_for`, a list of *who*s,
+  narrows whose. With `above` (dollars) or `above_percent` (a whole percent of the income that's left
+  at that point), only the total's part above that is deducted. Then `cap` limits it, unless any
+  member fits one of the *who*s in `no_cap_for`.
+
+This is [examples/expenses-programs.json](examples/expenses-programs.json):
+
+```json
+[
+  {
+    "name": "Food",
+    "household": {"joins": [{"by": "address"}], "leaves_out": [{"status": "lodger"}]},
+    "per": "month",
+    "tests": [
+      {"name": "Gross", "limits": {"by_size": [1632, 2215]},
+       "waived_for": [{"from_age": 60}, {"status": "disabled"}]},
+      {"name": "Net", "limits": {"by_size": [1255, 1704]},
+       "disregards": [{"kinds": ["wages"], "percent": 20}],
+       "deductions": [
+         {"standard": [204]},
+         {"expense": "care"},
+         {"expense": "medical", "above": 35,
+          "only_for": [{"from_age": 60}, {"status": "disabled"}]},
+         {"expense": "shelter", "above_percent": 50, "cap": 712,
+          "no_cap_for": [{"from_age": 60}, {"status": "disabled"}]}
+       ]}
+    ]
+  }
+]
+```
+
+In [examples/expenses-home.json](examples/expenses-home.json), Ana earns $2,000 a month, and pays
+$300 for care, $1,200 for shelter and $90 in medical costs. $1,096 is left before the last deduction,
+so that takes the part of her shelter that's above $548:
+
+    Food
+      Ana, Mia: may qualify
+        Gross: Income is $2,000.00 a month, and $2,000.00 of it counts. The limit for 2 is $2,215.00.
+        Net: Income is $2,000.00 a month, and $444.00 of it counts. The limit for 2 is $1,704.00.
+          Deducted: standard $204.00, care $300.00, medical $0.00, shelter $652.00.
+        Ana's wages of $2,000.00 a month could rise by $215.00 a month.
+        A new job for Mia could pay $215.00 a month.
+
+The totals only have the amounts that are known. The verdict is the first of these that applies:
+1. A test has no limit for the group's size, so the group isn't tested.
+2. A test fails whatever the unknowns are. The first such test is named with its least possible
+   excess, as in `over the Net limit by $100.00 a month`, and "at least" if it could be more.
+3. Every test passes whatever the unknowns are, so the group may qualify.
+4. Otherwise it's `can't tell yet`.
+
+Unknown expenses that a deduction covers are listed as still to find out, even for a group that may
+qualify. Its headroom is the largest raise that's sure to pass. If a cent more would give `can't tell
+yet`, the figure has `at least`, and the list of raises says `may end`.
 
 ## The library
 Add it to a program with `stet add THIS_FOLDER local/screener`, and write `import local/screener`.
@@ -78,8 +148,27 @@ group = program.screen(home).groups[0]
 expect group.verdict is :within(_, headrooms) and headrooms[0].room == :up_to(7788)  // In cents.
 ```
 
-A verdict is `:within`, `:over`, `:undecided` or `:no_limit`. `outlook` follows one job across
-several programs, and `describe` writes the report.
+For several tests, and expenses:
+
+```stet
+rent = Expense { person: "Ana", kind: :shelter, amount: 1200, per: :month }
+home = Home([ana], buy_food_together: [], expenses: [rent])
+counting = Counting { per: :month, disregards: [] }
+shelter = ExpenseRule { kind: :shelter, above: :percent(50), cap: Cap { amount: 712 } }
+program = Program.with_tests("Food", Definition { joins: [] }, [
+  IncomeTest { name: "Gross", counting, limits: Limits { by_size: [1632] } },
+  IncomeTest {
+    name: "Net",
+    counting,
+    limits: Limits { by_size: [1255] },
+    deductions: [:standard([204]), :expense(shelter)],
+  },
+])
+```
+
+A verdict is `:within`, `:over`, `:undecided` or `:no_limit`. The first three hold `Findings`, which
+have what's still to find out, and totals for each of the group's `tests`, which are those that
+aren't waived. `outlook` follows one job across several programs, and `describe` writes the report.
 
 ## What's proved, and what's only tested
 These are proved of the library's answers, for every home and program:
@@ -90,25 +179,33 @@ These are proved of the library's answers, for every home and program:
   program serves is assessed, and those who may qualify are just the members whom it serves.
 - People are in one group just when the rules join them, directly or through others. Whether a join
   fits two given people is only tested.
-- A group is within the limit just when its counted income is at most the limit for its size, and
-  nothing that could count is unknown. Each income falls under the first disregard that fits. The
-  totals are the group's own, rounded up to a cent. How many of each period make a year is only
-  tested.
-- **An unknown income is never taken for zero.** If a group is told "within" or "over", enter any
-  amounts for the unknown ones and screen again, and it's told the same. A group that's over or
-  undecided is told each member's unknown kinds of income that could count, and no others.
-- **Earning exactly the headroom keeps the group within the limit, and any more puts it over.** That
-  is, add the raise to the job's entered amount, or enter the new job, and screen the home again.
-  The same people are grouped and served. Every job in a group that's within the limit gets a
-  headroom, in its own pay period. Which kinds of income count as jobs is only tested. A job whose
-  pay is unknown, or one for someone whose `incomes` are left out, never gets a figure: if their
-  group is within the limit, it could pay any amount.
-- **Such a raise ends a group's eligibility just when it reaches the cliff that `outlook` lists for
-  that program.** The cliffs come nearest first, and the programs that can't be judged are listed
-  apart.
-- A home that's accepted has just the people and food lists that were entered, and each parent lives
-  there, is older than their child, and isn't that child's spouse or partner. That a valid home is
-  accepted is only tested.
+- A group is judged by just the tests that none of its members has waived. It's within just when, in
+  each of those, no income that could count is unknown, and what's left after the disregards and the
+  deductions of known amounts is at most the limit for its size. Each income falls under the first
+  disregard that fits. The totals are the group's own, rounded up to a cent, and what each deduction
+  took is rounded down. That no percentage is rounded on the way is checked on every call. How many
+  of each period make a year is only tested.
+- A group that's over is told the first test that fails even if its unknown incomes are nothing and
+  its unknown expenses are enormous, and the excess in that case.
+- **An unknown income or expense is never taken for zero.** If a group is told "within" or "over",
+  enter any amounts for the unknown ones and screen again, and it's told the same, though an earlier
+  test may then be the one that's named. A group that's tested is told each member's unknown kinds of
+  income that could count, and no others. Which unknown expenses are listed is only tested.
+- **Earning exactly the headroom keeps the group within, and any more puts it over, unless it was
+  told "at least".** Then a cent more makes it undecided. That is, add the raise to the job's entered
+  amount, or enter the new job, and screen the home again. The same people are grouped and served.
+  Every job in a group that's within gets a headroom, in its own pay period. Which kinds of income
+  count as jobs is only tested. A job whose pay is unknown, or one for someone whose `incomes` are
+  left out, never gets a figure: if their group is within, it could pay any amount.
+- **After such a raise, a group stops being within just when it reaches the cliff that `outlook`
+  lists for that program,** and it's over if that cliff is certain. The cliffs come nearest first,
+  and the programs that can't be judged are listed apart.
+- **A larger expense never hurts its person's group, and never changes another group's answer.**
+  Enter more for a known expense and screen again. A group that was within still is, with no smaller
+  headroom, and one that wasn't over still isn't. Adding a new expense is only tested.
+- A home that's accepted has just the people, food lists and expenses that were entered. Each expense
+  belongs to someone who lives there. Each parent lives there, is older than their child, and isn't
+  that child's spouse or partner. That a valid home is accepted is only tested.
 - A program that's accepted has just the rules that were entered, and each of its parent joins fits
   some child and older parent whom it doesn't leave out. A join that's refused because "`except` or
   `leaves_out` always describes the parent or the child" could join no such pair. Which programs are
@@ -125,8 +222,9 @@ don't fall or that an age is at most 130, are checked at run time too. A file th
 refused, and code that does panics.
 
 Random homes of up to twelve people are compared with a slow model, for their groups, verdicts,
-totals, unknown incomes and cliffs. They're screened again with a raise of each headroom and of a
-cent more. Generated rules and limits test that one which could never apply, or has a thousands
+totals, deductions, unknowns and cliffs. They're screened again with a raise of each headroom and of
+a cent more, with their unknowns filled in, and with a further expense.
+Generated rules and limits test that one which could never apply, or has a thousands
 separator, is refused. Random reports test that no comma separates two people if a name has one.
 Names that differ only by zero-width characters are tested to be refused, wherever those stand.
 

@@ -1,6 +1,7 @@
 // Uses the library as another program would, so it only sees what screener.stet makes public.
 import screener {
-  Cliff, Counting, Definition, Disregard, Home, Income, IncomeTest, Join, Limits, Person, Program,
+  Cap, Cliff, Counting, Definition, Disregard, Expense, ExpenseRule, Home, Income, IncomeTest, Join,
+  Limits, Person, Program,
 }
 
 // This is the example in README.md.
@@ -22,4 +23,30 @@ test "Ana could earn $77.88 more a week" {
   expect group.verdict is :within(_, headrooms) and headrooms[0].room == :up_to(7788)  // In cents.
   expect screener.outlook([program.screen(home)], 0, ana.jobs()[0]).cliffs
     == [Cliff { program: 0, raise: 7789 }]
+}
+
+// So is this.
+test "a program can be built with several tests" {
+  ana = Person {
+    name: "Ana",
+    age: 38,
+    incomes: [Income { kind: :wages, amount: 1604, per: :month }],
+  }
+
+  rent = Expense { person: "Ana", kind: :shelter, amount: 1200, per: :month }
+  home = Home([ana], buy_food_together: [], expenses: [rent])
+  counting = Counting { per: :month, disregards: [] }
+  shelter = ExpenseRule { kind: :shelter, above: :percent(50), cap: Cap { amount: 712 } }
+  program = Program.with_tests("Food", Definition { joins: [] }, [
+    IncomeTest { name: "Gross", counting, limits: Limits { by_size: [1632] } },
+    IncomeTest {
+      name: "Net",
+      counting,
+      limits: Limits { by_size: [1255] },
+      deductions: [:standard([204]), :expense(shelter)],
+    },
+  ])
+
+  expect program.screen(home).groups[0].verdict is :within(found, _)
+    and found.totals[1].deducted == [20_400, 50_000]
 }

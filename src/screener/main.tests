@@ -4,6 +4,9 @@ import server/scenarios { CommandResult, run_command, start_command, write_file 
 const example_home: [u8] = embed "../../examples/home.json"
 const example_programs: [u8] = embed "../../examples/programs.json"
 const example_report: [u8] = embed "../../examples/report.txt"
+const expenses_home: [u8] = embed "../../examples/expenses-home.json"
+const expenses_programs: [u8] = embed "../../examples/expenses-programs.json"
+const expenses_report: [u8] = embed "../../examples/expenses-report.txt"
 
 fn with_examples(scene: fn()) {
   scenarios.run(main, autostart: false, () => {
@@ -17,6 +20,21 @@ test "the example home gets the example report" with scenarios {
   with_examples(() => {
     expect run_command("home.json programs.json")
       == CommandResult { stdout: example_report.utf8_lossy() }
+  })
+}
+
+test "the example with expenses gets its report, unless one is a stranger's" with scenarios {
+  with_examples(() => {
+    write_file("home.json", expenses_home)
+    write_file("programs.json", expenses_programs)
+    expect run_command("home.json programs.json")
+      == CommandResult { stdout: expenses_report.utf8_lossy() }
+
+    write_file("home.json", expenses_home.replace(`"person": "Ana"`, `"person": "Anna"`))
+    expect run_command("home.json programs.json") == CommandResult {
+      exit_code: 1,
+      stderr: "screener: home.json: in entry 1 of `expenses`, nobody in the home is named Anna\n",
+    }
   })
 }
 
