@@ -53,6 +53,7 @@
   `the home's expenses` are only asked for if a deduction could cover some member's.
 - A deduction has either `standard` alone, or `expense` and its options. `tests` is refused beside
   even an empty `disregards`, and so is an empty `no_cap_for` without `cap`.
+- A deduction that could never take anything, such as one with a `cap` of 0, is accepted.
 - In the library, a test needs a name unless it's its program's only one. Each test has its own
   period there, where a file gives them all the program's.
 - Someone with no earned income gets the headroom for a new job with monthly wages. The list of

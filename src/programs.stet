@@ -55,7 +55,7 @@ pub Conflict is Shown {
   }
 }
 
-// A program that has just one test.
+// A program that has just one test. Its claims are those of `with_tests`.
 pub fn Program.new(
   take name: Name,
   take household: Definition,
@@ -67,6 +67,15 @@ pub fn Program.new(
       and result.household == old household
       and result.tests == [old income_test]
       and result.serves == old serves
+  }
+
+  spec entered = old household
+  claim if succeeds {
+    every join in entered.joins { not entered.is_unused_parent_join(join) }
+  }
+
+  claim if fails :unused_parent_join(at) {
+    at < entered.joins.size and entered.is_unused_parent_join(entered.joins[at])
   }
 
   Program.with_tests(name, household, [income_test], serves)
