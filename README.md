@@ -223,10 +223,10 @@ refused, and code that does panics.
 
 Random homes of up to twelve people are compared with a slow model, for their groups, verdicts,
 totals, deductions, unknowns and cliffs. They're screened again with a raise of each headroom and of
-a cent more, with their unknowns filled in, and with a further expense.
-Generated rules and limits test that one which could never apply, or has a thousands
-separator, is refused. Random reports test that no comma separates two people if a name has one.
-Names that differ only by zero-width characters are tested to be refused, wherever those stand.
+a cent more, with their unknowns filled in, and with a further expense. Generated rules and limits
+test that one which could never apply, or has a thousands separator, is refused. Random reports test
+that no comma separates two people if a name has one. Names that differ only by zero-width
+characters are tested to be refused, wherever those stand.
 
 Time grows with the square of a home's size. 20,000 people under the example programs take about
-8 seconds.
+8 seconds. With 80,000 expenses, under two programs that deduct them, they take about 14.
