@@ -1,11 +1,11 @@
 # Notes
 
 ## Open questions
-- **Is `"only_for": []` a slip?** It could mean everyone or nobody, so it's refused, as an empty
-  `serves` is. An empty `waived_for` or `no_cap_for` means nobody.
-- **Can `above_percent` be over 100?** It's refused, as a disregard's `percent` is.
-- **Should `waived_for` be refused if it describes everyone whom the program doesn't leave out?** It's
-  accepted. It's only refused if it describes everyone by itself.
+- **Should a group with a small expense get the `flat` amount too?** It does, in place of a smaller
+  deduction. The ticket gives it only to a group whose expenses add up to nothing, but that breaks
+  rule 10: Ana, who may qualify with no shelter expense, would be $92 over on paying $1 of rent. If
+  a real program does drop the flat amount then, the report is too hopeful for such a family, and
+  rule 10 would have to go.
 
 ## Rules that must always hold
 1. Within one program, nobody is in two assessed groups.
@@ -22,6 +22,8 @@
 8. If a name in my home has a comma, no comma in the report separates two people.
 9. A parent join is refused for never applying only if it really could join nobody.
 10. A larger expense never hurts its person's group, and never changes another group's answer.
+11. A group with no such expense gets a deduction's whole `flat` amount, if it has that much income
+    left and some member fits any `only_for`. It's never added on top of real expenses.
 
 ## Other rules
 - Only income is tested, less any deductions. Assets and residence aren't, so the report says "may
@@ -54,6 +56,10 @@
 - A deduction has either `standard` alone, or `expense` and its options. `tests` is refused beside
   even an empty `disregards`, and so is an empty `no_cap_for` without `cap`.
 - A deduction that could never take anything, such as one with a `cap` of 0, is accepted.
+- A deduction is marked `(flat)` if the flat amount took more than the known expenses would have, or
+  if those add up to nothing. So it's marked while the only expense is unknown, and can be
+  `$0.00 (flat)`. In a tie with real expenses, it isn't marked.
+- A `flat` above `cap` is refused even if `no_cap_for` lifts the cap for some groups.
 - In the library, a test needs a name unless it's its program's only one. Each test has its own
   period there, where a file gives them all the program's.
 - Someone with no earned income gets the headroom for a new job with monthly wages. The list of
@@ -85,3 +91,6 @@
 - `23,500` in a list of limits is refused, since it could be one limit or two. That's any comma with
   no space after it, between whole dollars and an amount from 100 to 999.99. `[100,300]` and up
   are two limits if the period is less than a year, since $100,300 a month isn't a likely limit.
+- `"only_for": []` and an `above_percent` over 100 are refused. An empty `waived_for` or `no_cap_for`
+  means nobody.
+- `waived_for` is refused only if it describes everyone by itself, without counting `leaves_out`.
