@@ -107,7 +107,7 @@ internal spec fn Deduction.terms(self, per: Period, budget: Budget, guess: Guess
   match self {
     :standard(amounts) => {
       amount = amounts.get(budget.members.size - 1) else amounts[amounts.size - 1]
-      Terms { amount: in_parts(amount, per), percent: 0, cap: none }
+      Terms { amount: in_parts(amount, per), percent: 0, cap: none, flat: 0 }
     }
     :expense(rule) => rule.terms(per, budget, guess)
   }
@@ -127,6 +127,7 @@ spec fn ExpenseRule.terms(self, per: Period, budget: Budget, guess: Guess) -> Te
     } else {
       none
     },
+    flat: 0,
   }
 }
 

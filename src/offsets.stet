@@ -10,13 +10,19 @@ pub const grains_per_part: Int = 100.pow(ExpenseKind.all.size)
 pub type Amount = Parts where it >= 0
 
 // Takes the part of `amount` that's above a `percent` of the income left, up to `cap`. With no
-// `amount`, it's as if that were enormous.
-pub data Offset { amount: Amount?, percent: Percent = 0, cap: Amount? = none }
+// `amount`, it's as if that were enormous. If `flat` is more, it takes that instead.
+pub data Offset { amount: Amount?, percent: Percent = 0, cap: Amount? = none, flat: Amount = 0 }
 
 pub fn Offset.taken_from(self, left: Grains) -> Grains {
+  claim result == @terms().taken_from(left)
+
+  max(@taken_without_flat(left), min(@flat * grains_per_part, left))
+}
+
+pub fn Offset.taken_without_flat(self, left: Grains) -> Grains {
   require @percent == 0 or left % 100 == 0  // So nothing is rounded.
 
-  claim result == @terms().taken_from(left)
+  claim result == @terms().taken_without_flat(left)
 
   most = if @cap is some(cap) { min(cap * grains_per_part, left) } else { left }
   amount = @amount else return most
@@ -63,12 +69,19 @@ pub fn largest_income(offsets: [Offset], limit: Amount) -> Parts? {
 }
 
 // An Offset as claims see it, with amounts of any size.
-pub spec data Terms { amount: Int?, percent: Percent, cap: Int? }
+pub spec data Terms { amount: Int?, percent: Percent, cap: Int?, flat: Int }
 
-pub spec fn Offset.terms(self) -> Terms { Terms { amount: @amount, percent: @percent, cap: @cap } }
+pub spec fn Offset.terms(self) -> Terms {
+  Terms { amount: @amount, percent: @percent, cap: @cap, flat: @flat }
+}
+
 pub spec fn terms_of(offsets: [Offset]) -> [Terms] { offsets.map(offset => offset.terms()) }
 
 pub spec fn Terms.taken_from(self, left: Int) -> Int {
+  min(max(@taken_without_flat(left), @flat * grains_per_part), left)
+}
+
+pub spec fn Terms.taken_without_flat(self, left: Int) -> Int {
   above = if @amount is some(amount) {
     max(amount * grains_per_part - left / 100 * @percent, 0)
   } else {
@@ -113,6 +126,7 @@ pub proof fn largest_divides_incomes(terms: [Terms], limit: Int, largest: Int?, 
 pub spec fn takes_no_less(less: Terms, more: Terms) -> Bool {
   more.percent == less.percent
     and more.cap == less.cap
+    and more.flat == less.flat
     and (more.amount is not some(larger) or (less.amount is some(smaller) and smaller <= larger))
 }
 

@@ -24,3 +24,15 @@ test "the largest income is the last that leaves no more than the limit" {
   expect largest_income([Offset { amount: none, percent: 50, cap: 7 }], 100) == 107
   expect largest_income([Offset { amount: none, percent: 100 }], 100) is none
 }
+
+test "a flat amount is the least that's taken, and is never added on top" {
+  (amount, left) = each((0, 70), (29, 70), (30, 70), (31, 69))
+  expect net_income([Offset { amount, flat: 30 }], 100) == left * grains_per_part
+}
+
+test "a percentage doesn't reduce a flat amount, which stops at what's left" {
+  offset = Offset { amount: 60, percent: 50, flat: 30 }
+  expect net_income([offset], 100) == 70 * grains_per_part
+  expect net_income([offset], 20) == 0
+  expect largest_income([offset], 100) == 130
+}
