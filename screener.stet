@@ -47,6 +47,7 @@ pub type Limits = income_test.Limits
 pub type OnlyFor = deductions.OnlyFor
 pub type Threshold = deductions.Threshold
 pub type Cap = deductions.Cap
+pub type Flat = deductions.Flat
 pub type ExpenseRule = deductions.ExpenseRule
 pub type Deduction = deductions.Deduction
 pub type IncomeTest = income_test.IncomeTest

@@ -13,13 +13,20 @@ pub type Threshold = dollars(Usd) | percent(Percent)
 // There's no cap for a group that has any of the people in `lifted_for`.
 pub data Cap { amount: Usd, lifted_for: List<Who> = [] }
 
+pub type Flat = Usd where it > 0, "has to be more than 0"
+
 // Adds up these members' expenses of one kind, and deducts the part of the total that's `above`.
+// A group that has any of these members deducts no less than `flat`. If that were only for a group
+// with no such expense, a small expense would leave it worse off.
 pub data ExpenseRule {
   kind: ExpenseKind,
   only_for: OnlyFor = [Who {}],
   above: Threshold = :dollars(0),
   cap: Cap? = none,
+  flat: Flat? = none,
 }
+  where flat is not some(amount) or cap is not some(most) or amount <= most.amount,
+    "has a `flat` that's above its `cap`"
 
 // A standard deduction's last amount serves larger groups too.
 pub type Deduction = standard(BySize) | expense(ExpenseRule)
@@ -61,6 +68,7 @@ fn ExpenseRule.offset(self, per: Period, budget: Budget, guess: Guess) -> Offset
     offset.cap = parts(cap.amount, per)
   }
 
+  if @flat is some(flat) and budget.has_member(@only_for) { offset.flat = parts(flat, per) }
   offset
 }
 
@@ -127,7 +135,11 @@ spec fn ExpenseRule.terms(self, per: Period, budget: Budget, guess: Guess) -> Te
     } else {
       none
     },
-    flat: 0,
+    flat: if @flat is some(flat) and budget.has_member(@only_for) {
+      in_parts(flat, per)
+    } else {
+      0
+    },
   }
 }
 

@@ -39,3 +39,9 @@ test "any member lifts a cap, whoever has the expense" {
   expect (rule.offset(:month, spending([yearly("Ana", :care, 99)]), :nothing).cap else 0)
     == expected
 }
+
+test "a flat amount is one for the whole group, if any member fits" {
+  (age, expected) = each((18, 120_000), (71, 120_000), (72, 0))
+  rule = ExpenseRule { kind: :care, only_for: [Who { from_age: age }], above: :dollars(9), flat: 1 }
+  expect rule.offset(:month, spending(each([], none)), each(Guess.all)).flat == expected
+}

@@ -89,6 +89,8 @@ fn random_deductions(edit rng: Rng) -> List<Deduction> {
       rule.cap = Cap { amount: Usd.units(rng.below(10_000)), lifted_for }
     }
 
+    most = rule.cap?.amount else 100
+    if most > 0 and rng.below(3) == 0 { rule.flat = Usd.units(1 + rng.below(most.units)) }
     drawn.push(:expense(rule))
   }
 
@@ -311,17 +313,23 @@ fn model_balances(
         taken = units(amount, per)
       }
       :expense(rule) => {
+        var total: i128 = 0
         for member in members {
-          if fits_one(rule.only_for, member) { taken += model_spent(rule, member, expenses, spent) }
+          if fits_one(rule.only_for, member) { total += model_spent(rule, member, expenses, spent) }
         }
 
-        taken -= match rule.above {
+        taken = total - match rule.above {
           :dollars(amount) => units(amount, per)
           :percent(percent) => left * percent / 100
         }
 
         if rule.cap is some(cap) and not members.any(member => fits_one(cap.lifted_for, member)) {
           taken = min(taken, units(cap.amount, per))
+        }
+
+        if rule.flat is some(flat) and members.any(member => fits_one(rule.only_for, member)) {
+          // The second half keeps an expense from hurting its group.
+          if total == 0 or max(taken, 0) < min(units(flat, per), left) { taken = units(flat, per) }
         }
       }
     }
