@@ -55,6 +55,13 @@ internal fn Deduction.offset(self, per: Period, budget: Budget, guess: Guess) ->
   }
 }
 
+// Whether it's for an expense, and the known amounts that it covers add up to nothing.
+internal fn Deduction.finds_nothing(self, budget: Budget) -> Bool {
+  claim result == (self is :expense(rule) and rule.known(budget) == 0)
+
+  self is :expense(rule) and rule.total(budget, :nothing) == 0
+}
+
 fn ExpenseRule.offset(self, per: Period, budget: Budget, guess: Guess) -> Offset {
   claim result.terms() == @terms(per, budget, guess)
 

@@ -46,6 +46,7 @@ pub data Totals {
   counted: Cents,
   limit: Cents,
   deducted: List<Cents> = [],  // What each deduction took, rounded down.
+  flat: List<Size> = [],       // The positions of those that took their flat amount.
 }
 
 // How one group stands in one test.
@@ -89,6 +90,7 @@ internal fn IncomeTest.work_out(self, budget: Budget) -> Worksheet? {
       counted: @round_up(net_income(known, counted)),
       limit,
       deducted: @itemize(known, counted),
+      flat: @find_flat(budget, known, counted),
     },
     is_income_known: budget.members.all(member => @counting.knows_all_of(member)),
     spare: largest - counted,
@@ -116,6 +118,19 @@ fn IncomeTest.itemize(self, known: [Offset], counted: Parts) -> List<Cents> {
   }
 
   deducted
+}
+
+// If real expenses take as much as the flat amount would, the deduction is theirs.
+fn IncomeTest.find_flat(self, budget: Budget, known: [Offset], counted: Parts) -> List<Size> {
+  require known.size == @deductions.size
+
+  List<Size>.filled_by(known.size, at => at).filter(at => {
+    offset = known[at]
+    if offset.flat == 0 { return false }
+    left = net_income(known[..at], counted)
+    offset.taken_without_flat(left) < offset.taken_from(left)
+      or @deductions[at].finds_nothing(budget)
+  })
 }
 
 fn IncomeTest.grains_per_cent(self) -> Int { 100 * @counting.per.times_a_year * grains_per_part }

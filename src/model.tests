@@ -293,20 +293,21 @@ fn model_spent(rule: ExpenseRule, person: Person, expenses: List<Expense>?, gues
 
 type Luck = worst | neither | best
 
-// Returns the income after disregards, and then what's left after each deduction. At worst the
-// unknown incomes are enormous, and at best the unknown expenses are.
+// Returns the income after disregards, and then what's left after each deduction, along with the
+// deductions that were flat. At worst the unknown incomes are enormous, and at best the unknown
+// expenses are.
 fn model_balances(
   rules: IncomeTest,
   members: [Person],
   expenses: List<Expense>?,
   luck: Luck,
-) -> List<i128> {
+) -> (List<i128>, List<Size>) {
   per = rules.counting.per
   earned = if luck == :worst { enormous } else { 0 }
   spent = if luck == :best { per_cent * enormous * 1000 } else { 0 }
   var left = per_cent / 100 * members.sum(member => model_counted(rules.counting, member, earned))
-  var balances: List<i128> = [left]
-  for deduction in rules.deductions {
+  var balances: List<i128> = [left], flats = List<Size>()
+  for at, deduction in rules.deductions {
     var taken: i128 = 0
     match deduction {
       :standard(amounts) => for amount in amounts.first_items(members.size) {
@@ -329,7 +330,10 @@ fn model_balances(
 
         if rule.flat is some(flat) and members.any(member => fits_one(rule.only_for, member)) {
           // The second half keeps an expense from hurting its group.
-          if total == 0 or max(taken, 0) < min(units(flat, per), left) { taken = units(flat, per) }
+          if total == 0 or max(taken, 0) < min(units(flat, per), left) {
+            taken = units(flat, per)
+            flats.push(at)
+          }
         }
       }
     }
@@ -338,7 +342,7 @@ fn model_balances(
     balances.push(left)
   }
 
-  balances
+  (balances, flats)
 }
 
 fn model_totals(
@@ -350,12 +354,13 @@ fn model_totals(
   per = rules.counting.per
   cent = units(0.01, per)
   income = members.sum(member => model_counted(Counting { per, disregards: [] }, member, 0))
-  balances = model_balances(rules, members, expenses, luck)
+  (balances, flat) = model_balances(rules, members, expenses, luck)
   Totals {
     income: income.ceil_div(100 * times_a_year(per)),
     counted: (balances[balances.size - 1] + cent - 1) / cent,
     limit: (model_limit(rules, members.size) else panic("the group was tested")).units,
     deducted: List.filled_by(balances.size - 1, at => (balances[at] - balances[at + 1]) / cent),
+    flat,
   }
 }
 
@@ -553,6 +558,13 @@ test "the random cases often reach each answer, and each kind of group" {
   expect groups.count(
     group => group.verdict is :over(found, _) | :undecided(found) and found.missing.size >= 3
   ) >= 10
+
+  totals = groups.flat_map(group => {
+    if group.verdict is :within(found, _) | :over(found, _) { found.totals } else { [] }
+  })
+
+  expect totals.count(each => each.flat.any(at => each.deducted[at] > 0)) >= 30
+  expect totals.count(each => each.flat.any(at => each.deducted[at] == 0)) >= 10
 }
 
 // Searches for the least raise after which the group isn't within, without working out any

@@ -89,7 +89,8 @@ fn test_lines(rules: IncomeTest, members: [Person], totals: Totals) -> List<Text
   var lines: List<Text> = [label + totals_line(members, totals, rules.counting.per)]
   var items = List<Text>()
   for at, deduction in rules.deductions {
-    items.push("{deduction.label()} {dollars(totals.deducted[at])}")
+    mark = if totals.flat.has(at) { " (flat)" } else { "" }
+    items.push("{deduction.label()} {dollars(totals.deducted[at])}{mark}")
   }
 
   if not items.is_empty() { lines.push("  Deducted: {items.join(", ")}.") }

@@ -50,3 +50,30 @@ test "a program can be built with several tests" {
   expect program.screen(home).groups[0].verdict is :within(found, _)
     and found.totals[1].deducted == [20_400, 50_000]
 }
+
+// And this.
+test "a deduction can be built with a flat amount" {
+  ana = Person {
+    name: "Ana",
+    age: 38,
+    incomes: [Income { kind: :wages, amount: 1604, per: :month }],
+  }
+
+  shelter = ExpenseRule { kind: :shelter, above: :percent(50), cap: Cap { amount: 712 }, flat: 190 }
+  program = Program(
+    "Food",
+    Definition { joins: [] },
+    IncomeTest {
+      counting: Counting { per: :month, disregards: [] },
+      limits: Limits { by_size: [1255] },
+      deductions: [:standard([204]), :expense(shelter)],
+    },
+  )
+
+  home = Home([ana], buy_food_together: [], expenses: [])
+  expect program.screen(home).groups[0].verdict is :within(found, _)
+    and found.totals[0].deducted == [20_400, 19_000]
+    and found.totals[0].flat == [1]
+  expect screener.describe(home, [program])
+    .contains("Deducted: standard $204.00, shelter $190.00 (flat).\n")
+}
