@@ -2,7 +2,7 @@
 // misspelled rule would otherwise be skipped.
 import json { Json, RawJson }
 import ./counting { Counting, Disregard, Percent }
-import ./deductions { Cap, Deduction, ExpenseRule, OnlyFor }
+import ./deductions { Cap, Deduction, ExpenseRule, Flat, OnlyFor }
 import ./expenses { Expense, ExpenseKind }
 import ./groups { Definition }
 import ./home { Home }
@@ -54,13 +54,19 @@ data DeductionEntry is Json {
   above_percent: Percent? = none,
   cap: Usd? = none,
   no_cap_for: List<Who>? = none,
+  flat: Flat? = none,
 }
   where (standard is none) != (expense is none), "needs `standard` or `expense`, and not both",
     standard is none
-      or (only_for is none and above is none and above_percent is none and cap is none),
-    "has `standard`, so it can't have any other field",
+      or (only_for is none
+        and above is none
+        and above_percent is none
+        and cap is none
+        and flat is none), "has `standard`, so it can't have any other field",
     above is none or above_percent is none, "can't have both `above` and `above_percent`",
-    no_cap_for is none or cap is not none, "has `no_cap_for`, but no `cap`"
+    no_cap_for is none or cap is not none, "has `no_cap_for`, but no `cap`",
+    flat is not some(amount) or cap is not some(most) or amount <= most,
+    "has a `flat` that's above its `cap`"
 
 // Limits and standard deductions as they were typed, since only the spacing tells 1,300 from
 // 1, 300.
@@ -147,6 +153,7 @@ fn read_deduction(entry: DeductionEntry) -> Deduction {
     rule.cap = Cap { amount, lifted_for: entry.no_cap_for else [] }
   }
 
+  rule.flat = entry.flat
   :expense(rule)
 }
 

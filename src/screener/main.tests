@@ -38,6 +38,23 @@ test "the example with expenses gets its report, unless one is a stranger's" wit
   })
 }
 
+test "a flat amount that's a slip exits with 1, and says where" with scenarios {
+  (field, flat, place) = each(
+    (`"cap": 712`, "712.01", "[3]: has a `flat` that's above its `cap`"),
+    (`"cap": 712`, "0", "[3].flat: has to be more than 0"),
+    (`"cap": 712`, "-1", "[3].flat: can't be negative"),
+    (`"standard": [204]`, "190", "[0]: has `standard`, so it can't have any other field"),
+  )
+
+  with_examples(() => {
+    write_file("programs.json", expenses_programs.replace(field, "{field}, \"flat\": {flat}"))
+    ended = run_command("home.json programs.json")
+    expect ended.exit_code == 1 and ended.stdout == ""
+    expect ended.stderr.starts_with("screener: programs.json: line ")
+    expect ended.stderr.ends_with(": [0].tests[1].deductions{place}\n")
+  })
+}
+
 test "a slip in either file exits with 1, names the file and prints no report" with scenarios {
   with_examples(() => {
     write_file("empty.json", "[]")
