@@ -128,8 +128,10 @@ fn IncomeTest.find_flat(self, budget: Budget, known: [Offset], counted: Parts) -
     offset = known[at]
     if offset.flat == 0 { return false }
     left = net_income(known[..at], counted)
+
+    // With nothing left, what's taken can't show whether there's an expense.
+    if left == 0 { return @deductions[at].finds_nothing(budget) }
     offset.taken_without_flat(left) < offset.taken_from(left)
-      or @deductions[at].finds_nothing(budget)
   })
 }
 
