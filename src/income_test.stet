@@ -120,19 +120,36 @@ fn IncomeTest.itemize(self, known: [Offset], counted: Parts) -> List<Cents> {
   deducted
 }
 
-// If real expenses take as much as the flat amount would, the deduction is theirs.
 fn IncomeTest.find_flat(self, budget: Budget, known: [Offset], counted: Parts) -> List<Size> {
-  require known.size == @deductions.size
+  proved require terms_of(known) == @terms(budget, :nothing), counted == @counted(budget.members)
 
-  List<Size>.filled_by(known.size, at => at).filter(at => {
-    offset = known[at]
-    if offset.flat == 0 { return false }
-    left = net_income(known[..at], counted)
+  claim @are_flat(budget, result)
 
-    // With nothing left, what's taken can't show whether there's an expense.
-    if left == 0 { return @deductions[at].finds_nothing(budget) }
-    offset.taken_without_flat(left) < offset.taken_from(left)
-  })
+  var flat = List<Size>()
+  for at in 0..known.size {
+    invariant every each: Size { flat.has(each) == (each < at and @takes_flat(budget, each)) }
+
+    if @is_flat(budget, known, counted, at) { flat.push(at) }
+  }
+
+  flat
+}
+
+// If real expenses take as much as the flat amount would, the deduction is theirs.
+fn IncomeTest.is_flat(self, budget: Budget, known: [Offset], counted: Parts, at: Size) -> Bool {
+  proved require terms_of(known) == @terms(budget, :nothing), counted == @counted(budget.members)
+
+  claim result == @takes_flat(budget, at)
+
+  offset = known[at]
+  if offset.flat == 0 { return false }
+  left = net_income(known[..at], counted)
+  prove offset.terms() == @terms(budget, :nothing)[at]
+  prove left == @left_before(budget, at)
+
+  // With nothing left, what's taken can't show whether there's an expense.
+  if left == 0 { return @deductions[at].finds_nothing(budget) }
+  offset.taken_without_flat(left) < offset.taken_from(left)
 }
 
 fn IncomeTest.grains_per_cent(self) -> Int { 100 * @counting.per.times_a_year * grains_per_part }
@@ -229,6 +246,24 @@ internal spec fn IncomeTest.are_totals(self, budget: Budget, totals: Totals) -> 
       budget.members.sum(member => known_parts(member)) * grains_per_part,
     )
     and @is_itemized(@terms(budget, :nothing), @counted(budget.members), totals.deducted)
+    and @are_flat(budget, totals.flat)
+}
+
+spec fn IncomeTest.are_flat(self, budget: Budget, marked: [Size]) -> Bool {
+  every at: Size { marked.has(at) == @takes_flat(budget, at) }
+}
+
+spec fn IncomeTest.takes_flat(self, budget: Budget, at: Size) -> Bool {
+  some(:expense(rule)) = @deductions.get(at) else return false
+  terms = @terms(budget, :nothing)[at]
+  left = @left_before(budget, at)
+  terms.flat > 0
+    and (rule.known(budget) == 0 or terms.taken_without_flat(left) < terms.taken_from(left))
+}
+
+// The Grains that the first `at` deductions leave, going by the known amounts.
+internal spec fn IncomeTest.left_before(self, budget: Budget, at: Size) -> Int {
+  left_after(@terms(budget, :nothing).first_items(at), @counted(budget.members))
 }
 
 spec fn IncomeTest.is_itemized(self, terms: [Terms], counted: Int, shown: [Cents]) -> Bool {

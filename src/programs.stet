@@ -3,7 +3,7 @@ import ./groups { Definition }
 import ./home { Home, PersonId }
 import ./income_test { IncomeTest }
 import ./people { Name, Person, Who, name_key }
-import ./verdicts { Verdict, is_verdict, judge }
+import ./verdicts { Verdict, are_findings, is_verdict, judge }
 import ./expenses { Budget }
 
 pub type Serves = List<Who> where not it.is_empty(), "can't be empty"
@@ -184,6 +184,12 @@ pub fn Program.screen(self, home: Home) -> Screening {
 
   claim every group in result.groups {
     is_verdict(@tests_at(group.tests), home.budget_of(group.members), group.verdict)
+  }
+
+  claim every group in result.groups {
+    if group.verdict is :within(found, _) | :over(found, _) | :undecided(found) {
+      are_findings(@tests_at(group.tests), home.budget_of(group.members), found)
+    }
   }
 
   claim every group in result.groups {

@@ -3,7 +3,7 @@
 import ./counting { Counting, more_counts_for_more }
 import ./deductions { ExpenseRule, Guess }
 import ./expenses { Budget, Expense }
-import ./income_test { IncomeTest, unknown_expenses_can_only_help }
+import ./income_test { IncomeTest, Totals, unknown_expenses_can_only_help }
 import ./offsets { leaves_no_more, takes_no_less }
 import ./people { Job, Kind, Person }
 import ./verdicts { Headroom, Verdict, all_pass, is_headroom, is_verdict, room_divides_raises }
@@ -102,6 +102,38 @@ pub proof fn larger_expenses_never_hurt(
       spending_keeps_the_room(tests, before, after, was, now)
     }
   }
+}
+
+pub proof fn flat_amount_is_deducted(rules: IncomeTest, budget: Budget, totals: Totals, at: Size) {
+  require rules.are_totals(budget, totals), at < rules.deductions.size, budget.members.size > 0
+
+  claim keeps_flat_promises(rules, budget, totals, at)
+}
+
+// What a group can rely on of the deduction at this position.
+pub spec fn keeps_flat_promises(
+  rules: IncomeTest,
+  budget: Budget,
+  totals: Totals,
+  at: Size,
+) -> Bool {
+  shown = totals.deducted.get(at) else return false
+  terms = rules.terms(budget, :nothing).get(at) else return false
+  left = rules.left_before(budget, at)
+  taken = left - rules.left_before(budget, at + 1)
+  is_as_without_flat = not totals.flat.has(at) and taken == terms.taken_without_flat(left)
+
+  // With no flat amount, or nobody whom it's for, nothing changes.
+  some(:expense(rule)) = rules.deductions.get(at) else return is_as_without_flat
+  flat = rule.flat else return is_as_without_flat
+  if not budget.has_member(rule.only_for) { return is_as_without_flat }
+
+  // Otherwise it's one or the other, and never both. A group with no such expense gets the flat
+  // amount, and no group gets less.
+  whole = rules.in_grains(flat.units)
+  most = min(whole, left)
+  is_flat = totals.flat.has(at) and taken == most and (left < whole or shown == flat.units)
+  is_flat or (rule.known(budget) > 0 and is_as_without_flat and taken >= most)
 }
 
 // A group that was within still is, with no smaller headroom, and one that wasn't over still isn't.

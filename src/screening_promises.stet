@@ -9,9 +9,9 @@ import ./home { Home, PersonId }
 import ./people { Income, Job, Kind, Name, Person }
 import ./programs { Assessment, Program, Screening }
 import ./promises {
-  are_same_people, could_turn_out, earns_more, headroom_is_exact, is_no_worse,
-  larger_expenses_never_hurt, same_people_are_covered, spends_more, total_could_turn_out,
-  unknown_pay_has_any_room, unknowns_cannot_change_a_verdict,
+  are_same_people, could_turn_out, earns_more, flat_amount_is_deducted, headroom_is_exact,
+  is_no_worse, keeps_flat_promises, larger_expenses_never_hurt, same_people_are_covered,
+  spends_more, total_could_turn_out, unknown_pay_has_any_room, unknowns_cannot_change_a_verdict,
 }
 import ./verdicts { Headroom, is_verdict }
 
@@ -243,6 +243,74 @@ pub proof fn larger_expense_hurts_nobody(
   }
 }
 
+// A group with no such expense is told the whole flat amount, if it has that much income left and
+// some member fits `only_for`.
+pub proof fn no_expense_gets_the_flat_amount(
+  program: Program,
+  home: Home,
+  group: Assessment,
+  tested: Size,
+  at: Size,
+) {
+  claim if program.screen(home) returns screening
+      and screening.groups.has(group)
+      and group.verdict is :within(found, _) | :over(found, _) | :undecided(found)
+      and program.tests_at(group.tests).get(tested) is some(rules)
+      and rules.deductions.get(at) is some(:expense(rule))
+      and rule.flat is some(flat)
+      and (any id in group.members { home.people[id].fits_any(rule.only_for) })
+      and has_no_such_expense(home, group, rule)
+      and rules.left_before(home.budget_of(group.members), at) >= rules.in_grains(flat.units) {
+    found.totals[tested].deducted[at] == flat.units and found.totals[tested].flat.has(at)
+  }
+
+  flat_amounts_are_deducted(program, home, group, tested, at)
+  if program.screen(home) returns screening
+      and screening.groups.has(group)
+      and program.tests_at(group.tests).get(tested) is some(rules)
+      and rules.deductions.get(at) is some(:expense(rule)) {
+    no_such_expense_is_nothing(home, group, rule)
+  }
+}
+
+// A flat amount is never added on top, and a deduction without one takes what it would have anyway.
+pub proof fn flat_amounts_are_deducted(
+  program: Program,
+  home: Home,
+  group: Assessment,
+  tested: Size,
+  at: Size,
+) {
+  claim if program.screen(home) returns screening
+      and screening.groups.has(group)
+      and group.verdict is :within(found, _) | :over(found, _) | :undecided(found)
+      and program.tests_at(group.tests).get(tested) is some(rules)
+      and at < rules.deductions.size {
+    keeps_flat_promises(rules, home.budget_of(group.members), found.totals[tested], at)
+  }
+
+  if program.screen(home) returns screening
+      and screening.groups.has(group)
+      and group.verdict is :within(found, _) | :over(found, _) | :undecided(found)
+      and program.tests_at(group.tests).get(tested) is some(rules)
+      and at < rules.deductions.size {
+    flat_amount_is_deducted(rules, home.budget_of(group.members), found.totals[tested], at)
+  }
+}
+
+// Nothing above zero was entered for this kind of expense, by a member whom the deduction is for.
+spec fn has_no_such_expense(home: Home, group: Assessment, rule: ExpenseRule) -> Bool {
+  listed = home.expenses else return true
+  every expense in listed, id in group.members {
+    if home.people.get(id) is some(member)
+        and member.name == expense.person
+        and member.fits_any(rule.only_for)
+        and expense.kind == rule.kind {
+      (expense.amount else 0) == 0
+    }
+  }
+}
+
 spec fn is_same_group(one: Assessment, other: Assessment) -> Bool {
   one.members == other.members and one.served == other.served and one.tests == other.tests
 }
@@ -337,6 +405,19 @@ proof fn only_own_expenses_count(rule: ExpenseRule, entered: List<Expense>?, bud
 
   claim rule.known(budget) == rule.known(Budget { ..budget, expenses: entered })
   claim rule.has_unknown(budget) == rule.has_unknown(Budget { ..budget, expenses: entered })
+}
+
+proof fn no_such_expense_is_nothing(home: Home, group: Assessment, rule: ExpenseRule) {
+  require every id in group.members { id < home.people.size }
+
+  spec budget = home.budget_of(group.members)
+
+  claim if has_no_such_expense(home, group, rule) { rule.known(budget) == 0 }
+  claim if any id in group.members { home.people[id].fits_any(rule.only_for) } {
+    budget.has_member(rule.only_for)
+  }
+
+  only_own_expenses_count(rule, home.expenses, budget)
 }
 
 proof fn same_payers(was: List<Person>, now: List<Person>, all: [Expense]) {
