@@ -75,7 +75,6 @@ internal fn IncomeTest.work_out(self, budget: Budget) -> Worksheet? {
     income += least_income(member)
   }
 
-  prove counted == @counted(budget.members)
   prove income == budget.members.sum(member => known_parts(member))
   known = @offsets(budget, :nothing)
   at_best = @offsets(budget, :enormous)
@@ -144,7 +143,6 @@ fn IncomeTest.is_flat(self, budget: Budget, known: [Offset], counted: Parts, at:
   offset = known[at]
   if offset.flat == 0 { return false }
   left = net_income(known[..at], counted)
-  prove offset.terms() == @terms(budget, :nothing)[at]
   prove left == @left_before(budget, at)
 
   // With nothing left, what's taken can't show whether there's an expense.

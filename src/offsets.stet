@@ -53,7 +53,7 @@ pub fn largest_income(offsets: [Offset], limit: Amount) -> Parts? {
   }
 
   spec terms = terms_of(offsets)
-  proof nothing_is_added(terms, limit)
+  proof nothing_is_added(terms, limit)  // So the limit itself passes.
   while failing - passing > 1 {
     invariant left_after(terms, passing) <= limit * grains_per_part < left_after(terms, failing)
 

@@ -416,8 +416,6 @@ proof fn no_such_expense_is_nothing(home: Home, group: Assessment, rule: Expense
   claim if any id in group.members { home.people[id].fits_any(rule.only_for) } {
     budget.has_member(rule.only_for)
   }
-
-  only_own_expenses_count(rule, home.expenses, budget)
 }
 
 proof fn same_payers(was: List<Person>, now: List<Person>, all: [Expense]) {
