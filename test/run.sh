@@ -62,6 +62,15 @@ expect_lines 1 'Deducted: shelter $600,000.00.'
 expect_lines 2000 '$2.01 more a month ends Net by couple.'
 expect_lines 2000 '$9.01 more a month ends Net by address.'
 
+# Each couple's shelter would take $100, so they get the flat $130, and the whole home doesn't.
+sed 's/"expense": "shelter"/&, "flat": 130/' net.json > flat.json
+"$PROGRAM" home.json flat.json > out
+
+expect_lines 1000 'Deducted: shelter $130.00 (flat).'
+expect_lines 1 'Deducted: shelter $600,000.00.'
+expect_lines 2000 '$33.01 more a month ends Net by couple.'
+expect_lines 2000 '$9.01 more a month ends Net by address.'
+
 # A report that can't be written is an error.
 if [ -w /dev/full ]; then
   code=0
