@@ -73,7 +73,7 @@ A group has to pass each of a program's `tests` that isn't waived.
 - `{"expense": "shelter"}` adds up the members' expenses of that kind. `only_for`, a list of *who*s,
   narrows whose. With `above` (dollars) or `above_percent` (a whole percent of the income that's left
   at that point), only the total's part above that is deducted. Then `cap` limits it, unless any
-  member fits one of the *who*s in `no_cap_for`.
+  member fits one of the *who*s in `no_cap_for`. It can also have a [`flat` amount](#a-flat-amount).
 
 This is [examples/expenses-programs.json](examples/expenses-programs.json):
 
@@ -124,6 +124,25 @@ Unknown expenses that a deduction covers are listed as still to find out, even f
 qualify. Its headroom is the largest raise that's sure to pass. If a cent more would give `can't tell
 yet`, the figure has `at least`, and the list of raises says `may end`.
 
+### A flat amount
+Some programs allow a flat amount to a family with no such expense, such as one that's staying with
+friends. Enter it as `flat`, in dollars for the program's period:
+
+    {"expense": "shelter", "above_percent": 50, "cap": 712, "flat": 190}
+
+A group whose expenses under that deduction add up to nothing deducts the flat amount instead. The
+report marks it, and shows what it took:
+
+    Deducted: standard $204.00, care $0.00, medical $0.00, shelter $190.00 (flat).
+
+- It's one amount for the whole group. With `only_for`, some member has to fit.
+- `above` and `above_percent` don't reduce it. It comes off at that deduction's place in the order,
+  and never takes the income below zero.
+- **A group whose real expenses would take less gets the flat amount in their place,** so that paying
+  a little rent never leaves a family worse off than paying none. It's never added on top.
+- While the expense is unknown, the group is sure of at least the flat amount.
+- A `flat` is refused if it's zero or less, above the deduction's `cap`, or on a standard deduction.
+
 ## The library
 Add it to a program with `stet add THIS_FOLDER local/screener`, and write `import local/screener`.
 [screener.stet](screener.stet) lists what it offers. Build a `Home` and a `Program`, or read them
@@ -166,6 +185,13 @@ program = Program.with_tests("Food", Definition { joins: [] }, [
 ])
 ```
 
+For a flat amount, give the rule a `flat`. A test's `Totals` list the positions of the deductions
+that took theirs, in their own `flat`.
+
+```stet
+shelter = ExpenseRule { kind: :shelter, above: :percent(50), cap: Cap { amount: 712 }, flat: 190 }
+```
+
 A verdict is `:within`, `:over`, `:undecided` or `:no_limit`. The first three hold `Findings`, which
 have what's still to find out, and totals for each of the group's `tests`, which are those that
 aren't waived. `outlook` follows one job across several programs, and `describe` writes the report.
@@ -181,7 +207,7 @@ These are proved of the library's answers, for every home and program:
   fits two given people is only tested.
 - A group is judged by just the tests that none of its members has waived. It's within just when, in
   each of those, no income that could count is unknown, and what's left after the disregards and the
-  deductions of known amounts is at most the limit for its size. Each income falls under the first
+  deductions of known or flat amounts is at most the limit for its size. Each income falls under the first
   disregard that fits. The totals are the group's own, rounded up to a cent, and what each deduction
   took is rounded down. That no percentage is rounded on the way is checked on every call. How many
   of each period make a year is only tested.
@@ -203,6 +229,10 @@ These are proved of the library's answers, for every home and program:
 - **A larger expense never hurts its person's group, and never changes another group's answer.**
   Enter more for a known expense and screen again. A group that was within still is, with no smaller
   headroom, and one that wasn't over still isn't. Adding a new expense is only tested.
+- **A group with no such expense gets the whole flat amount,** if it has that much income left and
+  some member fits any `only_for`. Having the expense never gets it less. A deduction either takes
+  its flat amount, up to the income that's left, and is marked in the totals, or takes just what it
+  would without one, and isn't. It's always the second if it has no `flat`, or if no member fits.
 - A home that's accepted has just the people, food lists and expenses that were entered. Each expense
   belongs to someone who lives there. Each parent lives there, is older than their child, and isn't
   that child's spouse or partner. That a valid home is accepted is only tested.
@@ -218,15 +248,15 @@ be true, such as a wrong age or amount, isn't noticed.
 
 The proofs are about calls that return. Overflow is checked at run time, and the largest amount that
 can be entered, about $92 quadrillion, is tested. The rules on a single value, such as that limits
-don't fall or that an age is at most 130, are checked at run time too. A file that breaks one is
-refused, and code that does panics.
+don't fall, that an age is at most 130 or that a `flat` is no more than its `cap`, are checked at run
+time too. A file that breaks one is refused, and code that does panics.
 
 Random homes of up to twelve people are compared with a slow model, for their groups, verdicts,
-totals, deductions, unknowns and cliffs. They're screened again with a raise of each headroom and of
-a cent more, with their unknowns filled in, and with a further expense. Generated rules and limits
-test that one which could never apply, or has a thousands separator, is refused. Random reports test
-that no comma separates two people if a name has one. Names that differ only by zero-width
-characters are tested to be refused, wherever those stand.
+totals, deductions, flat marks, unknowns and cliffs. They're screened again with a raise of each
+headroom and of a cent more, with their unknowns filled in, and with a further expense. Generated
+rules and limits test that one which could never apply, or has a thousands separator, is refused.
+Random reports test that no comma separates two people if a name has one. Names that differ only by
+zero-width characters are tested to be refused, wherever those stand.
 
 Time grows with the square of a home's size. 20,000 people under the example programs take about
 8 seconds. With 80,000 expenses, under two programs that deduct them, they take about 14.
