@@ -197,7 +197,11 @@ have what's still to find out, and totals for each of the group's `tests`, which
 aren't waived. `outlook` follows one job across several programs, and `describe` writes the report.
 
 ## What's proved, and what's only tested
-These are proved of the library's answers, for every home and program:
+The proofs start from a `Home` and a `Program`, and end at the library's answer, a `Screening` or an
+`Outlook`. **Reading the files and writing the report are only tested.** Below, a group that's
+"within" may qualify, and a job's "headroom" is how much more it could pay.
+
+These are proved for every home and program:
 - **Within one program, nobody is in two assessed groups.**
 - Nobody is screened with an age above 130. That's checked whenever an age is entered.
 - Everyone is told just one thing: that they're in an assessed group, that their household has
@@ -205,12 +209,15 @@ These are proved of the library's answers, for every home and program:
   program serves is assessed, and those who may qualify are just the members whom it serves.
 - People are in one group just when the rules join them, directly or through others. Whether a join
   fits two given people is only tested.
-- A group is judged by just the tests that none of its members has waived. It's within just when, in
-  each of those, no income that could count is unknown, and what's left after the disregards and the
-  deductions of known or flat amounts is at most the limit for its size. Each income falls under the first
-  disregard that fits. The totals are the group's own, rounded up to a cent, and what each deduction
-  took is rounded down. That no percentage is rounded on the way is checked on every call. How many
-  of each period make a year is only tested.
+- A test is waived just when a member fits its `waived_for`. That the group is then judged by the
+  rules of the remaining tests, and no others, is only tested.
+- A group is within just when it passes each test that it's judged by. To pass, no income that could
+  count is unknown, and what's left after the disregards and deductions is at most the limit for its
+  size. Only known expenses and flat amounts are deducted for this, and each income falls under the
+  first disregard that fits.
+- The totals are the group's own, rounded up to a cent, and what each deduction took is rounded
+  down. That no percentage is rounded on the way is checked on every call. How many of each period
+  make a year is only tested.
 - A group that's over is told the first test that fails even if its unknown incomes are nothing and
   its unknown expenses are enormous, and the excess in that case.
 - **An unknown income or expense is never taken for zero.** If a group is told "within" or "over",
@@ -220,19 +227,23 @@ These are proved of the library's answers, for every home and program:
 - **Earning exactly the headroom keeps the group within, and any more puts it over, unless it was
   told "at least".** Then a cent more makes it undecided. That is, add the raise to the job's entered
   amount, or enter the new job, and screen the home again. The same people are grouped and served.
-  Every job in a group that's within gets a headroom, in its own pay period. Which kinds of income
-  count as jobs is only tested. A job whose pay is unknown, or one for someone whose `incomes` are
-  left out, never gets a figure: if their group is within, it could pay any amount.
+  This holds for one job at a time, with no other income or expense changed.
 - **After such a raise, a group stops being within just when it reaches the cliff that `outlook`
   lists for that program,** and it's over if that cliff is certain. The cliffs come nearest first,
   and the programs that can't be judged are listed apart.
+- Every job in a group that's within gets a headroom, in its own pay period. Which kinds of income
+  count as jobs is only tested. A job whose pay is unknown, or one for someone whose `incomes` are
+  left out, never gets a figure: if their group is within, it could pay any amount.
 - **A larger expense never hurts its person's group, and never changes another group's answer.**
   Enter more for a known expense and screen again. A group that was within still is, with no smaller
   headroom, and one that wasn't over still isn't. Adding a new expense is only tested.
 - **A group with no such expense gets the whole flat amount,** if it has that much income left and
-  some member fits any `only_for`. Having the expense never gets it less. A deduction either takes
-  its flat amount, up to the income that's left, and is marked in the totals, or takes just what it
-  would without one, and isn't. It's always the second if it has no `flat`, or if no member fits.
+  some member fits any `only_for`. If it does have the expense, or the amount is still unknown, it
+  gets at least as much.
+- A flat amount is never added on top. The deduction takes the flat amount or what the known
+  expenses would take, whichever is more, and never more than the income that's left. The totals
+  mark it if the flat amount took more, or if there's no known expense. If no member fits
+  `only_for`, the flat amount plays no part.
 - A home that's accepted has just the people, food lists and expenses that were entered. Each expense
   belongs to someone who lives there. Each parent lives there, is older than their child, and isn't
   that child's spouse or partner. That a valid home is accepted is only tested.
@@ -241,10 +252,9 @@ These are proved of the library's answers, for every home and program:
   `leaves_out` always describes the parent or the child" could join no such pair. Which programs are
   refused for other reasons is only tested.
 
-The promises are in [src/screening_promises.stet](src/screening_promises.stet). The proofs start
-from a `Home` and a `Program`, and end at a `Screening` or an `Outlook`. So reading the files,
-refusing any other slip, and turning the answers into the report are only tested. A slip that could
-be true, such as a wrong age or amount, isn't noticed.
+The promises are in [src/screening_promises.stet](src/screening_promises.stet). Refusing a slip that
+isn't listed above is only tested. A slip that could be true, such as a wrong age or amount, isn't
+noticed.
 
 The proofs are about calls that return. Overflow is checked at run time, and the largest amount that
 can be entered, about $92 quadrillion, is tested. The rules on a single value, such as that limits
