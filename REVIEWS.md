@@ -43,3 +43,50 @@ $2,500 a month. The worst comes first.
 5. **Some invisible characters still make a second person.** "Ana" and "Ana" with a soft hyphen
    (U+00AD) or U+FE0F after it are both accepted, and look alike in the report. With Ana entered
    twice that way, her wages count twice. NOTES.md lists just five characters that are ignored.
+
+## 2027-01-07, of 5aac6f7
+A second review of the same code, which looked where the first didn't. **No bug was found.** There
+are four more things for the owner to decide, and the five above still stand.
+
+### What was tried
+- The program that `stet release` writes, as README.md says, on 3,970 random homes with their
+  programs. These all held:
+  - With every `flat` removed, the report is the same, byte for byte, as before that ticket (89973c7).
+  - No answer changes if the people, incomes, expenses, joins and programs are shuffled, and each
+    spouse, partner and sibling is entered on the other person.
+  - Each of the 6,499 raises that were listed was typed back in. It ended the program, or gave
+    `can't tell yet` after `may end`, and a cent less still qualified.
+  - No verdict but `can't tell yet` changes when the unknowns are filled in at either extreme.
+- Each value in the example files was removed, and replaced by 19 others, and 12,000 more files had
+  random damage. Nothing panicked. A slip was also put on each line in turn, with and without CRLF
+  and a byte-order mark, and all 922 messages named the right line.
+- Pipes as files, a writer and a reader that each stall for two minutes, a closed output, a folder,
+  a file name that isn't UTF-8, the report piped back in, and one home inside another.
+- Sizes that the first review left: 5,000 jobs for one person, 2,000 tests, 516 disregards, 131
+  generations, a ring of 100,000 parents, and 200,000 open brackets. Each took under a second.
+- In the library, tied cliffs, no programs, and changing a checked `Home` or `Program`, which doesn't
+  compile. `outlook` can panic on a job that isn't the earner's, which its comment rules out.
+
+### For the owner to decide
+Amounts are monthly, and "Food" is as above. "Aid" joins by `address`, and has limits of 1000, 1500
+and 2000. The worst comes first.
+
+6. **A disabled child's medical bills are dropped if they're entered under the parent who pays.** Ana
+   has wages of 3000, and pays 500 for Mia, who's disabled. With `"person": "Ana"`, Food has
+   `medical $0.00` and `over the Net limit by $302.00`. With `"person": "Mia"`, it has
+   `medical $465.00` and `may qualify`. `only_for` goes by `person`, and README.md doesn't say whether
+   that's who pays or whom it's for. Its example has Ana, who "pays" for care. Which is meant?
+7. **A null in a *who* or in `kinds` widens the rule without warning.** This is 2 again, outside
+   deductions. Ana has wages of 9000, and Aid has `{"kinds": ["wages"], "of": {"status": "student"},
+   "percent": 100}`, so she's $8,000 over. With `"status": null`, she may qualify, and her wages `could
+   rise by any amount`. A null `under_age` is dropped too, and `"kinds": null` means every kind, though
+   a null `from_age` and `"kinds": []` are refused. Should these be refused?
+8. **A disregard for a whole family can't be entered,** as NOTES.md says, so the verdict can turn on
+   whom an income is entered under. Aid has `{"kinds": ["child_support"], "first": 50}`, and Ana has
+   wages of 1700 and two children. With 400 of child support under Ana, they're $50 over. With 200
+   under each child, they may qualify. README.md does say "a person's income", but it doesn't warn
+   of this. Is a `first` for the group needed?
+9. **The same thing entered twice counts twice.** Ana has wages of 3000, and shares a rent of 900 with
+   Ben, who has no income. Entered once, they're $302 over for Food. With 900 under each, they may
+   qualify. Those could be two real shares, but README.md doesn't say to enter only one's share. And
+   as in 5, "Ana Lee" is accepted beside a pasted "Ana Lee" with a no-break space (U+00A0) in it.
