@@ -1,11 +1,7 @@
 # Notes
 
 ## Open questions
-- **Should a group with a small expense get the `flat` amount too?** It does, in place of a smaller
-  deduction. The ticket gives it only to a group whose expenses add up to nothing, but that breaks
-  rule 10: Ana, who may qualify with no shelter expense, would be $92 over on paying $1 of rent. If
-  a real program does drop the flat amount then, the report is too hopeful for such a family, and
-  rule 10 would have to go.
+None.
 
 ## Rules that must always hold
 1. Within one program, nobody is in two assessed groups.
@@ -94,3 +90,5 @@
 - `"only_for": []` and an `above_percent` over 100 are refused. An empty `waived_for` or `no_cap_for`
   means nobody.
 - `waived_for` is refused only if it describes everyone by itself, without counting `leaves_out`.
+- A group whose real expenses would take less than the `flat` amount gets that in their place, for
+  ordinary rent too, so that rule 10 holds.
