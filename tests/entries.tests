@@ -152,3 +152,24 @@ test "the characters next to the ignored ones still tell names apart" {
   mark = each("\u{200a}", "\u{200e}", "\u{205f}", "\u{2061}", "\u{fefe}", "\u{ff00}")
   expect_clash("Ana", "A{mark}na", false)
 }
+
+test "a null doesn't widen a disregard" {
+  ana = person("Ana", 38, wages.replace("1200", "9000"))
+  students =
+    aid(more: [`"disregards": [{"kinds": ["wages"], "of": {"status": "student"}, "percent": 100}]`])
+  expect answer([ana], [students]).contains("Ana: over the limit by $8,000.00 a month")
+
+  (rule, slip, place) = each(
+    (`"student"`, "null", "of.status"),
+    (`"status": "student"`, `"under_age": null`, "of.under_age"),
+    (`["wages"]`, "null", "kinds"),
+  )
+
+  expect answer([ana], [students.replace(rule, slip)])
+    == "refused: line 1: [0].disregards[0].{place}: is null"
+}
+
+test "a program can be named null" {
+  expect answer([person("Ana", 38)], [aid().replace("Aid", "null")])
+    .starts_with("null\n  Ana: may qualify")
+}

@@ -428,3 +428,49 @@ test "`waived_for` isn't refused for describing everyone who isn't left out" {
   expect problem(typed.replace(`{"status": "lodger"}`, `{"under_age": 18}`))
     .contains("Net: waived.")
 }
+
+// As `flat_food`, but nobody lifts its cap.
+fn capped_food() -> Text {
+  flat_food().replace(`, "no_cap_for": ` + elderly_or_disabled, "")
+}
+
+test "a null cap is refused, and one that's left out is no cap" {
+  family = ana_and_mia("3400", [expense("Ana", "shelter", "3000")])
+  expect answer(family, capped_food()).contains("over the Net limit by $100.00 a month")
+  expect answer(family, capped_food().replace("712", "null"))
+    == "refused: line 1: [0].tests[0].deductions[3].cap: is null"
+  expect_phrases(answer(family, capped_food().replace(`"cap": 712, `, "")), [
+    "Ana, Mia: may qualify",
+    "shelter $1,742.00.",
+  ])
+}
+
+test "a null isn't taken for an option that's left out" {
+  (beside, field, place) = each(
+    (`"by_size": [1255, 1704]`, "each_extra_person", "tests[0].limits"),
+    (`"by": "address"`, "under_age", "household.joins[0]"),
+    (`"by": "address"`, "except", "household.joins[0]"),
+    (`"status": "lodger"`, "under_age", "household.leaves_out[0]"),
+    (`"from_age": 60`, "status", "tests[0].deductions[2].only_for[0]"),
+    (`"expense": "care"`, "above", "tests[0].deductions[1]"),
+    (`"expense": "care"`, "above_percent", "tests[0].deductions[1]"),
+    (`"expense": "care"`, "only_for", "tests[0].deductions[1]"),
+    (`"expense": "care"`, "flat", "tests[0].deductions[1]"),
+    (`"cap": 712`, "no_cap_for", "tests[0].deductions[3]"),
+  )
+
+  expect problem(capped_food().replace(beside, "{beside}, \"{field}\": null"))
+    == "refused: line 1: [0].{place}.{field}: is null"
+}
+
+test "a null in a home is still an unknown" {
+  expect answer(ana_and_mia("null", []), capped_food()).contains("Ana, Mia: can't tell yet")
+
+  unasked = ana_and_mia("2500", [])
+    .replace(`"expenses": []`, `"expenses": null`)
+    .replace(`"age": 38`, `"age": 38, "spouse": null`)
+  expect_phrases(answer(unasked, capped_food()), [
+    "Ana, Mia: may qualify",
+    "Still to find out: the home's expenses.",
+  ])
+}
