@@ -272,3 +272,39 @@ test "damaged input is read or refused, and never crashes" (position: u16, new_b
     _ = read_programs(damaged) catch _ {}
   }
 }
+
+// A value in a file: the steps to it, how a message names it, and its JSON.
+data Place { steps: List<Text>, path: Text, typed: Text }
+
+// Lists this value, and every one inside it.
+fn places_in(node: json.Node, steps: List<Text> = [], path: Str = "") -> List<Place> {
+  var found: List<Place> = [Place { steps, path, typed: node.json() }]
+  if node.as_list() is some(items) {
+    for at, item in items { found += places_in(item, steps + ["{at}"], "{path}[{at}]") }
+  }
+
+  if node.as_object() is some(members) {
+    for member in members {
+      inner = "{path}.{member.name}"
+      found += places_in(member.value, steps + ["{member.name}"], inner.trim_prefix("."))
+    }
+  }
+
+  found
+}
+
+fn retyped(file: json.Doc, place: Place, value: Str) -> Text {
+  var tree = file.tree()
+  expect tree.put_at(place.steps.map(step => step[..]), json.parse(value).tree())
+  tree.json()
+}
+
+// The program is drawn from its type, so this covers a field that's added later too.
+test "a null in place of any value in a program is refused, with its place" (entry: ProgramEntry) {
+  file = json.parse(json.encode([entry]))
+  for place in places_in(file.root())[1..] {
+    expect read_programs(retyped(file, place, "null")) fails Invalid {
+      message: "line 1: {place.path}: is null",
+    }
+  }
+}
