@@ -20,6 +20,7 @@ None.
 10. A larger expense never hurts its person's group, and never changes another group's answer.
 11. A group with no such expense gets a deduction's whole `flat` amount, if it has that much income
     left and some member fits any `only_for`. It's never added on top of real expenses.
+12. No program that has a null in its file is ever used to screen anyone.
 
 ## Other rules
 - Only income is tested, less any deductions. Assets and residence aren't, so the report says "may

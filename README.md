@@ -48,6 +48,9 @@ The file is a list of programs. See [examples/programs.json](examples/programs.j
 picks people by any of `from_age`, `under_age` and `status`, as in
 `{"under_age": 18, "status": "student"}`.
 
+**A null is refused anywhere in this file,** since a rule can't be unknown. Leaving out an optional
+field means that there's no such rule, so look up a `cap` before you screen anyone.
+
 | A program's field | What it holds |
 |-|-|
 | `name` | Its name in the report. |

@@ -1,4 +1,5 @@
 // Works out how much of a person's income a program counts, and how much it disregards.
+import json { Json }
 import ./money { Cents, Period, Usd }
 import ./people { Income, Job, Kind, Person, Who }
 
@@ -12,6 +13,8 @@ pub type Parts = i128
 // With no `kinds` it covers them all.
 pub data Disregard { kinds: Kinds? = none, of: Who = Who {}, first: Usd = 0, percent: Percent = 0 }
   where first > 0 or percent > 0, "leaves nothing out, so it needs `first` or `percent`"
+
+Disregard is Json { null_is_none = false }
 
 pub fn Disregard.covers(self, kind: Kind) -> Bool {
   claim result == (@kinds is not some(listed) or listed.has(kind))

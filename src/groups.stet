@@ -1,4 +1,5 @@
 // Works out who counts as one household under a program's own definition.
+import json { Json }
 import ./home { Home, PersonId }
 import ./people { Age, Person, Who, max_age }
 
@@ -20,6 +21,8 @@ pub data Join { by: Tie, under_age: Age? = none, except: Who? = none }
     under_age != 0, "joins nobody, since no one is under 0",
     except is not some(who) or not who.describes_all_under(under_age),
     "joins nobody, since `except` describes everyone whom it's for"
+
+Join is Json { null_is_none = false }
 
 // Someone who's left out is in no group, so their income isn't counted and they join nobody.
 pub data Definition { joins: List<Join>, leaves_out: List<Who> = [] }

@@ -1,4 +1,5 @@
 // Tests a group's counted income against the limit for its size.
+import json { Json }
 import ./counting { Counting, Parts, Room, known_parts, larger_raise_adds_more, least_income }
 import ./deductions { Deduction, Guess }
 import ./expenses { Budget }
@@ -12,6 +13,8 @@ import ./people { Job, Kind, Name, Person, Who }
 // `by_size` begins with the limit for one person. Past its end, each further person adds
 // `each_extra_person`, and without that a larger group has no limit to be tested against.
 pub data Limits { by_size: BySize, each_extra_person: Usd? = none }
+
+Limits is Json { null_is_none = false }
 
 pub fn Limits.for_size(self, size: Size) -> Cents? {
   require size >= 1

@@ -1,5 +1,6 @@
 // Reads a home, or a list of programs, from JSON. A field that isn't known is refused, since a
-// misspelled rule would otherwise be skipped.
+// misspelled rule would otherwise be skipped. So is a null in a program, since a rule can't be
+// unknown. For that, each type in a program that has an optional field says `null_is_none = false`.
 import json { Json, RawJson }
 import ./counting { Counting, Disregard, Percent }
 import ./deductions { Cap, Deduction, ExpenseRule, Flat, OnlyFor }
@@ -46,7 +47,7 @@ data TestEntry is Json {
   waived_for: List<Who> = [],
 }
 
-data DeductionEntry is Json {
+data DeductionEntry {
   standard: BySize? = none,
   expense: ExpenseKind? = none,
   only_for: OnlyFor? = none,
@@ -67,6 +68,8 @@ data DeductionEntry is Json {
     no_cap_for is none or cap is not none, "has `no_cap_for`, but no `cap`",
     flat is not some(amount) or cap is not some(most) or amount <= most,
     "has a `flat` that's above its `cap`"
+
+DeductionEntry is Json { null_is_none = false }
 
 // Limits and standard deductions as they were typed, since only the spacing tells 1,300 from
 // 1, 300.

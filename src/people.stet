@@ -1,4 +1,5 @@
 // What a caseworker enters about one person, and how a program's rules pick people out.
+import json { Json }
 import unicode
 import ./money { Cents, Period, Usd }
 
@@ -148,6 +149,8 @@ pub spec fn Person.has_job(self, job: Job) -> Bool {
 // Describes the people who meet all of its conditions. With no conditions, that's everyone.
 pub data Who { from_age: Age = 0, under_age: Age? = none, status: Status? = none }
   where under_age is not some(end) or from_age < end, "describes nobody, since no age fits"
+
+Who is Json { null_is_none = false }
 
 pub fn Who.describes(self, person: Person) -> Bool {
   claim result

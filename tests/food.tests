@@ -236,7 +236,9 @@ test "a program has either tests or its own limits" {
 test "null isn't taken for no disregards" {
   typed = food([]).replace(`"tests": []`, `"limits": {"by_size": [1]}, "disregards": null`)
   expect problem(typed).starts_with("refused: line 1: [0].disregards: ")
-  expect problem(typed.replace("null", `[{"kinds": null, "percent": 5}]`)).starts_with("Food")
+  expect problem(typed.replace("null", `[{"percent": 5}]`)).starts_with("Food")
+  expect problem(typed.replace("null", `[{"kinds": null, "percent": 5}]`))
+    == "refused: line 1: [0].disregards[0].kinds: is null"
 }
 
 test "two tests can't have names that clash" {

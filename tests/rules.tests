@@ -40,6 +40,11 @@ fn random_whos(edit rng: Rng, count: Size) -> List<TypedWho> {
 
 fn typed_list(whos: [TypedWho]) -> Text { "[{whos.map(who => who.text).join(", ")}]" }
 
+// A further field, which is left out if its value is empty.
+fn optional(name: Str, value: Str) -> Text {
+  if value.is_empty() { "" } else { ", \"{name}\": {value}" }
+}
+
 // Returns none if the program is refused.
 fn program_with(fields: Str) -> Program? {
   source = `[{"name": "Aid", "per": "year", "limits": {"by_size": [0]}, ` + fields + "}]"
@@ -65,11 +70,11 @@ fn related(by: Tie, take ana: Person) -> Home {
 test "a join is accepted just when it could put two people in one group" {
   by = each(Tie.all)
   for end in [1000] + if by.has_child { ages } else { [] } {
-    for except in typed_whos() + [TypedWho { text: "null", people: [] }] {
+    for except in typed_whos() + [TypedWho { text: "", people: [] }] {
       join = `{"by": "`
         + by.name
-        + `", "except": `
-        + except.text
+        + `"`
+        + optional("except", except.text)
         + if end == 1000 { "}" } else { `, "under_age": ` + "{end}}" }
       program = program_with(`"household": {"joins": [` + join + "]}")
       if everyone().first_where(person => person.age < end and not except.people.has(person))
@@ -98,9 +103,10 @@ test "a parent join is accepted just when it could join a parent and their child
   home = Home(generations([0, 1, 2, 128, 129, 130]), [])
   whos = whos_among(home.people, [0, 1, 2, 129, 130])
   end = each(1, 2, 129, 130, 1000)
-  except = whos.get(each(0..=whos.size)) else TypedWho { text: "null", people: [] }
-  under_age = if end == 1000 { "null" } else { "{end}" }
-  joins = `[{"by": "parent", "except": ` + except.text + `, "under_age": ` + under_age + "}]"
+  except = whos.get(each(0..=whos.size)) else TypedWho { text: "", people: [] }
+  under_age = if end == 1000 { "" } else { "{end}" }
+  joins =
+    `[{"by": "parent"` + optional("except", except.text) + optional("under_age", under_age) + "}]"
   for at in 0..=whos.size {
     leaves_out = whos[at..].first_items(1)  // The last of these is empty.
     rest = home.people.filter(person => {
@@ -147,8 +153,8 @@ test "each disregard of an accepted program applies to someone" (seed: u64) {
   for _ in 0..10 {
     whos = random_whos(edit rng, 2 + rng.below(3))
     disregards = List.filled_by(whos.size, at => {
-      kinds = ["null", `["wages"]`, `["gifts"]`, `["wages", "gifts"]`][rng.below(4)]
-      `{"of": ` + whos[at].text + `, "kinds": ` + kinds + `, "percent": ` + "{at + 1}}"
+      kinds = ["", `["wages"]`, `["gifts"]`, `["wages", "gifts"]`][rng.below(4)]
+      `{"of": ` + whos[at].text + optional("kinds", kinds) + `, "percent": ` + "{at + 1}}"
     })
 
     program = program_with(
@@ -167,8 +173,8 @@ test "one kind can always be left out first, and then the other disregards apply
   who = whos[each(0..whos.size)]
   start = `"household": {"joins": []}, "disregards": [`
   gifts = `{"kinds": ["gifts"], "percent": 100}, `
-  for kinds in ["null", `["wages"]`] {
-    rest = `{"of": ` + who.text + `, "kinds": ` + kinds + `, "first": 20}]`
+  for kinds in ["", `["wages"]`] {
+    rest = `{"of": ` + who.text + optional("kinds", kinds) + `, "first": 20}]`
     before = program_with(start + rest) else panic("one disregard conflicts with nothing")
     expect program_with(start + gifts + rest) is some(after) and everyone().all(person => {
       counted(after, person, :gifts) == 0
