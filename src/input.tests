@@ -308,3 +308,31 @@ test "a null in place of any value in a program is refused, with its place" (ent
     }
   }
 }
+
+// Amounts are the only numbers that are written with a point. Zeros after them change no value.
+fn expect_amounts_have_two_places(written: Str, problem: fn(Str) -> Text) {
+  file = json.parse(written)
+  for place in places_in(file.root()) {
+    if place.typed.to_float() is none or not place.typed.contains(".") { continue }
+    for quote in ["", `"`] {
+      expect problem(retyped(file, place, "{quote}{place.typed}{quote}")) == problem(written)
+      for zeros in ["0", "0000"] {
+        expect problem(retyped(file, place, "{quote}{place.typed}{zeros}{quote}"))
+          == "line 1: {place.path}: must have at most 2 digits after the point"
+      }
+    }
+  }
+}
+
+test "any amount in a home can have two digits after the point, and no more" (entry: HomeEntry) {
+  expect_amounts_have_two_places(json.encode(entry), home_problem)
+}
+
+test "any amount in a program can have two digits after the point, and no more" (
+  entry: ProgramEntry,
+) {
+  expect_amounts_have_two_places(json.encode([entry]), file => {
+    _ = read_programs(file) catch e { return e.message }
+    "accepted"
+  })
+}
