@@ -21,6 +21,7 @@ None.
 11. A group with no such expense gets a deduction's whole `flat` amount, if it has that much income
     left and some member fits any `only_for`. It's never added on top of real expenses.
 12. No program that has a null in its file is ever used to screen anyone.
+13. No amount that's typed with more than two digits after the point is ever used.
 
 ## Other rules
 - Only income is tested, less any deductions. Assets and residence aren't, so the report says "may
@@ -43,6 +44,8 @@ None.
 - Neither limits nor a standard deduction can fall as a group grows.
 - A group that's larger than the list of limits isn't tested, unless there's `each_extra_person`.
   If one test that isn't waived has no limit for it, none of the tests is shown.
+- An amount's digits after the point are counted as typed, up to any exponent. So `4.500e3` is
+  refused, and `4.5e3` is $4,500.
 - Totals are shown rounded up to a cent, and headroom is rounded down.
 - An excess is rounded up to a cent. It has "at least" just if the unknowns could make that figure
   larger, in the test that's named.

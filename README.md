@@ -19,6 +19,9 @@ If any name in the home has a comma, lists of people have semicolons, as in `Lee
 The command exits with 0 after a report, 1 for a slip in a file, 2 for a wrong argument or a file
 that can't be read, and 3 if the report couldn't be written.
 
+In both files, write dollars as `4500` or `4500.00`. **An amount with more than two digits after the
+point is refused,** even if they're zeros or it's in quotes, since `4.500` could mean $4,500.
+
 ## The home
 The file has `people`, any `expenses`, and `buy_food_together`, which is a list of lists of names.
 Anyone who's in none of them buys food alone. See [examples/home.json](examples/home.json).

@@ -1,7 +1,37 @@
 // Amounts of money, and the periods that they're paid by.
+import format
+import json { Json, RawJson }
+
+const digits = ascii_set("0123456789")
 
 // An amount that someone entered.
 pub type Usd = Decimal(2) where it >= 0, "can't be negative"
+
+// Every amount in a file is read here. A plain Decimal would take 4.500 for $4.50, where the point
+// may stand between thousands.
+pub Usd is Json {
+  fn put_to(self, edit out: json.Out, _: format.Levels) { out.put_units(@units, 2) }
+
+  fn get_from<I: format.Reader of json.In>(edit input: I, _: format.Levels) -> Usd? {
+    places = try input.own(reader => places_ahead(reader))
+    cents = try input.units(2)
+    if places > 2 {
+      return input.read_or_unfit(none, "must have at most 2 digits after the point")
+    }
+
+    if cents < 0 { return input.read_or_unfit(none, "can't be negative") }
+    Usd.units(cents)
+  }
+}
+
+// How many digits the reader's next value has after its point, as it was typed, in quotes or not.
+fn places_ahead(reader: json.In) -> Int {
+  var ahead = copy reader
+  raw = json.get<RawJson>(edit ahead) else return 0
+  typed = json.unquote(raw.text()) else raw.text()
+  (_, fraction) = typed.cut('.')
+  (fraction else "").skip(0, digits)
+}
 
 // An amount for each size of group, from one person up. One that falls is a slip, such as a dropped
 // digit, or 1,300 read as the two amounts 1 and 300.

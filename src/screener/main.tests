@@ -82,3 +82,20 @@ test "a reader that goes away ends the tool with 141" with scenarios {
     expect process.wait_for_exit(1m) == 141
   })
 }
+
+test "a null rule, or a point between thousands, exits with 1 and says where" with scenarios {
+  with_examples(() => {
+    write_file("null.json", expenses_programs.replace("712", "null"))
+    expect run_command("home.json null.json") == CommandResult {
+      exit_code: 1,
+      stderr: "screener: null.json: line 16: [0].tests[1].deductions[3].cap: is null\n",
+    }
+
+    write_file("point.json", example_home.replace("1100", "1.100"))
+    expect run_command("point.json programs.json") == CommandResult {
+      exit_code: 1,
+      stderr: "screener: point.json: line 8: people[2].incomes[0].amount: must have at most 2 digits"
+        + " after the point\n",
+    }
+  })
+}
