@@ -215,8 +215,8 @@ These are proved for every home and program:
   program serves is assessed, and those who may qualify are just the members whom it serves.
 - People are in one group just when the rules join them, directly or through others. Whether a join
   fits two given people is only tested.
-- A test is waived just when a member fits its `waived_for`. That the group is then judged by the
-  rules of the remaining tests, and no others, is only tested.
+- **A group is judged by just the tests that aren't waived,** each by its own rules, and in the
+  program's order. A test is waived just when a member fits its `waived_for`.
 - A group is within just when it passes each test that it's judged by. To pass, no income that could
   count is unknown, and what's left after the disregards and deductions is at most the limit for its
   size. Only known expenses and flat amounts are deducted for this, and each income falls under the

@@ -277,6 +277,10 @@ internal fn Program.tests_for(self, budget: Budget) -> List<Size> {
 internal fn Program.tests_at(self, positions: [Size]) -> List<IncomeTest> {
   require every at in positions { at < @tests.size }
 
+  // The claims on `screen` look the tests up by this too, so they'd share a slip in it.
+  claim result.size == positions.size
+  claim every i, at in positions { result[i] == @tests[at] }
+
   positions.map(at => @tests[at])
 }
 

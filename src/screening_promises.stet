@@ -6,6 +6,7 @@ import ./deductions { ExpenseRule, known_cost }
 import ./expenses { Budget, Expense }
 import ./groups { incomes_do_not_regroup }
 import ./home { Home, PersonId }
+import ./income_test { unknown_expenses_can_only_help }
 import ./people { Income, Job, Kind, Name, Person }
 import ./programs { Assessment, Program, Screening }
 import ./promises {
@@ -14,6 +15,40 @@ import ./promises {
   spends_more, total_could_turn_out, unknown_pay_has_any_room, unknowns_cannot_change_a_verdict,
 }
 import ./verdicts { Headroom, is_verdict }
+
+// A group's verdict goes by each of the program's tests that no member has waived, and by no other.
+// This is said of the program's own list, so it doesn't rest on how `screen` looks them up.
+pub proof fn judged_by_just_the_unwaived_tests(program: Program, home: Home, group: Assessment) {
+  require every id in group.members { id < home.people.size }
+
+  spec budget = home.budget_of(group.members)
+  spec unwaived = program.tests.filter(rules => not budget.has_member(rules.waived_for))
+  spec has_limits = every rules in unwaived { rules.has_limit(group.members.size) }
+
+  claim if program.screen(home) returns screening and screening.groups.has(group) {
+    (group.verdict is :no_limit) == not has_limits
+      and (group.verdict is :within(..))
+        == (has_limits and every rules in unwaived { rules.surely_passes(budget) })
+      and (group.verdict is :over(..))
+        == (has_limits and any rules in unwaived { rules.surely_fails(budget) })
+  }
+
+  if program.screen(home) returns screening and screening.groups.has(group) {
+    spec used = program.tests_at(group.tests)
+    prove every rules in used { unwaived.has(rules) }
+    prove every at, rules in program.tests {
+      if not budget.has_member(rules.waived_for) { group.tests.has(at) and used.has(rules) }
+    }
+
+    prove every rules in unwaived { used.has(rules) }
+    prove is_verdict(used, budget, group.verdict)
+    prove every rules in unwaived {
+      not rules.surely_passes(budget) or not rules.surely_fails(budget)
+    } by {
+      unknown_expenses_can_only_help(rules, budget, 0)
+    }
+  }
+}
 
 // After a raise of up to the headroom, the same group is assessed and is within the limit. After
 // any more, it's over. But if they were told "at least", a cent more leaves the answer open.
