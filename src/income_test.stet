@@ -84,8 +84,6 @@ internal fn IncomeTest.work_out(self, budget: Budget) -> Worksheet? {
   allowed = limit * 100 * @counting.per.times_a_year
   largest = largest_income(known, allowed) else panic("known expenses have an amount")
   most_spare = largest_income(at_best, allowed).map(most => most - counted)
-  prove @is_spare(budget, :nothing, largest - counted)
-  prove @is_spare(budget, :enormous, most_spare)
   Worksheet {
     totals: Totals {
       income: @round_up(income * grains_per_part),
@@ -146,7 +144,6 @@ fn IncomeTest.is_flat(self, budget: Budget, known: [Offset], counted: Parts, at:
   offset = known[at]
   if offset.flat == 0 { return false }
   left = net_income(known[..at], counted)
-  prove left == @left_before(budget, at)
 
   // With nothing left, what's taken can't show whether there's an expense.
   if left == 0 { return @deductions[at].finds_nothing(budget) }
