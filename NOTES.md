@@ -49,8 +49,8 @@ None.
 - Totals are shown rounded up to a cent, and headroom is rounded down.
 - An excess is rounded up to a cent. It has "at least" just if the unknowns could make that figure
   larger, in the test that's named.
-- An expense with an amount needs `per`, and its `person` is spelled as in their own entry. It counts
-  only for that person's group, so nobody deducts the expenses of someone who's left out.
+- An expense with an amount needs `per`, and its `person` is spelled as in their own entry. Nobody
+  deducts the expenses of someone who's left out.
 - Each person's unknown expenses of one kind get one line, even if a cap means that they can't matter.
   `the home's expenses` are only asked for if a deduction could cover some member's.
 - A deduction has either `standard` alone, or `expense` and its options. `tests` is refused beside

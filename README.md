@@ -44,7 +44,14 @@ So does an `amount` that's left out or null.
 
 `expenses` is a list, as in `[{"person": "Ana", "kind": "shelter", "amount": 900, "per": "month"}]`.
 `kind` is `shelter`, `care`, `medical` or `support`. As with incomes, `[]` means none, and a list or
-an `amount` that's left out or null is unknown. An expense only counts for its person's group.
+an `amount` that's left out or null is unknown.
+
+**An expense's `person` is the one who has to fit a deduction's `only_for`, and whose group deducts
+it.** That needn't be who pays.
+- A medical bill goes under the patient, whoever pays it. If Ana pays her disabled daughter's bills,
+  enter them under the daughter. Under Ana, a deduction for disabled people would skip them.
+- A shared cost is entered once, or as each person's share. A rent of $900 that's entered in full
+  under each of two people counts as $1,800.
 
 ## The programs
 The file is a list of programs. See [examples/programs.json](examples/programs.json). Below, a *who*
@@ -107,9 +114,11 @@ This is [examples/expenses-programs.json](examples/expenses-programs.json):
 ]
 ```
 
-In [examples/expenses-home.json](examples/expenses-home.json), Ana earns $2,000 a month, and pays
-$300 for care, $1,200 for shelter and $90 in medical costs. $1,096 is left before the last deduction,
-so that takes the part of her shelter that's above $548:
+In [examples/expenses-home.json](examples/expenses-home.json), Ana earns $2,000 a month, and lives
+with Mia. Their $300 of care and $1,200 of shelter are each entered once, under Ana. The $90 medical
+bill is under Ana because she's the patient, and it isn't deducted, since she doesn't fit `only_for`.
+A bill for Mia would go under Mia, even if Ana paid it. $1,096 is left before the last deduction, so
+that takes the part of the shelter that's above $548:
 
     Food
       Ana, Mia: may qualify

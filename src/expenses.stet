@@ -4,7 +4,8 @@ import ./people { Name, Person, Who }
 
 pub type ExpenseKind = shelter | care | medical | support
 
-// An expense with no amount is one that the person has, but whose amount isn't known.
+// An expense with no amount is one that the person has, but whose amount isn't known. `person` is
+// who has to fit `only_for`, and whose group deducts it, so for a medical bill it's the patient.
 pub data Expense { person: Name, kind: ExpenseKind, amount: Usd? = none, per: Period? = none }
   where amount is none or per is not none, "has an amount, so it needs `per`"
 

@@ -522,3 +522,22 @@ test "a point between thousands isn't read as cents in a program" {
   expect problem(capped_food().replace(rule, slip))
     == "refused: line 1: [0].tests[0].{place}: {too_many_digits}"
 }
+
+test "a medical bill is deducted if it's under a patient who fits `only_for`" {
+  people = [person("Ana", 38, [income("wages", "3000")]), person("Mia", 4, [], `["disabled"]`)]
+  expect_phrases(answer(home(people, [expense("Mia", "medical", "500")]), capped_food()), [
+    "Ana, Mia: may qualify",
+    "medical $465.00",
+  ])
+  expect_phrases(answer(home(people, [expense("Ana", "medical", "500")]), capped_food()), [
+    "over the Net limit by $302.00 a month",
+    "medical $0.00",
+  ])
+}
+
+test "a shared rent counts the same once or in shares, and twice if it's in full under each" {
+  people = [person("Ana", 38, [income("wages", "3000")]), person("Ben", 40, [])]
+  (anas, bens, taken) = each(("1400", "0", "302"), ("700", "700", "302"), ("900", "900", "702"))
+  rents: List<Text> = [expense("Ana", "shelter", anas), expense("Ben", "shelter", bens)]
+  expect answer(home(people, rents), capped_food()).contains("shelter ${taken}.00.")
+}
