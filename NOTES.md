@@ -27,10 +27,8 @@ None.
 - Only income is tested, less any deductions. Assets and residence aren't, so the report says "may
   qualify".
 - A raise changes nothing else. A benefit that would fall with it stays as it was entered.
-- Someone whom a program leaves out adds nothing to any group's size or income, and doesn't link
-  their relatives. Their children are still siblings.
-- A disregard's `first` is for each person, shared among their incomes that fall under it. There's
-  none for a group as a whole.
+- Someone whom a program leaves out doesn't link their relatives. Their children are still siblings.
+- A disregard's `first` is shared among a person's incomes that fall under it.
 - A disregard is refused if it leaves nothing out, or if an earlier one takes one of its kinds from
   all of its people. That's allowed if both are 100%. A later one that names no kinds means
   "everything else" after one that names some, if that's for the same people or is 100%.
@@ -68,10 +66,9 @@ None.
 - A home is refused if it's empty, or if someone has two spouses, is their own relative or ancestor,
   is their own parent's spouse or partner, or is entered twice in `buy_food_together`.
 - A guardian has to be older than their ward, or at least 18.
-- Two people, two programs, or two tests of one program, can't have names that differ only in case,
-  surrounding spaces, or U+200B to U+200D, U+2060 and U+FEFF anywhere. A name that clashes with no
-  other is kept as typed.
-  Programs' names are compared by `read_programs`, and not by `describe`.
+- Two programs, or two tests of one program, can't have the same name, by README.md's rule for
+  people's names. A name that clashes with no other is kept as typed. Programs' names are compared by
+  `read_programs`, and not by `describe`.
 
 ### Decided by the owner
 - Only "," in a name changes the separator between people. No name is refused for its punctuation.

@@ -53,6 +53,22 @@ it.** That needn't be who pays.
 - A shared cost is entered once, or as each person's share. A rent of $900 that's entered in full
   under each of two people counts as $1,800.
 
+### Three limits that can change a verdict
+The report doesn't warn of these, so check them as you enter a case.
+- **Someone whom a program leaves out takes their income with them.** A child whose mother earns
+  $9,000 a month, and is left out, may qualify on $0. A program that still counts such income can't
+  be entered.
+- **A disregard's `first` is for each person,** and one for a whole family can't be entered. So it
+  matters whom child support is entered under. With a `first` of 50, $400 under a mother counts as
+  $350, and $200 under each of her two children counts as $300.
+- **Names that only look alike can pass as two people,** such as one with a soft hyphen, or with a
+  no-break space inside it. Someone who's entered twice that way counts twice, and so does their
+  income. Two names are refused as the same if they differ only in these ways, and no others:
+  - upper and lower case
+  - white space at either end, including a no-break space
+  - whether an accented letter is typed as one character, or as a letter and its accent
+  - the zero-width characters U+200B to U+200D, U+2060 and U+FEFF, wherever they stand
+
 ## The programs
 The file is a list of programs. See [examples/programs.json](examples/programs.json). Below, a *who*
 picks people by any of `from_age`, `under_age` and `status`, as in
@@ -65,10 +81,10 @@ field means that there's no such rule, so look up a `cap` before you screen anyo
 |-|-|
 | `name` | Its name in the report. |
 | `household.joins` | Rules that put two people in one group, as in `{"by": "parent", "under_age": 22}`. `by` is `spouse`, `partner`, `parent`, `guardian`, `sibling`, `food` or `address`. `under_age` applies to the child, or to both siblings. `except` is a *who*, and the rule skips a pair when either of the two fits it. So to limit the child's age alone, use the join's own `under_age`. |
-| `household.leaves_out` | Optional. A list of *who*s that are in no group. |
+| `household.leaves_out` | Optional. A list of *who*s that are in no group. [Their income isn't counted.](#three-limits-that-can-change-a-verdict) |
 | `serves` | Optional. A list of *who*s that can qualify. Their whole group still counts, and a group with none of them isn't tested. |
 | `per` | The period of its limits, disregards and deductions. |
-| `disregards` | Optional. Each leaves out the `first` dollars of a person's income, and a whole `percent` of the rest. `kinds` and `of` (a *who*) narrow it. An income falls under the first one that fits, and no other. |
+| `disregards` | Optional. Each leaves out the `first` dollars of [each person's income](#three-limits-that-can-change-a-verdict), and a whole `percent` of the rest. `kinds` and `of` (a *who*) narrow it. An income falls under the first one that fits, and no other. |
 | `limits` | `by_size` lists them from one person up, and `each_extra_person` may continue the list. Write 1,300 as `1300`. |
 | `tests` | A list of income tests, in place of `limits` and `disregards`. |
 

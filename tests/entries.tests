@@ -173,3 +173,28 @@ test "a program can be named null" {
   expect answer([person("Ana", 38)], [aid().replace("Aid", "null")])
     .starts_with("null\n  Ana: may qualify")
 }
+
+test "a soft hyphen or an inner no-break space tells names apart, and an outer one doesn't" {
+  expect_clash("Ana Lee", each("Ana\u{ad} Lee", "Ana Lee\u{ad}", "Ana\u{a0}Lee", "Ana  Lee"), false)
+  expect_clash("Ana Lee", each("\u{a0}Ana Lee", "Ana Lee\u{a0}"), true)
+}
+
+test "someone who's left out takes their income with them" {
+  ana = person("Ana", 38, wages.replace("1200", "9000"), [`"statuses": ["not_applying"]`])
+  program = aid(`"joins": [{"by": "address"}], "leaves_out": [{"status": "not_applying"}]`)
+  expect answer([ana, person("Mia", 4)], [program])
+    .contains("Mia: may qualify\n    Income is $0.00 a month")
+}
+
+test "a disregard's `first` is for each person" {
+  support = `[{"kind": "child_support", "amount": 200, "per": "month"}]`
+  program = aid(more: [`"disregards": [{"kinds": ["child_support"], "first": 50}]`])
+  expect answer(
+    [person("Ana", 38, support.replace("200", "400")), person("Leo", 7), person("Mia", 4)],
+    [program],
+  ).contains("$350.00 of it counts")
+  expect answer(
+    [person("Ana", 38), person("Leo", 7, support), person("Mia", 4, support)],
+    [program],
+  ).contains("$300.00 of it counts")
+}
