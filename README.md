@@ -297,7 +297,8 @@ totals, deductions, flat marks, unknowns and cliffs. They're screened again with
 headroom and of a cent more, with their unknowns filled in, and with a further expense. Generated
 rules and limits test that one which could never apply, or has a thousands separator, is refused.
 Random reports test that no comma separates two people if a name has one. Names that differ only by
-zero-width characters are tested to be refused, wherever those stand.
+zero-width characters are tested to be refused, wherever those stand. Generated files test that a null
+in place of any value in a program is refused, and so is a third digit after any amount's point.
 
 Time grows with the square of a home's size. 20,000 people under the example programs take about
 8 seconds. With 80,000 expenses, under two programs that deduct them, they take about 14.
