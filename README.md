@@ -2,7 +2,8 @@
 
 Works out who counts as one household under each assistance program's own definition, tests that
 group's income, and shows where a raise would end eligibility. It's a library in Stet, with a small
-command. It knows no real program: you enter the rules, and those in examples/ are made up.
+command. It knows no real program: you enter the rules, and those in examples/ are made up. It only
+tests income, and not assets or residence, so the report says that a group "may qualify".
 
     stet release
     out/screener examples/home.json examples/programs.json
