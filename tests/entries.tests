@@ -1,87 +1,68 @@
 // Types a home and its programs as a caseworker would, and reads the report or the refusal.
-import screener
-
-const wages = `[{"kind": "wages", "amount": 1200, "per": "month"}]`
-
-// Each of `more` is a further field.
-fn person(name: Str, age: Int, incomes: Str = "[]", more: [Str] = []) -> Text {
-  rest = more.map(field => ", {field}").join("")
-  `{"name": "` + name + `", "age": ` + "{age}" + `, "incomes": ` + incomes + rest + "}"
-}
-
-fn aid(household: Str = `"joins": [{"by": "address"}]`, more: [Str] = []) -> Text {
-  rest = more.map(field => ", {field}").join("")
-  start = `{"name": "Aid", "per": "month", "limits": {"by_size": [1000, 1500, 2000]}`
-  start + `, "household": {` + household + "}" + rest + "}"
-}
-
-fn answer(people: [Text], programs: [Text]) -> Text {
-  typed = `{"buy_food_together": [], "people": [` + people.join(",\n") + "]}"
-  home = screener.read_home(typed) catch e { return "refused: {e.message}" }
-  offered = screener.read_programs("[{programs.join(",\n")}]") catch e {
-    return "refused: {e.message}"
-  }
-
-  screener.describe(home, offered)
-}
-
-fn is_refused(people: [Text], programs: [Text]) -> Bool {
-  answer(people, programs).starts_with("refused: ")
-}
+import ./typing { answer, answer_alone, home, income, is_refused, person, plain_program, status }
 
 fn ana_and_ward(age: Int) -> List<Text> {
   [person("Ana", 38), person("Mia", age, more: [`"guardians": ["Ana"]`])]
 }
 
 test "a year of birth isn't taken for a person's age" {
-  expect answer(ana_and_ward(each(2019, 131)), [aid()])
+  on_two_lines = home(ana_and_ward(each(2019, 131))).replace("}, ", "},\n")
+  expect answer(on_two_lines, [plain_program()])
     == "refused: line 2: people[1].age: can't be above 130"
-  expect answer(ana_and_ward(130), [aid()]).contains("Ana, Mia: may qualify")
+  expect answer(home(ana_and_ward(130)), [plain_program()]).contains("Ana, Mia: may qualify")
 }
 
 test "a year of birth isn't taken for an age in a rule" {
   people = ana_and_ward(130)
-  expect answer(people, [aid(more: [`"serves": [{"from_age": 131}]`])])
+  expect answer(home(people), [plain_program(more: [`"serves": [{"from_age": 131}]`])])
     == "refused: line 1: [0].serves[0].from_age: can't be above 130"
-  expect answer(people, [aid(`"joins": [{"by": "parent", "under_age": 2005}]`)])
+  expect answer(home(people), [plain_program(`"joins": [{"by": "parent", "under_age": 2005}]`)])
     == "refused: line 1: [0].household.joins[0].under_age: can't be above 130"
-  expect answer(people, [aid(more: [`"serves": [{"from_age": 130}]`])])
+  expect answer(home(people), [plain_program(more: [`"serves": [{"from_age": 130}]`])])
     .contains("Ana, Mia: within the limit, so Mia may qualify")
 }
 
 test "wherever an age can be typed, it's accepted just if it's from 0 to 130" (drawn: Int) {
   who = each(`{"from_age": AGE, "status": "lodger"}`, `{"under_age": AGE, "status": "lodger"}`)
   programs = [
-    aid(`"joins": [{"by": "sibling", "under_age": AGE}]`),
-    aid(`"joins": [{"by": "food", "except": ` + who + "}]"),
-    aid(`"joins": [], "leaves_out": [` + who + "]"),
-    aid(more: [`"serves": [` + who + "]"]),
-    aid(more: [`"disregards": [{"percent": 5, "of": ` + who + "}]"]),
+    plain_program(`"joins": [{"by": "sibling", "under_age": AGE}]`),
+    plain_program(`"joins": [{"by": "food", "except": ` + who + "}]"),
+    plain_program(`"joins": [], "leaves_out": [` + who + "]"),
+    plain_program(more: [`"serves": [` + who + "]"]),
+    plain_program(more: [`"disregards": [{"percent": 5, "of": ` + who + "}]"]),
   ]
 
   for age in [drawn, -1, 0, 130, 131] {
-    expect is_refused([person("Ana", age)], [aid()]) == (age < 0 or age > 130)
-    for program in programs {
-      least = if program.contains("under_age") { 1 } else { 0 }  // Nobody is under 0.
-      expect is_refused([person("Ana", 38)], [program.replace("AGE", "{age}")])
+    expect is_refused(home([person("Ana", age)]), [plain_program()]) == (age < 0 or age > 130)
+    for typed in programs {
+      least = if typed.contains("under_age") { 1 } else { 0 }  // Nobody is under 0.
+      expect is_refused(home([person("Ana", 38)]), [typed.replace("AGE", "{age}")])
         == (age < least or age > 130)
     }
   }
 }
 
 test "names that have commas don't run together" {
-  report = answer([person("Lee, Ana", 38, wages), person("Kim, Lee", 40)], [aid()])
+  report = answer(
+    home([person("Lee, Ana", 38, [income("wages", "1200")]), person("Kim, Lee", 40)]),
+    [plain_program()],
+  )
   expect report.contains("Lee, Ana; Kim, Lee: may qualify")
   expect report.contains("Lee, Ana's wages of $1,200.00 a month could rise by $300.00 a month.")
 }
 
 test "one name with a comma changes every list of people, except one that's joined by or" {
-  lodgers = ["Roy, Jr.", "Sam"].map(name => person(name, 30, more: [`"statuses": ["lodger"]`]))
-  report = answer([person("Ana", 38, wages), person("Leo", 17), person("Mia", 4)] + lodgers, [
-    aid(`"joins": [{"by": "address"}], "leaves_out": [{"status": "lodger"}]`, [
-      `"serves": [{"under_age": 19}]`,
-    ]),
-  ])
+  lodgers = ["Roy, Jr.", "Sam"].map(name => person(name, 30, more: [status("lodger")]))
+  report = answer(
+    home(
+      [person("Ana", 38, [income("wages", "1200")]), person("Leo", 17), person("Mia", 4)] + lodgers
+    ),
+    [
+      plain_program(`"joins": [{"by": "address"}], "leaves_out": [{"status": "lodger"}]`, [
+        `"serves": [{"under_age": 19}]`,
+      ]),
+    ],
+  )
 
   expect report.contains("Ana; Leo; Mia: within the limit, so Leo; Mia may qualify")
   expect report.contains("A new job for Leo or Mia could pay $800.00 a month.")
@@ -89,7 +70,7 @@ test "one name with a comma changes every list of people, except one that's join
 }
 
 fn mother_and_baby() -> List<Text> {
-  [person("Ana", 38, wages), person("Mia", 0, more: [`"parents": ["Ana"]`])]
+  [person("Ana", 38, [income("wages", "1200")]), person("Mia", 0, more: [`"parents": ["Ana"]`])]
 }
 
 test "a parent join that could join no parent and child is refused" {
@@ -99,7 +80,7 @@ test "a parent join that could join no parent and child is refused" {
     (`"joins": [{"by": "parent", "under_age": 18}], "leaves_out": [{"under_age": 18}]`, 1),
   )
 
-  expect answer(mother_and_baby(), [aid(household)])
+  expect answer(home(mother_and_baby()), [plain_program(household)])
     == "refused: in Aid, entry {entry} of `joins` joins nobody, since `except` or `leaves_out`"
       + " always describes the parent or the child"
 }
@@ -111,26 +92,29 @@ test "a join that could only apply to babies, or that skips a status, is accepte
     (`{"by": "sibling", "except": {"from_age": 1}}`, "Ana: over the limit by $200.00 a month"),
   )
 
-  expect answer(mother_and_baby(), [aid(`"joins": [` + join + "]")]).contains(line)
+  expect answer(home(mother_and_baby()), [plain_program(`"joins": [` + join + "]")]).contains(line)
 }
 
 test "an invisible character doesn't make a second person" {
   name = each("Ana\u{200b}", "a\u{2060}na")
-  expect answer([person("Ana", 38), person(name, 38)], [aid()])
+  expect answer(home([person("Ana", 38), person(name, 38)]), [plain_program()])
     == "refused: two people are named {name}"
-  expect answer([person(name, 38), person("Ben", 40)], [aid()]).contains("{name}, Ben: may qualify")
+  expect answer(home([person(name, 38), person("Ben", 40)]), [plain_program()])
+    .contains("{name}, Ben: may qualify")
 }
 
 test "an invisible character doesn't make a second program" {
-  expect answer([person("Ana", 38)], [aid(), aid().replace("Aid", `\ufeffAid`)])
+  expect answer_alone([plain_program(), plain_program().replace("Aid", `\ufeffAid`)])
     == "refused: two programs are named \u{feff}Aid"
 }
 
 fn expect_clash(one: Str, other: Str, is_clash: Bool) {
   for names in [[one, other], [other, one]] {
-    expect is_refused(names.map(name => person(name, 38)), [aid()]) == is_clash
-    expect is_refused([person("Ana", 38)], names.map(name => aid().replace("Aid", name)))
-      == is_clash
+    expect is_refused(home(names.map(name => person(name, 38))), [plain_program()]) == is_clash
+    expect is_refused(
+      home([person("Ana", 38)]),
+      names.map(name => plain_program().replace("Aid", name)),
+    ) == is_clash
   }
 }
 
@@ -145,7 +129,8 @@ test "invisible characters neither hide a clash of names nor make one, wherever 
     expect_clash("Jose Li", pasted, false)
   }
 
-  expect answer([person(mark, 38)], [aid()]) == "refused: line 1: people[0].name: can't be blank"
+  expect answer(home([person(mark, 38)]), [plain_program()])
+    == "refused: line 1: people[0].name: can't be blank"
 }
 
 test "the characters next to the ignored ones still tell names apart" {
@@ -154,10 +139,11 @@ test "the characters next to the ignored ones still tell names apart" {
 }
 
 test "a null doesn't widen a disregard" {
-  ana = person("Ana", 38, wages.replace("1200", "9000"))
-  students =
-    aid(more: [`"disregards": [{"kinds": ["wages"], "of": {"status": "student"}, "percent": 100}]`])
-  expect answer([ana], [students]).contains("Ana: over the limit by $8,000.00 a month")
+  ana = person("Ana", 38, [income("wages", "9000")])
+  students = plain_program(more: [
+    `"disregards": [{"kinds": ["wages"], "of": {"status": "student"}, "percent": 100}]`,
+  ])
+  expect answer(home([ana]), [students]).contains("Ana: over the limit by $8,000.00 a month")
 
   (rule, slip, place) = each(
     (`"student"`, "null", "of.status"),
@@ -165,12 +151,12 @@ test "a null doesn't widen a disregard" {
     (`["wages"]`, "null", "kinds"),
   )
 
-  expect answer([ana], [students.replace(rule, slip)])
+  expect answer(home([ana]), [students.replace(rule, slip)])
     == "refused: line 1: [0].disregards[0].{place}: is null"
 }
 
 test "a program can be named null" {
-  expect answer([person("Ana", 38)], [aid().replace("Aid", "null")])
+  expect answer_alone([plain_program().replace("Aid", "null")])
     .starts_with("null\n  Ana: may qualify")
 }
 
@@ -180,21 +166,20 @@ test "a soft hyphen or an inner no-break space tells names apart, and an outer o
 }
 
 test "someone who's left out takes their income with them" {
-  ana = person("Ana", 38, wages.replace("1200", "9000"), [`"statuses": ["not_applying"]`])
-  program = aid(`"joins": [{"by": "address"}], "leaves_out": [{"status": "not_applying"}]`)
-  expect answer([ana, person("Mia", 4)], [program])
+  ana = person("Ana", 38, [income("wages", "9000")], [status("not_applying")])
+  typed = plain_program(`"joins": [{"by": "address"}], "leaves_out": [{"status": "not_applying"}]`)
+  expect answer(home([ana, person("Mia", 4)]), [typed])
     .contains("Mia: may qualify\n    Income is $0.00 a month")
 }
 
 test "a disregard's `first` is for each person" {
-  support = `[{"kind": "child_support", "amount": 200, "per": "month"}]`
-  program = aid(more: [`"disregards": [{"kinds": ["child_support"], "first": 50}]`])
+  support: List<Text> = [income("child_support", "200")]
+  typed = plain_program(more: [`"disregards": [{"kinds": ["child_support"], "first": 50}]`])
   expect answer(
-    [person("Ana", 38, support.replace("200", "400")), person("Leo", 7), person("Mia", 4)],
-    [program],
+    home([person("Ana", 38, [income("child_support", "400")]), person("Leo", 7), person("Mia", 4)]),
+    [typed],
   ).contains("$350.00 of it counts")
-  expect answer(
-    [person("Ana", 38), person("Leo", 7, support), person("Mia", 4, support)],
-    [program],
-  ).contains("$300.00 of it counts")
+  expect answer(home([person("Ana", 38), person("Leo", 7, support), person("Mia", 4, support)]), [
+    typed,
+  ]).contains("$300.00 of it counts")
 }

@@ -1,5 +1,8 @@
 // Types a food program with a gross and a net test, and reads the report or the refusal.
-import screener
+import ./typing {
+  ana_and_mia, answer, answer_alone, by_address, expect_phrases, expense, home, income, list,
+  person, program, retired_rosa, status, working_rosa,
+}
 
 const elderly_or_disabled = `[{"from_age": 60}, {"status": "disabled"}]`
 
@@ -28,66 +31,12 @@ fn net() -> Text {
   net_deducting(`{"standard": [204]}, {"expense": "care"}, ` + "{medical}, {shelter}")
 }
 
-fn food(tests: [Text], more: Str = "") -> Text {
-  `[{"name": "Food", "per": "month", "tests": [`
-    + tests.join(", ")
-    + "]"
-    + more
-    + `, "household": {"joins": [{"by": "address"}], "leaves_out": [{"status": "lodger"}]}}]`
+fn food(tests: [Text], more: [Text] = []) -> Text {
+  household = by_address + `, "leaves_out": [{"status": "lodger"}]`
+  program("Food", [`"tests": ` + list(tests)] + more, household)
 }
 
-fn amount_of(kind: Str, amount: Str, per: Str) -> Text {
-  `"kind": "` + kind + `", "amount": ` + amount + `, "per": "` + per + `"`
-}
-
-fn income(kind: Str, amount: Str, per: Str = "month") -> Text {
-  `{` + amount_of(kind, amount, per) + "}"
-}
-
-fn expense(name: Str, kind: Str, amount: Str) -> Text {
-  `{"person": "` + name + `", ` + amount_of(kind, amount, "month") + "}"
-}
-
-fn person(name: Str, age: Int, incomes: [Text], statuses: Str = "[]") -> Text {
-  `{"name": "`
-    + name
-    + `", "age": `
-    + "{age}"
-    + `, "statuses": `
-    + statuses
-    + `, "incomes": [`
-    + incomes.join(", ")
-    + "]}"
-}
-
-fn home(people: [Text], expenses: List<Text>?) -> Text {
-  spent = expenses.map(listed => `, "expenses": [` + listed.join(", ") + "]") else ""
-  `{"buy_food_together": [], "people": [` + people.join(", ") + "]" + spent + "}"
-}
-
-fn answer(typed_home: Str, typed_programs: Str) -> Text {
-  screened = screener.read_home(typed_home) catch e { return "refused: {e.message}" }
-  offered = screener.read_programs(typed_programs) catch e { return "refused: {e.message}" }
-  screener.describe(screened, offered)
-}
-
-fn under_both(typed_home: Str) -> Text { answer(typed_home, food([gross(), net()])) }
-
-fn problem(typed_programs: Str) -> Text {
-  answer(home([person("Ana", 38, [])], []), typed_programs)
-}
-
-fn expect_phrases(report: Str, phrases: [Str]) {
-  for phrase in phrases { expect report.contains(phrase) }
-}
-
-fn ana_and_mia(wages: Str, expenses: List<Text>?, statuses: Str = "[]") -> Text {
-  home([person("Ana", 38, [income("wages", wages)], statuses), person("Mia", 4, [])], expenses)
-}
-
-fn working_rosa(pension: Str, expenses: List<Text>?) -> Text {
-  home([person("Rosa", 71, [income("pension", pension), income("wages", "100", "week")])], expenses)
-}
+fn under_both(typed_home: Str) -> Text { answer(typed_home, [food([gross(), net()])]) }
 
 test "a family has to pass both tests" {
   expenses: List<Text> = [
@@ -127,11 +76,11 @@ test "someone elderly skips the gross test, and has no cap" {
 
 test "a cap can keep a family over, unless it's lifted" {
   rent: List<Text> = [expense("Ana", "shelter", "2200")]
-  expect_phrases(answer(ana_and_mia("3400", rent), food([net()])), [
+  expect_phrases(answer(ana_and_mia("3400", rent), [food([net()])]), [
     "over the Net limit by $100.00 a month",
     "shelter $712.00",
   ])
-  expect_phrases(answer(ana_and_mia("3400", rent, `["disabled"]`), food([net()])), [
+  expect_phrases(answer(ana_and_mia("3400", rent, [status("disabled")]), [food([net()])]), [
     "may qualify",
     "$1,574.00 of it counts",
     "shelter $942.00",
@@ -140,12 +89,15 @@ test "a cap can keep a family over, unless it's lifted" {
 }
 
 test "an unknown expense leaves the answer open, unless its cap settles it" {
-  expect_phrases(answer(ana_and_mia("3400", [expense("Ana", "shelter", "null")]), food([net()])), [
-    "over the Net limit by at least $100.00 a month",
-    "$2,516.00 of it counts",
-    "shelter $0.00",
-    "Still to find out: Ana's shelter expenses.",
-  ])
+  expect_phrases(
+    answer(ana_and_mia("3400", [expense("Ana", "shelter", "null")]), [food([net()])]),
+    [
+      "over the Net limit by at least $100.00 a month",
+      "$2,516.00 of it counts",
+      "shelter $0.00",
+      "Still to find out: Ana's shelter expenses.",
+    ],
+  )
 
   rosa =
     working_rosa("1700", [expense("Rosa", "medical", "135"), expense("Rosa", "shelter", "null")])
@@ -172,7 +124,10 @@ test "a headroom has \"at least\" just if unknown expenses could stretch it" {
 }
 
 test "deductions stop at zero, and a lodger's expenses aren't the group's" {
-  people = [person("Rosa", 71, [income("pension", "150")]), person("Sam", 30, [], `["lodger"]`)]
+  people = [
+    person("Rosa", 71, [income("pension", "150")]),
+    person("Sam", 30, [], [status("lodger")]),
+  ]
   expect_phrases(under_both(home(people, [expense("Sam", "shelter", "600")])), [
     "$0.00 of it counts",
     "Deducted: standard $150.00, care $0.00, medical $0.00, shelter $0.00.",
@@ -200,16 +155,16 @@ test "the unknown expenses that are covered follow the incomes, as entered and w
 }
 
 test "a missing limit only matters in a test that isn't waived" {
-  three = home([person("Ana", 38, []), person("Mia", 4, []), person("Rosa", 71, [])], none)
+  three = home([person("Ana", 38), person("Mia", 4), person("Rosa", 71)], none)
   expect under_both(three).lines()[1..3]
     == ["  Ana, Mia, Rosa: can't tell, since the program gives no limit for 3 people", ""]
-  expect answer(three, food([gross(), net().replace("1704", "1704, 2152")]))
+  expect answer(three, [food([gross(), net().replace("1704", "1704, 2152")])])
     .contains("Ana, Mia, Rosa: may qualify")
 }
 
 test "unknown wages only matter to a test that isn't waived" {
   rosa = home([person("Rosa", 71, [income("wages", "null")])], [])
-  expect answer(rosa, food([gross()])).starts_with(
+  expect answer(rosa, [food([gross()])]).starts_with(
     "Food\n  Rosa: may qualify\n    Gross: waived.\n    Rosa's wages could rise by any amount.\n\n"
   )
 
@@ -221,28 +176,24 @@ test "unknown wages only matter to a test that isn't waived" {
 }
 
 test "a program has either tests or its own limits" {
-  expect problem(food([])) == "refused: line 1: [0].tests: can't be empty"
-  expect problem(food([]).replace(`"tests": [], `, ""))
+  expect answer_alone([food([])]) == "refused: line 1: [0].tests: can't be empty"
+  expect answer_alone([food([]).replace(`"tests": [], `, "")])
     == "refused: line 1: [0]: needs `limits` or `tests`"
-  own = each(
-    `, "limits": {"by_size": [1]}`,
-    `, "disregards": [{"percent": 5}]`,
-    `, "disregards": []`,
-  )
-  expect problem(food([gross(), net()], own))
+  own = each(`"limits": {"by_size": [1]}`, `"disregards": [{"percent": 5}]`, `"disregards": []`)
+  expect answer_alone([food([gross(), net()], [own])])
     == "refused: line 1: [0]: has `tests`, so it can't have its own `limits` or `disregards`"
 }
 
 test "null isn't taken for no disregards" {
   typed = food([]).replace(`"tests": []`, `"limits": {"by_size": [1]}, "disregards": null`)
-  expect problem(typed).starts_with("refused: line 1: [0].disregards: ")
-  expect problem(typed.replace("null", `[{"percent": 5}]`)).starts_with("Food")
-  expect problem(typed.replace("null", `[{"kinds": null, "percent": 5}]`))
+  expect answer_alone([typed]).starts_with("refused: line 1: [0].disregards: ")
+  expect answer_alone([typed.replace("null", `[{"percent": 5}]`)]).starts_with("Food")
+  expect answer_alone([typed.replace("null", `[{"kinds": null, "percent": 5}]`)])
     == "refused: line 1: [0].disregards[0].kinds: is null"
 }
 
 test "two tests can't have names that clash" {
-  expect problem(food([net(), net().replace("Net", "net")]))
+  expect answer_alone([food([net(), net().replace("Net", "net")])])
     == "refused: in Food, two tests are named net"
 }
 
@@ -263,7 +214,7 @@ test "a slip in a test is refused, with its place" {
     ),
   )
 
-  expect problem(food([gross(), typed])).starts_with("refused: {start}")
+  expect answer_alone([food([gross(), typed])]).starts_with("refused: {start}")
 }
 
 test "a slip in a deduction is refused, with its place" {
@@ -281,22 +232,22 @@ test "a slip in a deduction is refused, with its place" {
     (`"standard": [204, 21]`, ".standard: can't fall as a group grows"),
   )
 
-  expect problem(food([net_deducting(`{"expense": "support"}, {` + fields + "}")]))
+  expect answer_alone([food([net_deducting(`{"expense": "support"}, {` + fields + "}")])])
     .starts_with("refused: line 1: [0].tests[0].deductions[1]{start}")
 }
 
 test "two deductions of one kind are refused in one test, and not in two" {
   twice = each(`{"expense": "care"}`, `{"standard": [5]}`)
-  expect problem(food([net_deducting(twice + `, {"expense": "shelter"}, ` + twice)]))
+  expect answer_alone([food([net_deducting(twice + `, {"expense": "shelter"}, ` + twice)])])
     == "refused: in Food, in the Net test, deductions 1 and 3 are of the same kind"
-  expect problem(food([net_deducting(twice), net_deducting(twice).replace("Net", "Other")]))
+  expect answer_alone([food([net_deducting(twice), net_deducting(twice).replace("Net", "Other")])])
     .starts_with("Food")
 }
 
 test "a standard deduction that's typed with a comma is refused" {
-  expect problem(food([net().replace("[204]", "[1,204]")]))
+  expect answer_alone([food([net().replace("[204]", "[1,204]")])])
     .starts_with("refused: in Food, in the Net test, 1,204 could be one standard deduction or two")
-  expect problem(food([net().replace("[204]", "[204,217]")])).starts_with("Food")
+  expect answer_alone([food([net().replace("[204]", "[204,217]")])]).starts_with("Food")
 }
 
 // Just the net test, with a flat amount for shelter.
@@ -306,10 +257,6 @@ fn flat_food(flat: Str = "190") -> Text {
 
 fn flat_medical_food() -> Text {
   flat_food().replace(`"above": 35`, `"above": 35, "flat": 150`)
-}
-
-fn retired_rosa(pension: Str, expenses: List<Text> = []) -> Text {
-  home([person("Rosa", 71, [income("pension", pension)])], expenses)
 }
 
 const with_flat_shelter: [Str] = [
@@ -322,30 +269,30 @@ const with_flat_shelter: [Str] = [
 ]
 
 test "a family with no shelter expense deducts the flat amount" {
-  report = answer(ana_and_mia("2500", []), flat_food())
+  report = answer(ana_and_mia("2500", []), [flat_food()])
   expect report.lines()[..6] == with_flat_shelter
   expect report.contains("$122.51 more a month ends Food.")
-  expect answer(ana_and_mia("2622.51", []), flat_food())
+  expect answer(ana_and_mia("2622.51", []), [flat_food()])
     .contains("over the Net limit by $0.01 a month")
-  expect answer(ana_and_mia("2500", []), food([net()]))
+  expect answer(ana_and_mia("2500", []), [food([net()])])
     .contains("over the Net limit by $92.00 a month")
 }
 
 test "an expense of 0, or a lodger's, doesn't lose the flat amount" {
-  expect answer(ana_and_mia("2500", [expense("Ana", "shelter", "0")]), flat_food()).lines()[..6]
+  expect answer(ana_and_mia("2500", [expense("Ana", "shelter", "0")]), [flat_food()]).lines()[..6]
     == with_flat_shelter
 
   people = [
     person("Ana", 38, [income("wages", "2500")]),
-    person("Mia", 4, []),
-    person("Sam", 30, [], `["lodger"]`),
+    person("Mia", 4),
+    person("Sam", 30, [], [status("lodger")]),
   ]
-  expect answer(home(people, [expense("Sam", "shelter", "600")]), flat_food()).lines()[..6]
+  expect answer(home(people, [expense("Sam", "shelter", "600")]), [flat_food()]).lines()[..6]
     == with_flat_shelter
 }
 
 test "the flat amount isn't added to a deduction for real expenses" {
-  report = answer(ana_and_mia("2500", [expense("Ana", "shelter", "2200")]), flat_food())
+  report = answer(ana_and_mia("2500", [expense("Ana", "shelter", "2200")]), [flat_food()])
   expect_phrases(report, [
     "$1,084.00 of it counts",
     "shelter $712.00.",
@@ -355,33 +302,36 @@ test "the flat amount isn't added to a deduction for real expenses" {
 }
 
 test "a flat amount takes only what's left" {
-  expect_phrases(answer(retired_rosa("300"), flat_food()), [
+  expect_phrases(answer(retired_rosa("300"), [flat_food()]), [
     "$0.00 of it counts",
     "shelter $96.00 (flat).",
     "A new job for Rosa could pay $1,686.25 a month.",
   ])
-  expect answer(retired_rosa("204"), flat_food()).contains("shelter $0.00 (flat).")
+  expect answer(retired_rosa("204"), [flat_food()]).contains("shelter $0.00 (flat).")
 }
 
 test "a flat amount needs a member who fits `only_for`" {
-  expect_phrases(answer(retired_rosa("1700"), flat_medical_food()), [
+  expect_phrases(answer(retired_rosa("1700"), [flat_medical_food()]), [
     "$1,156.00 of it counts",
     "medical $150.00 (flat), shelter $190.00 (flat).",
     "A new job for Rosa could pay $123.75 a month.",
   ])
-  expect answer(ana_and_mia("2500", []), flat_medical_food()).lines()[..6] == with_flat_shelter
+  expect answer(ana_and_mia("2500", []), [flat_medical_food()]).lines()[..6] == with_flat_shelter
 }
 
 test "a flat amount is for the program's period" {
   ana = home([person("Ana", 38, [income("wages", "400", "week")])], [])
-  expect_phrases(answer(ana, flat_food()), ["$992.67 of it counts", "could rise by $75.67 a week."])
+  expect_phrases(answer(ana, [flat_food()]), [
+    "$992.67 of it counts",
+    "could rise by $75.67 a week.",
+  ])
 }
 
 // Ana's shelter is only deducted above $898, so $1,088 of it would take just the flat amount.
 test "a small expense doesn't leave a family worse off than none" {
   rent = expense("Ana", "shelter", each("0.01", "600", "898.01", "1087.99"))
-  expect answer(ana_and_mia("2500", [rent]), flat_food()).lines()[..6] == with_flat_shelter
-  expect answer(retired_rosa("1700", [expense("Rosa", "medical", "36")]), flat_medical_food())
+  expect answer(ana_and_mia("2500", [rent]), [flat_food()]).lines()[..6] == with_flat_shelter
+  expect answer(retired_rosa("1700", [expense("Rosa", "medical", "36")]), [flat_medical_food()])
     .contains("medical $150.00 (flat),")
 }
 
@@ -393,19 +343,19 @@ test "real expenses that take as much as the flat amount aren't marked" {
     (retired_rosa("204", [expense("Rosa", "shelter", "1")]), "$0.00"),
   )
 
-  expect answer(typed_home, flat_food()).contains("shelter {taken}.\n")
+  expect answer(typed_home, [flat_food()]).contains("shelter {taken}.\n")
 }
 
 test "an unknown expense is sure of the flat amount, and may take more" {
   unknown: List<Text> = [expense("Ana", "shelter", "null")]
-  expect_phrases(answer(ana_and_mia("2500", unknown), flat_food()), [
+  expect_phrases(answer(ana_and_mia("2500", unknown), [flat_food()]), [
     "Ana, Mia: may qualify",
     "shelter $190.00 (flat).",
     "Still to find out: Ana's shelter expenses.",
     "could rise by at least $122.50 a month.",
   ])
-  expect answer(ana_and_mia("2622.51", unknown), flat_food()).contains("Ana, Mia: can't tell yet")
-  expect answer(ana_and_mia("3400", unknown), flat_food("712"))
+  expect answer(ana_and_mia("2622.51", unknown), [flat_food()]).contains("Ana, Mia: can't tell yet")
+  expect answer(ana_and_mia("3400", unknown), [flat_food("712")])
     .contains("over the Net limit by $100.00 a month")
 }
 
@@ -416,18 +366,18 @@ test "a flat amount has to be above zero, and no more than the cap" {
     ("-1", ".flat: can't be negative"),
   )
 
-  expect problem(flat_food(flat)) == "refused: line 1: [0].tests[0].deductions[3]{reason}"
-  expect problem(flat_food(each("0.01", "712"))).starts_with("Food")
+  expect answer_alone([flat_food(flat)]) == "refused: line 1: [0].tests[0].deductions[3]{reason}"
+  expect answer_alone([flat_food(each("0.01", "712"))]).starts_with("Food")
 }
 
 test "the largest flat amount takes the whole income, without overflow" {
   typed = food([net_deducting(`{"expense": "care", "flat": 92233720368547758.07}`)])
-  expect answer(ana_and_mia("2500", []), typed).contains("Deducted: care $2,000.00 (flat).")
+  expect answer(ana_and_mia("2500", []), [typed]).contains("Deducted: care $2,000.00 (flat).")
 }
 
 test "`waived_for` isn't refused for describing everyone who isn't left out" {
   typed = food([net_with(`, "waived_for": [{"from_age": 18}]`)])
-  expect problem(typed.replace(`{"status": "lodger"}`, `{"under_age": 18}`))
+  expect answer_alone([typed.replace(`{"status": "lodger"}`, `{"under_age": 18}`)])
     .contains("Net: waived.")
 }
 
@@ -438,10 +388,10 @@ fn capped_food() -> Text {
 
 test "a null cap is refused, and one that's left out is no cap" {
   family = ana_and_mia("3400", [expense("Ana", "shelter", "3000")])
-  expect answer(family, capped_food()).contains("over the Net limit by $100.00 a month")
-  expect answer(family, capped_food().replace("712", "null"))
+  expect answer(family, [capped_food()]).contains("over the Net limit by $100.00 a month")
+  expect answer(family, [capped_food().replace("712", "null")])
     == "refused: line 1: [0].tests[0].deductions[3].cap: is null"
-  expect_phrases(answer(family, capped_food().replace(`"cap": 712, `, "")), [
+  expect_phrases(answer(family, [capped_food().replace(`"cap": 712, `, "")]), [
     "Ana, Mia: may qualify",
     "shelter $1,742.00.",
   ])
@@ -461,17 +411,17 @@ test "a null isn't taken for an option that's left out" {
     (`"cap": 712`, "no_cap_for", "tests[0].deductions[3]"),
   )
 
-  expect problem(capped_food().replace(beside, "{beside}, \"{field}\": null"))
+  expect answer_alone([capped_food().replace(beside, "{beside}, \"{field}\": null")])
     == "refused: line 1: [0].{place}.{field}: is null"
 }
 
 test "a null in a home is still an unknown" {
-  expect answer(ana_and_mia("null", []), capped_food()).contains("Ana, Mia: can't tell yet")
+  expect answer(ana_and_mia("null", []), [capped_food()]).contains("Ana, Mia: can't tell yet")
 
   unasked = ana_and_mia("2500", [])
     .replace(`"expenses": []`, `"expenses": null`)
     .replace(`"age": 38`, `"age": 38, "spouse": null`)
-  expect_phrases(answer(unasked, capped_food()), [
+  expect_phrases(answer(unasked, [capped_food()]), [
     "Ana, Mia: may qualify",
     "Still to find out: the home's expenses.",
   ])
@@ -481,31 +431,31 @@ const too_many_digits = "must have at most 2 digits after the point"
 
 test "a point between thousands isn't read as cents in wages" {
   wages = each("4.500", `"4.500"`, "4500.000", "1.255", "4.500e3", `"4\u002e50\u0030"`)
-  expect answer(ana_and_mia(wages, []), capped_food())
+  expect answer(ana_and_mia(wages, []), [capped_food()])
     == "refused: line 1: people[0].incomes[0].amount: {too_many_digits}"
 }
 
 test "wages can have up to two digits after the point" {
-  expect answer(ana_and_mia(each("4500", "4500.00", `"4500.00"`, "4.50e3"), []), capped_food())
+  expect answer(ana_and_mia(each("4500", "4500.00", `"4500.00"`, "4.50e3"), []), [capped_food()])
     .contains("over the Net limit by $1,502.00 a month")
-  expect answer(ana_and_mia(each("4.5", "4.50"), []), capped_food())
+  expect answer(ana_and_mia(each("4.5", "4.50"), []), [capped_food()])
     .contains("Income is $4.50 a month")
 }
 
 test "a name isn't taken for an amount" {
   name = each("Ana 4.500", "4.500")
   family = ana_and_mia("3000", [expense("Ana", "shelter", "1800")]).replace("Ana", name)
-  expect answer(family, capped_food().replace("Food", name))
+  expect answer(family, [capped_food().replace("Food", name)])
     .starts_with("{name}\n  {name}, Mia: may qualify")
 }
 
 test "a point between thousands isn't read as cents in an expense" {
-  expect answer(ana_and_mia("3000", [expense("Ana", "shelter", "1.800")]), capped_food())
+  expect answer(ana_and_mia("3000", [expense("Ana", "shelter", "1.800")]), [capped_food()])
     == "refused: line 1: expenses[0].amount: {too_many_digits}"
-  expect_phrases(answer(ana_and_mia("3000", [expense("Ana", "shelter", "1800")]), capped_food()), [
-    "Ana, Mia: may qualify",
-    "shelter $702.00.",
-  ])
+  expect_phrases(
+    answer(ana_and_mia("3000", [expense("Ana", "shelter", "1800")]), [capped_food()]),
+    ["Ana, Mia: may qualify", "shelter $702.00."],
+  )
 }
 
 test "a point between thousands isn't read as cents in a program" {
@@ -519,25 +469,28 @@ test "a point between thousands isn't read as cents in a program" {
     ("190", "204.000", "deductions[3].flat"),
   )
 
-  expect problem(capped_food().replace(rule, slip))
+  expect answer_alone([capped_food().replace(rule, slip)])
     == "refused: line 1: [0].tests[0].{place}: {too_many_digits}"
 }
 
 test "a medical bill is deducted if it's under a patient who fits `only_for`" {
-  people = [person("Ana", 38, [income("wages", "3000")]), person("Mia", 4, [], `["disabled"]`)]
-  expect_phrases(answer(home(people, [expense("Mia", "medical", "500")]), capped_food()), [
+  people = [
+    person("Ana", 38, [income("wages", "3000")]),
+    person("Mia", 4, [], [status("disabled")]),
+  ]
+  expect_phrases(answer(home(people, [expense("Mia", "medical", "500")]), [capped_food()]), [
     "Ana, Mia: may qualify",
     "medical $465.00",
   ])
-  expect_phrases(answer(home(people, [expense("Ana", "medical", "500")]), capped_food()), [
+  expect_phrases(answer(home(people, [expense("Ana", "medical", "500")]), [capped_food()]), [
     "over the Net limit by $302.00 a month",
     "medical $0.00",
   ])
 }
 
 test "a shared rent counts the same once or in shares, and twice if it's in full under each" {
-  people = [person("Ana", 38, [income("wages", "3000")]), person("Ben", 40, [])]
+  people = [person("Ana", 38, [income("wages", "3000")]), person("Ben", 40)]
   (anas, bens, taken) = each(("1400", "0", "302"), ("700", "700", "302"), ("900", "900", "702"))
   rents: List<Text> = [expense("Ana", "shelter", anas), expense("Ben", "shelter", bens)]
-  expect answer(home(people, rents), capped_food()).contains("shelter ${taken}.00.")
+  expect answer(home(people, rents), [capped_food()]).contains("shelter ${taken}.00.")
 }
