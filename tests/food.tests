@@ -1,7 +1,7 @@
 // Types a food program with a gross and a net test, and reads the report or the refusal.
 import ./typing {
-  ana_and_mia, answer, answer_alone, by_address, expect_phrases, expense, home, income, list,
-  person, program, retired_rosa, status, working_rosa,
+  ana_and_mia, answer, answer_alone, by_address, expect_phrases, expense, home, income, person,
+  program, retired_rosa, status, tests_of, working_rosa,
 }
 
 const elderly_or_disabled = `[{"from_age": 60}, {"status": "disabled"}]`
@@ -33,7 +33,7 @@ fn net() -> Text {
 
 fn food(tests: [Text], more: [Text] = []) -> Text {
   household = by_address + `, "leaves_out": [{"status": "lodger"}]`
-  program("Food", [`"tests": ` + list(tests)] + more, household)
+  program("Food", [tests_of(tests)] + more, household)
 }
 
 fn under_both(typed_home: Str) -> Text { answer(typed_home, [food([gross(), net()])]) }

@@ -54,6 +54,18 @@ pub fn program(name: Str, rules: [Text], household: Str = by_address, per: Str =
 
 pub fn limits(by_size: Str) -> Text { `"limits": {"by_size": ` + by_size + "}" }
 
+pub fn named_test(name: Str, by_size: Str, deductions: [Text] = []) -> Text {
+  deducted: List<Text> = if deductions.is_empty() {
+    []
+  } else {
+    [`"deductions": ` + list(deductions)]
+  }
+
+  object([`"name": "` + name + `"`, limits(by_size)] + deducted)
+}
+
+pub fn tests_of(tests: [Text]) -> Text { `"tests": ` + list(tests) }
+
 // A program with its own limits, for up to three people.
 pub fn plain_program(household: Str = by_address, more: [Text] = []) -> Text {
   program("Aid", [limits("[1000, 1500, 2000]")] + more, household)
