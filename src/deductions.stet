@@ -46,6 +46,7 @@ internal fn Deduction.offset(self, per: Period, budget: Budget, guess: Guess) ->
   require not budget.members.is_empty()
 
   claim result.terms() == @terms(per, budget, guess)
+  claim result.has_expense == @has_expense(budget, guess)
 
   match self {
     :standard(amounts) => Offset {
@@ -55,17 +56,12 @@ internal fn Deduction.offset(self, per: Period, budget: Budget, guess: Guess) ->
   }
 }
 
-// Whether it's for an expense, and the known amounts that it covers add up to nothing.
-internal fn Deduction.finds_nothing(self, budget: Budget) -> Bool {
-  claim result == (self is :expense(rule) and rule.known(budget) == 0)
-
-  self is :expense(rule) and rule.total(budget, :nothing) == 0
-}
-
 fn ExpenseRule.offset(self, per: Period, budget: Budget, guess: Guess) -> Offset {
   claim result.terms() == @terms(per, budget, guess)
+  claim result.has_expense == @has_expense(budget, guess)
 
-  var offset = Offset { amount: @total(budget, guess) }
+  spent = @total(budget, guess)
+  var offset = Offset { amount: spent, has_expense: spent != 0 }
   match @above {
     :dollars(floor) => offset.amount = offset.amount.map(total => max(total - parts(floor, per), 0))
     :percent(percent) => offset.percent = percent
@@ -148,6 +144,14 @@ spec fn ExpenseRule.terms(self, per: Period, budget: Budget, guess: Guess) -> Te
       0
     },
   }
+}
+
+internal spec fn Deduction.has_expense(self, budget: Budget, guess: Guess) -> Bool {
+  self is :expense(rule) and rule.has_expense(budget, guess)
+}
+
+spec fn ExpenseRule.has_expense(self, budget: Budget, guess: Guess) -> Bool {
+  @known(budget) > 0 or (guess == :enormous and @has_unknown(budget))
 }
 
 // The total of the known amounts that this covers, in Parts.

@@ -84,13 +84,14 @@ internal fn IncomeTest.work_out(self, budget: Budget) -> Worksheet? {
   allowed = limit * 100 * @counting.per.times_a_year
   largest = largest_income(known, allowed) else panic("known expenses have an amount")
   most_spare = largest_income(at_best, allowed).map(most => most - counted)
+  (deducted, flat) = @itemize(budget, known, counted)
   Worksheet {
     totals: Totals {
       income: @round_up(income * grains_per_part),
       counted: @round_up(net_income(known, counted)),
       limit,
-      deducted: @itemize(known, counted),
-      flat: @find_flat(budget, known, counted),
+      deducted,
+      flat,
     },
     is_income_known: budget.members.all(member => @counting.knows_all_of(member)),
     spare: largest - counted,
@@ -102,52 +103,41 @@ internal fn IncomeTest.work_out(self, budget: Budget) -> Worksheet? {
 fn IncomeTest.offsets(self, budget: Budget, guess: Guess) -> List<Offset> {
   require not budget.members.is_empty()
 
-  claim terms_of(result) == @terms(budget, guess)
+  claim @are_offsets(budget, guess, result)
 
   @deductions.map(deduction => deduction.offset(@counting.per, budget, guess))
 }
 
-fn IncomeTest.itemize(self, known: [Offset], counted: Parts) -> List<Cents> {
-  require counted >= 0
+// Takes each deduction in turn off what's counted. Returns what each took, and the positions of
+// those that took their flat amount.
+fn IncomeTest.itemize(
+  self,
+  budget: Budget,
+  known: [Offset],
+  counted: Parts,
+) -> (List<Cents>, List<Size>) {
+  proved require @are_offsets(budget, :nothing, known), counted == @counted(budget.members)
 
-  claim @is_itemized(terms_of(known), counted, result)
+  claim @is_itemized(terms_of(known), counted, result.0)
+  claim @are_flat(budget, result.1)
 
-  var deducted = List<Cents>()
+  var left = counted * grains_per_part, deducted = List<Cents>(), flat = List<Size>()
   for at, offset in known {
-    deducted.push(offset.taken_from(net_income(known[..at], counted)) / @grains_per_cent())
-  }
-
-  deducted
-}
-
-fn IncomeTest.find_flat(self, budget: Budget, known: [Offset], counted: Parts) -> List<Size> {
-  proved require terms_of(known) == @terms(budget, :nothing), counted == @counted(budget.members)
-
-  claim @are_flat(budget, result)
-
-  var flat = List<Size>()
-  for at in 0..known.size {
+    invariant left == @left_before(budget, at)
     invariant every each: Size { flat.has(each) == (each < at and @takes_flat(budget, each)) }
 
-    if @is_flat(budget, known, counted, at) { flat.push(at) }
+    taken = offset.taken_from(left)
+    deducted.push(taken / @grains_per_cent())
+
+    // If real expenses take as much as the flat amount would, the deduction is theirs.
+    if offset.flat > 0 and (not offset.has_expense or offset.taken_without_flat(left) < taken) {
+      flat.push(at)
+    }
+
+    left -= taken
   }
 
-  flat
-}
-
-// If real expenses take as much as the flat amount would, the deduction is theirs.
-fn IncomeTest.is_flat(self, budget: Budget, known: [Offset], counted: Parts, at: Size) -> Bool {
-  proved require terms_of(known) == @terms(budget, :nothing), counted == @counted(budget.members)
-
-  claim result == @takes_flat(budget, at)
-
-  offset = known[at]
-  if offset.flat == 0 { return false }
-  left = net_income(known[..at], counted)
-
-  // With nothing left, what's taken can't show whether there's an expense.
-  if left == 0 { return @deductions[at].finds_nothing(budget) }
-  offset.taken_without_flat(left) < offset.taken_from(left)
+  (deducted, flat)
 }
 
 fn IncomeTest.grains_per_cent(self) -> Int { 100 * @counting.per.times_a_year * grains_per_part }
@@ -192,6 +182,12 @@ internal spec fn IncomeTest.counted(self, members: [Person]) -> Int {
 
 internal spec fn IncomeTest.terms(self, budget: Budget, guess: Guess) -> [Terms] {
   @deductions.map(deduction => deduction.terms(@counting.per, budget, guess))
+}
+
+spec fn IncomeTest.are_offsets(self, budget: Budget, guess: Guess, offsets: [Offset]) -> Bool {
+  terms_of(offsets) == @terms(budget, guess) and every at, offset in offsets {
+    offset.has_expense == @deductions[at].has_expense(budget, guess)
+  }
 }
 
 // The Grains that the deductions leave of the known incomes, if this many more Parts are counted.

@@ -11,7 +11,15 @@ pub type Amount = Parts where it >= 0
 
 // Takes the part of `amount` that's above a `percent` of the income left, up to `cap`. With no
 // `amount`, it's as if that were enormous. If `flat` is more, it takes that instead.
-pub data Offset { amount: Amount?, percent: Percent = 0, cap: Amount? = none, flat: Amount = 0 }
+pub data Offset {
+  amount: Amount?,
+  percent: Percent = 0,
+  cap: Amount? = none,
+  flat: Amount = 0,
+  // Whether the expenses add up to anything. `amount` doesn't show that, since it leaves out the
+  // dollars that they have to be above.
+  has_expense: Bool = false,
+}
 
 pub fn Offset.taken_from(self, left: Grains) -> Grains {
   claim result == @terms().taken_from(left)
