@@ -1,14 +1,15 @@
 // Reads a home, or a list of programs, from JSON. A field that isn't known is refused, since a
 // misspelled rule would otherwise be skipped. So is a null in a program, since a rule can't be
 // unknown. For that, each type in a program that has an optional field says `null_is_none = false`.
-import json { Json, RawJson }
+import format
+import json { Json }
 import ./counting { Counting, Disregard, Percent }
 import ./deductions { Cap, Deduction, ExpenseRule, Flat, OnlyFor }
 import ./expenses { Expense, ExpenseKind }
 import ./groups { Definition }
 import ./home { Home }
 import ./income_test { IncomeTest, Limits }
-import ./money { BySize, Period, Usd }
+import ./money { BySize, Period, Usd, value_ahead }
 import ./people { Name, Person, Who, name_key }
 import ./programs { Program, Serves, Tests }
 
@@ -28,7 +29,7 @@ data ProgramEntry {
   serves: Serves = [Who {}],
   per: Period,
   disregards: List<Disregard>? = none,
-  limits: Limits? = none,
+  limits: LimitsEntry? = none,
   tests: TestEntries? = none,
 }
   where tests is not none or limits is not none, "needs `limits` or `tests`",
@@ -41,14 +42,18 @@ type TestEntries = List<TestEntry> where not it.is_empty(), "can't be empty"
 
 data TestEntry is Json {
   name: Name,
-  limits: Limits,
+  limits: LimitsEntry,
   disregards: List<Disregard> = [],
   deductions: List<DeductionEntry> = [],
   waived_for: List<Who> = [],
 }
 
+data LimitsEntry { by_size: BySizeEntry, each_extra_person: Usd? = none }
+
+LimitsEntry is Json { null_is_none = false }
+
 data DeductionEntry {
-  standard: BySize? = none,
+  standard: BySizeEntry? = none,
   expense: ExpenseKind? = none,
   only_for: OnlyFor? = none,
   above: Usd? = none,
@@ -71,12 +76,23 @@ data DeductionEntry {
 
 DeductionEntry is Json { null_is_none = false }
 
-// Limits and standard deductions as they were typed, since only the spacing tells 1,300 from
-// 1, 300.
-data TypedProgram is Json { limits: TypedLimits? = none, tests: List<TypedTest> = [] }
-data TypedTest is Json { limits: TypedLimits, deductions: List<TypedDeduction> = [] }
-data TypedDeduction is Json { standard: RawJson? = none }
-data TypedLimits is Json { by_size: RawJson }
+// Limits or a standard deduction. It keeps the list as it was typed, since only the spacing tells
+// 1,300 from 1, 300.
+data BySizeEntry { amounts: BySize, typed: Text }
+
+BySizeEntry is Json {
+  fn put_to(self, edit out: json.Out, levels: format.Levels) {
+    format.Coded<json.Format>.put_to(@amounts, edit out, levels)
+  }
+
+  fn get_from<I: format.Reader of json.In>(edit input: I, _: format.Levels) -> BySizeEntry? {
+    input.own(reader => {
+      ahead = value_ahead(reader)
+      amounts = try json.get<BySize>(edit reader)
+      BySizeEntry { amounts, typed: (ahead else panic("it was just read")).text() }
+    })
+  }
+}
 
 pub fn read_home(source: [u8]) -> Home fails Invalid {
   entry = decode<HomeEntry>(source)
@@ -87,16 +103,12 @@ pub fn read_home(source: [u8]) -> Home fails Invalid {
 
 pub fn read_programs(source: [u8]) -> List<Program> fails Invalid {
   var programs = List<Program>(), names = Set<Text>()
-  entries = decode<List<ProgramEntry>>(source)
-  typed = json.decode<List<TypedProgram>>(source) catch e { panic("it was just read: {e}") }
-  for at, entry in entries {
+  for entry in decode<List<ProgramEntry>>(source) {
     if not names.add(name_key(entry.name)) {
       fail Invalid { message: "two programs are named {entry.name}" }
     }
 
-    tests = read_tests(entry, typed[at]) catch e {
-      fail Invalid { message: "in {entry.name}, {e.message}" }
-    }
+    tests = read_tests(entry) catch e { fail Invalid { message: "in {entry.name}, {e.message}" } }
 
     program = Program.with_tests(entry.name, entry.household, tests, entry.serves) catch conflict {
       fail Invalid { message: "in {entry.name}, {conflict}" }
@@ -109,45 +121,37 @@ pub fn read_programs(source: [u8]) -> List<Program> fails Invalid {
   programs
 }
 
-fn read_tests(program: ProgramEntry, typed: TypedProgram) -> Tests fails Invalid {
-  if program.limits is some(limits) and typed.limits is some(as_typed) {
-    check_commas(as_typed.by_size, limits.by_size, program.per, "limit")
-    counting = Counting { per: program.per, disregards: program.disregards else [] }
-    return [IncomeTest { counting, limits }]
+fn read_tests(program: ProgramEntry) -> Tests fails Invalid {
+  // A program's own limits and disregards are its only test, which goes without a name.
+  if program.limits is some(limits) {
+    own = TestEntry { name: program.name, limits, disregards: program.disregards else [] }
+    return [IncomeTest { ..read_test(own, program.per), name: none }]
   }
 
   entries = program.tests else panic("a program with no limits has tests")
-  var tests = List<IncomeTest>()
-  for at, entry in entries {
-    rules = read_test(entry, typed.tests[at], program.per) catch e {
+  entries.map(entry => {
+    read_test(entry, program.per) catch e {
       fail Invalid { message: "in the {entry.name} test, {e.message}" }
     }
-
-    tests.push(rules)
-  }
-
-  tests
+  })
 }
 
-fn read_test(entry: TestEntry, typed: TypedTest, per: Period) -> IncomeTest fails Invalid {
-  check_commas(typed.limits.by_size, entry.limits.by_size, per, "limit")
-  for at, deduction in entry.deductions {
-    if deduction.standard is some(amounts) and typed.deductions[at].standard is some(as_typed) {
-      check_commas(as_typed, amounts, per, "standard deduction")
-    }
-  }
-
+fn read_test(entry: TestEntry, per: Period) -> IncomeTest fails Invalid {
+  by_size = read_amounts(entry.limits.by_size, per, "limit")
   IncomeTest {
     name: entry.name,
     counting: Counting { per, disregards: entry.disregards },
-    limits: entry.limits,
-    deductions: entry.deductions.map(read_deduction),
+    limits: Limits { by_size, each_extra_person: entry.limits.each_extra_person },
+    deductions: entry.deductions.map(deduction => read_deduction(deduction, per)),
     waived_for: entry.waived_for,
   }
 }
 
-fn read_deduction(entry: DeductionEntry) -> Deduction {
-  if entry.standard is some(amounts) { return :standard(amounts) }
+fn read_deduction(entry: DeductionEntry, per: Period) -> Deduction fails Invalid {
+  if entry.standard is some(amounts) {
+    return :standard(read_amounts(amounts, per, "standard deduction"))
+  }
+
   var rule = ExpenseRule { kind: entry.expense else panic("it's standard, or for an expense") }
   if entry.only_for is some(whos) { rule.only_for = whos }
   if entry.above is some(amount) { rule.above = :dollars(amount) }
@@ -160,22 +164,22 @@ fn read_deduction(entry: DeductionEntry) -> Deduction {
   :expense(rule)
 }
 
-fn check_commas(typed: RawJson, amounts: [Usd], per: Period, noun: Str) fails Invalid {
-  amount = find_split_limit(typed.text(), amounts, per) else return
+fn read_amounts(entry: BySizeEntry, per: Period, noun: Str) -> BySize fails Invalid {
+  amount = entry.find_split_amount(per) else return entry.amounts
   fail Invalid {
     message: "{amount} could be one {noun} or two: leave out the comma, or put a space after it",
   }
 }
 
-// Finds a limit such as 23,500, which JSON reads as two. A list that's only written tightly, such
-// as [500,700] a month, is let through, since a limit only reaches $100,000 if it's for a year.
-fn find_split_limit(typed: Str, limits: [Usd], per: Period) -> Text? {
+// Finds an amount such as 23,500, which JSON reads as two. A list that's only written tightly, such
+// as [500,700] a month, is let through, since an amount only reaches $100,000 if it's for a year.
+fn BySizeEntry.find_split_amount(self, per: Period) -> Text? {
   most_thousands: u64 = if per == :year { 999 } else { 99 }
-  pieces = typed.trim_chars(brackets).split(',').list()
-  for at in 1..limits.size {
+  pieces = @typed.trim_chars(brackets).split(',').list()
+  for at in 1..@amounts.size {
     thousands = pieces[at - 1].trim().to_u64() else continue
     is_tight = pieces[at].trim_start() == pieces[at]
-    if is_tight and thousands <= most_thousands and 100 <= limits[at] < 1000 {
+    if is_tight and thousands <= most_thousands and 100 <= @amounts[at] < 1000 {
       return "{thousands},{pieces[at].trim()}"
     }
   }

@@ -26,11 +26,16 @@ pub Usd is Json {
 
 // How many digits the reader's next value has after its point, as it was typed, in quotes or not.
 fn places_ahead(reader: json.In) -> Int {
-  var ahead = copy reader
-  raw = json.get<RawJson>(edit ahead) else return 0
+  raw = value_ahead(reader) else return 0
   typed = json.unquote(raw.text()) else raw.text()
   (_, fraction) = typed.cut('.')
   (fraction else "").skip(0, digits)
+}
+
+// The reader's next value as it was typed, or none if it isn't JSON. The reader stays where it is.
+internal fn value_ahead(reader: json.In) -> RawJson? {
+  var ahead = copy reader
+  json.get<RawJson>(edit ahead)
 }
 
 // An amount for each size of group, from one person up. One that falls is a slip, such as a dropped
