@@ -14,6 +14,7 @@ pub type Parts = i128
 pub data Disregard { kinds: Kinds? = none, of: Who = Who {}, first: Usd = 0, percent: Percent = 0 }
   where first > 0 or percent > 0, "leaves nothing out, so it needs `first` or `percent`"
 
+// A null is refused. Taken for no `kinds`, it would disregard every kind of income.
 Disregard is Json { null_is_none = false }
 
 pub fn Disregard.covers(self, kind: Kind) -> Bool {

@@ -24,9 +24,11 @@ pub data ExpenseRule {
   above: Threshold = :dollars(0),
   cap: Cap? = none,
   flat: Flat? = none,
+} where is_within_cap(flat, cap?.amount)
+
+internal fn is_within_cap(flat: Flat?, cap: Usd?) -> Bool {
+  flat is not some(amount) or cap is not some(most) or amount <= most
 }
-  where flat is not some(amount) or cap is not some(most) or amount <= most.amount,
-    "has a `flat` that's above its `cap`"
 
 // A standard deduction's last amount serves larger groups too.
 pub type Deduction = standard(BySize) | expense(ExpenseRule)

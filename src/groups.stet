@@ -22,6 +22,8 @@ pub data Join { by: Tie, under_age: Age? = none, except: Who? = none }
     except is not some(who) or not who.describes_all_under(under_age),
     "joins nobody, since `except` describes everyone whom it's for"
 
+// A null is refused. Taken for no `under_age` or `except`, it would join people who should be
+// apart.
 Join is Json { null_is_none = false }
 
 // Someone who's left out is in no group, so their income isn't counted and they join nobody.

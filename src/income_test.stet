@@ -14,6 +14,8 @@ import ./people { Job, Kind, Name, Person, Who }
 // `each_extra_person`, and without that a larger group has no limit to be tested against.
 pub data Limits { by_size: BySize, each_extra_person: Usd? = none }
 
+// For a caller who reads Limits from their own JSON. A null is refused, as it is in the programs'
+// file. Taken for no `each_extra_person`, it would leave large groups untested.
 Limits is Json { null_is_none = false }
 
 pub fn Limits.for_size(self, size: Size) -> Cents? {

@@ -4,7 +4,7 @@
 import format
 import json { Json }
 import ./counting { Counting, Disregard, Percent }
-import ./deductions { Cap, Deduction, ExpenseRule, Flat, OnlyFor }
+import ./deductions { Cap, Deduction, ExpenseRule, Flat, OnlyFor, is_within_cap }
 import ./expenses { Expense, ExpenseKind }
 import ./groups { Definition }
 import ./home { Home }
@@ -71,8 +71,7 @@ data DeductionEntry {
         and flat is none), "has `standard`, so it can't have any other field",
     above is none or above_percent is none, "can't have both `above` and `above_percent`",
     no_cap_for is none or cap is not none, "has `no_cap_for`, but no `cap`",
-    flat is not some(amount) or cap is not some(most) or amount <= most,
-    "has a `flat` that's above its `cap`"
+    is_within_cap(flat, cap), "has a `flat` that's above its `cap`"
 
 DeductionEntry is Json { null_is_none = false }
 

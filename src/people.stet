@@ -150,6 +150,7 @@ pub spec fn Person.has_job(self, job: Job) -> Bool {
 pub data Who { from_age: Age = 0, under_age: Age? = none, status: Status? = none }
   where under_age is not some(end) or from_age < end, "describes nobody, since no age fits"
 
+// A null is refused. Taken for no condition, it would widen the rule to more people.
 Who is Json { null_is_none = false }
 
 pub fn Who.describes(self, person: Person) -> Bool {
