@@ -1,42 +1,9 @@
 // Types a food program with a gross and a net test, and reads the report or the refusal.
+import ./food_program { capped_food, food, gross, net, net_deducting, net_with, under_both }
 import ./typing {
-  ana_and_mia, answer, answer_alone, by_address, expect_phrases, expense, home, income, person,
-  program, retired_rosa, status, tests_of, working_rosa,
+  ana_and_mia, answer, answer_alone, expect_phrases, expense, home, income, person, status,
+  working_rosa,
 }
-
-const elderly_or_disabled = `[{"from_age": 60}, {"status": "disabled"}]`
-
-fn gross() -> Text {
-  `{"name": "Gross", "limits": {"by_size": [1632, 2215]}, "waived_for": `
-    + elderly_or_disabled
-    + "}"
-}
-
-// `more` has further fields, each after a comma.
-fn net_with(more: Str) -> Text {
-  `{"name": "Net", "limits": {"by_size": [1255, 1704]}` + more + "}"
-}
-
-fn net_deducting(deductions: Str) -> Text {
-  net_with(
-    `, "disregards": [{"kinds": ["wages"], "percent": 20}], "deductions": [` + deductions + "]"
-  )
-}
-
-fn net() -> Text {
-  medical = `{"expense": "medical", "above": 35, "only_for": ` + elderly_or_disabled + "}"
-  shelter = `{"expense": "shelter", "above_percent": 50, "cap": 712, "no_cap_for": `
-    + elderly_or_disabled
-    + "}"
-  net_deducting(`{"standard": [204]}, {"expense": "care"}, ` + "{medical}, {shelter}")
-}
-
-fn food(tests: [Text], more: [Text] = []) -> Text {
-  household = by_address + `, "leaves_out": [{"status": "lodger"}]`
-  program("Food", [tests_of(tests)] + more, household)
-}
-
-fn under_both(typed_home: Str) -> Text { answer(typed_home, [food([gross(), net()])]) }
 
 test "a family has to pass both tests" {
   expenses: List<Text> = [
@@ -250,140 +217,10 @@ test "a standard deduction that's typed with a comma is refused" {
   expect answer_alone([food([net().replace("[204]", "[204,217]")])]).starts_with("Food")
 }
 
-// Just the net test, with a flat amount for shelter.
-fn flat_food(flat: Str = "190") -> Text {
-  food([net().replace(`"cap": 712`, `"cap": 712, "flat": ` + flat)])
-}
-
-fn flat_medical_food() -> Text {
-  flat_food().replace(`"above": 35`, `"above": 35, "flat": 150`)
-}
-
-const with_flat_shelter: [Str] = [
-  "Food",
-  "  Ana, Mia: may qualify",
-  "    Net: Income is $2,500.00 a month, and $1,606.00 of it counts. The limit for 2 is $1,704.00.",
-  "      Deducted: standard $204.00, care $0.00, medical $0.00, shelter $190.00 (flat).",
-  "    Ana's wages of $2,500.00 a month could rise by $122.50 a month.",
-  "    A new job for Mia could pay $122.50 a month.",
-]
-
-test "a family with no shelter expense deducts the flat amount" {
-  report = answer(ana_and_mia("2500", []), [flat_food()])
-  expect report.lines()[..6] == with_flat_shelter
-  expect report.contains("$122.51 more a month ends Food.")
-  expect answer(ana_and_mia("2622.51", []), [flat_food()])
-    .contains("over the Net limit by $0.01 a month")
-  expect answer(ana_and_mia("2500", []), [food([net()])])
-    .contains("over the Net limit by $92.00 a month")
-}
-
-test "an expense of 0, or a lodger's, doesn't lose the flat amount" {
-  expect answer(ana_and_mia("2500", [expense("Ana", "shelter", "0")]), [flat_food()]).lines()[..6]
-    == with_flat_shelter
-
-  people = [
-    person("Ana", 38, [income("wages", "2500")]),
-    person("Mia", 4),
-    person("Sam", 30, [], [status("lodger")]),
-  ]
-  expect answer(home(people, [expense("Sam", "shelter", "600")]), [flat_food()]).lines()[..6]
-    == with_flat_shelter
-}
-
-test "the flat amount isn't added to a deduction for real expenses" {
-  report = answer(ana_and_mia("2500", [expense("Ana", "shelter", "2200")]), [flat_food()])
-  expect_phrases(report, [
-    "$1,084.00 of it counts",
-    "shelter $712.00.",
-    "could rise by $775.00 a month.",
-  ])
-  expect not report.contains("(flat)")
-}
-
-test "a flat amount takes only what's left" {
-  expect_phrases(answer(retired_rosa("300"), [flat_food()]), [
-    "$0.00 of it counts",
-    "shelter $96.00 (flat).",
-    "A new job for Rosa could pay $1,686.25 a month.",
-  ])
-  expect answer(retired_rosa("204"), [flat_food()]).contains("shelter $0.00 (flat).")
-}
-
-test "a flat amount needs a member who fits `only_for`" {
-  expect_phrases(answer(retired_rosa("1700"), [flat_medical_food()]), [
-    "$1,156.00 of it counts",
-    "medical $150.00 (flat), shelter $190.00 (flat).",
-    "A new job for Rosa could pay $123.75 a month.",
-  ])
-  expect answer(ana_and_mia("2500", []), [flat_medical_food()]).lines()[..6] == with_flat_shelter
-}
-
-test "a flat amount is for the program's period" {
-  ana = home([person("Ana", 38, [income("wages", "400", "week")])], [])
-  expect_phrases(answer(ana, [flat_food()]), [
-    "$992.67 of it counts",
-    "could rise by $75.67 a week.",
-  ])
-}
-
-// Ana's shelter is only deducted above $898, so $1,088 of it would take just the flat amount.
-test "a small expense doesn't leave a family worse off than none" {
-  rent = expense("Ana", "shelter", each("0.01", "600", "898.01", "1087.99"))
-  expect answer(ana_and_mia("2500", [rent]), [flat_food()]).lines()[..6] == with_flat_shelter
-  expect answer(retired_rosa("1700", [expense("Rosa", "medical", "36")]), [flat_medical_food()])
-    .contains("medical $150.00 (flat),")
-}
-
-test "real expenses that take as much as the flat amount aren't marked" {
-  (typed_home, taken) = each(
-    (ana_and_mia("2500", [expense("Ana", "shelter", "1088")]), "$190.00"),
-    (ana_and_mia("2500", [expense("Ana", "shelter", "1088.01")]), "$190.01"),
-    (retired_rosa("300", [expense("Rosa", "shelter", "144")]), "$96.00"),
-    (retired_rosa("204", [expense("Rosa", "shelter", "1")]), "$0.00"),
-  )
-
-  expect answer(typed_home, [flat_food()]).contains("shelter {taken}.\n")
-}
-
-test "an unknown expense is sure of the flat amount, and may take more" {
-  unknown: List<Text> = [expense("Ana", "shelter", "null")]
-  expect_phrases(answer(ana_and_mia("2500", unknown), [flat_food()]), [
-    "Ana, Mia: may qualify",
-    "shelter $190.00 (flat).",
-    "Still to find out: Ana's shelter expenses.",
-    "could rise by at least $122.50 a month.",
-  ])
-  expect answer(ana_and_mia("2622.51", unknown), [flat_food()]).contains("Ana, Mia: can't tell yet")
-  expect answer(ana_and_mia("3400", unknown), [flat_food("712")])
-    .contains("over the Net limit by $100.00 a month")
-}
-
-test "a flat amount has to be above zero, and no more than the cap" {
-  (flat, reason) = each(
-    ("712.01", ": has a `flat` that's above its `cap`"),
-    ("0", ".flat: has to be more than 0"),
-    ("-1", ".flat: can't be negative"),
-  )
-
-  expect answer_alone([flat_food(flat)]) == "refused: line 1: [0].tests[0].deductions[3]{reason}"
-  expect answer_alone([flat_food(each("0.01", "712"))]).starts_with("Food")
-}
-
-test "the largest flat amount takes the whole income, without overflow" {
-  typed = food([net_deducting(`{"expense": "care", "flat": 92233720368547758.07}`)])
-  expect answer(ana_and_mia("2500", []), [typed]).contains("Deducted: care $2,000.00 (flat).")
-}
-
 test "`waived_for` isn't refused for describing everyone who isn't left out" {
   typed = food([net_with(`, "waived_for": [{"from_age": 18}]`)])
   expect answer_alone([typed.replace(`{"status": "lodger"}`, `{"under_age": 18}`)])
     .contains("Net: waived.")
-}
-
-// As `flat_food`, but nobody lifts its cap.
-fn capped_food() -> Text {
-  flat_food().replace(`, "no_cap_for": ` + elderly_or_disabled, "")
 }
 
 test "a null cap is refused, and one that's left out is no cap" {

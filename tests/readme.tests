@@ -3,6 +3,7 @@ import screener {
   Cap, Cliff, Counting, Definition, Disregard, Expense, ExpenseRule, Home, Income, IncomeTest, Join,
   Limits, Person, Program,
 }
+import ./typing { expense }
 
 // This is the example in README.md.
 test "Ana could earn $77.88 more a week" {
