@@ -1,4 +1,5 @@
 // A comma between thousands, as in 1,300, is refused and never read as two amounts.
+import ./food_program { food, net }
 import ./typing {
   answer, answer_alone, home, income, limits, named_test, person, plain_program, program, tests_of,
 }
@@ -22,4 +23,10 @@ test "a comma is refused before a conflict in its program, and after a null in a
   expect answer_alone([slips]).starts_with("refused: in Aid, 1,300 could be one limit or two")
   expect answer_alone([slips, program("Fuel", [limits(`[1000], "each_extra_person": null`)])])
     == "refused: line 1: [1].limits.each_extra_person: is null"
+}
+
+test "a standard deduction that's typed with a comma is refused" {
+  expect answer_alone([food([net().replace("[204]", "[1,204]")])])
+    .starts_with("refused: in Food, in the Net test, 1,204 could be one standard deduction or two")
+  expect answer_alone([food([net().replace("[204]", "[204,217]")])]).starts_with("Food")
 }
