@@ -1,39 +1,20 @@
 import random
-import ./people { Income }
-
-fn home_with(fields: Str) -> Text {
-  `{"buy_food_together": [], "people": [` + "\n" + `{"name": "Ana", "age": 38` + fields + "}]}"
+import /tests/typing {
+  home_problem, home_spending, home_with, limits, list, plain_program, program, programs_problem,
 }
 
-fn home_problem(source: Str) -> Text {
-  _ = read_home(source) catch e { return e.message }
-  "accepted"
-}
+// These are drawn from the files' own types, so a test that takes one covers a field that's added
+// later too.
+pub type DrawnHome { entry: HomeEntry }
+pub type DrawnProgram { entry: ProgramEntry }
 
-fn income_problem(income: Str) -> Text { home_problem(home_with(`, "incomes": [` + income + "]")) }
+pub fn DrawnHome.typed(self) -> Text { json.encode(@entry) }
+pub fn DrawnProgram.typed(self) -> Text { json.encode([@entry]) }
 
-fn program_with(fields: Str) -> Text {
-  `{"name": "Food", "per": "month", "limits": {"by_size": [1000]}, ` + fields + "}"
-}
-
-fn programs_problem(programs: Str) -> Text {
-  _ = read_programs("[{programs}]") catch e { return e.message }
-  "accepted"
-}
+fn income_problem(typed: Str) -> Text { home_problem(home_with(`, "incomes": [` + typed + "]")) }
 
 fn disregard_problem(disregards: Str) -> Text {
-  programs_problem(program_with(`"household": {"joins": []}, "disregards": [` + disregards + "]"))
-}
-
-test "incomes that are missing or null are unknown, and an empty list is no income" {
-  expect read_home(home_with(each("", `, "incomes": null`))).people[0].incomes is none
-  expect read_home(home_with(`, "incomes": []`)).people[0].incomes is some([])
-}
-
-test "an amount that's missing or null is unknown, and not zero" {
-  income = each(`{"kind": "rent"}`, `{"kind": "rent", "amount": null}`)
-  ana = read_home(home_with(`, "incomes": [` + income + "]")).people[0]
-  expect ana.listed_incomes() == [Income { kind: :rent, amount: none }]
+  programs_problem(list([plain_program(more: [`"disregards": [` + disregards + "]"])]))
 }
 
 test "a slip in an income is refused, with its place" {
@@ -48,21 +29,6 @@ test "a slip in an income is refused, with its place" {
 
   expect income_problem(`{"kind": "wages", ` + fields + "}")
     == "line 2: people[0].incomes[0]{problem}"
-}
-
-fn home_spending(expenses: Str) -> Text {
-  `{"buy_food_together": [], "people": [{"name": "Ana", "age": 38}], "expenses": ` + expenses + "}"
-}
-
-test "expenses that are missing or null are unknown, and an empty list is no expenses" {
-  expect read_home(each(home_with(""), home_spending("null"))).expenses is none
-  expect read_home(home_spending("[]")).expenses is some([])
-}
-
-test "an expense whose amount is missing or null is unknown, and not zero" {
-  typed = `[{"person": "Ana", "kind": "care"` + each("", `, "amount": null`) + "}]"
-  expect read_home(home_spending(typed)).expenses is some([care])
-    and care == Expense { person: "Ana", kind: :care, amount: none }
 }
 
 test "a slip in an expense is refused, with its place" {
@@ -151,15 +117,15 @@ test "a slip in a disregard is refused, with its place" {
 }
 
 test "a slip in a program is refused" {
-  food = program_with(`"household": {"joins": []}`)
-  expect programs_problem(food) == "accepted"
-  expect programs_problem("{food}, {food}") == "two programs are named Food"
-  expect programs_problem("{food}, {food.replace("Food", "FOOD")}") == "two programs are named FOOD"
-  expect programs_problem("") == "there are no programs"
-  expect programs_problem(program_with(`"household": {"joins": [{"by": "food", "under_age": 3}]}`))
+  aid = plain_program()
+  expect programs_problem(list([aid])) == "accepted"
+  expect programs_problem(list([aid, aid])) == "two programs are named Aid"
+  expect programs_problem(list([aid, aid.replace("Aid", "AID")])) == "two programs are named AID"
+  expect programs_problem(list([])) == "there are no programs"
+  expect programs_problem(list([plain_program(`"joins": [{"by": "food", "under_age": 3}]`)]))
     .ends_with("can have `under_age` only by parent, guardian or sibling")
   expect disregard_problem(`{"percent": 5}, {"first": 5}`)
-    .starts_with("in Food, disregard 1 hides disregard 2")
+    .starts_with("in Aid, disregard 1 hides disregard 2")
 }
 
 test "a join that could never apply is refused" {
@@ -172,38 +138,33 @@ test "a join that could never apply is refused" {
     ),
   )
 
-  expect programs_problem(program_with(`"household": {"joins": [{"by": "parent", ` + join + "}]}"))
+  expect programs_problem(list([plain_program(`"joins": [{"by": "parent", ` + join + "}]")]))
     == "line 1: [0].household.joins[0]: {problem}"
 }
 
 test "a program that leaves out everyone whom it serves is refused" {
+  unsaid = List<Text>()
+  served: List<Text> = [`"serves": [{"status": "pregnant"}, {"under_age": 19}]`]
   (leaves_out, serves, whom) = each(
-    (`{}`, "", "everyone"),
-    (`{"under_age": 60}, {"from_age": 18}`, "", "everyone"),
-    (
-      `{"under_age": 19}`,
-      `, "serves": [{"status": "pregnant"}, {"under_age": 19}]`,
-      "everyone in entry 2 of `serves`",
-    ),
+    (`{}`, unsaid, "everyone"),
+    (`{"under_age": 60}, {"from_age": 18}`, unsaid, "everyone"),
+    (`{"under_age": 19}`, served, "everyone in entry 2 of `serves`"),
   )
 
-  household = `"household": {"joins": [], "leaves_out": [` + leaves_out + "]}"
-  expect programs_problem(program_with(household + serves))
-    == "in Food, `leaves_out` describes {whom}"
+  household = `"joins": [], "leaves_out": [` + leaves_out + "]"
+  expect programs_problem(list([plain_program(household, serves)]))
+    == "in Aid, `leaves_out` describes {whom}"
 }
 
 test "a disregard that earlier ones leave nothing to is refused" {
   by_age = `{"of": {"under_age": 18}, "percent": 50}, {"of": {"from_age": 18}, "percent": 20}, `
   expect disregard_problem(by_age + `{"of": {"status": "student"}, "percent": 100}`)
-    .starts_with("in Food, no income falls under disregard 3")
+    .starts_with("in Aid, no income falls under disregard 3")
 }
 
 // The limits are those of the second of two programs.
 fn limits_problem(by_size: Str, per: Period = :year) -> Text {
-  fuel = `{"name": "Fuel", "per": "` + per.name + `", "household": {"joins": []}, "limits": `
-  programs_problem(
-    program_with(`"household": {"joins": []}`) + ", " + fuel + `{"by_size": ` + by_size + "}}"
-  )
+  programs_problem(list([plain_program(), program("Fuel", [limits(by_size)], per: per.name)]))
 }
 
 test "limits that fall are refused" {
@@ -244,9 +205,9 @@ test "any limits are accepted without thousands separators, and refused with the
   var rng = random.new(seed)
   for per in Period.all {
     end = if per == :year { 1_000_000 } else { 100_000 }
-    limits = List.filled_by(rng.below(3), _ => rng.below(end)) + [1000 + rng.below(end - 1000)]
+    amounts = List.filled_by(rng.below(3), _ => rng.below(end)) + [1000 + rng.below(end - 1000)]
     cents = ["", ".50"][rng.below(2)]
-    plain = limits.sorted().map(limit => "{limit}{cents}")
+    plain = amounts.sorted().map(limit => "{limit}{cents}")
     expect limits_problem("[{plain.join(", ")}]", per) == "accepted"
     for comma in [",", ", "] {
       typed = plain.map(limit => limit.with_commas()).join(comma)
@@ -262,77 +223,13 @@ test "any other amount that's typed with a comma is refused" {
 }
 
 test "damaged input is read or refused, and never crashes" (position: u16, new_byte: u8?) {
-  home = home_with(`, "parents": [], "incomes": [{"kind": "rent", "amount": 1.5, "per": "week"}]`)
-  programs = "[{program_with(`"household": {"joins": [{"by": "parent", "under_age": 19}]}`)}]"
-  for source in [home, programs] {
+  ana = home_with(`, "parents": [], "incomes": [{"kind": "rent", "amount": 1.5, "per": "week"}]`)
+  programs = list([plain_program(`"joins": [{"by": "parent", "under_age": 19}]`)])
+  for source in [ana, programs] {
     var damaged = copy source.bytes
     at = Int(position) % damaged.size
     if new_byte is some(byte) { damaged[at] = byte } else { damaged.truncate(at) }
     _ = read_home(damaged) catch _ {}
     _ = read_programs(damaged) catch _ {}
   }
-}
-
-// A value in a file: the steps to it, how a message names it, and its JSON.
-data Place { steps: List<Text>, path: Text, typed: Text }
-
-// Lists this value, and every one inside it.
-fn places_in(node: json.Node, steps: List<Text> = [], path: Str = "") -> List<Place> {
-  var found: List<Place> = [Place { steps, path, typed: node.json() }]
-  if node.as_list() is some(items) {
-    for at, item in items { found += places_in(item, steps + ["{at}"], "{path}[{at}]") }
-  }
-
-  if node.as_object() is some(members) {
-    for member in members {
-      inner = "{path}.{member.name}"
-      found += places_in(member.value, steps + ["{member.name}"], inner.trim_prefix("."))
-    }
-  }
-
-  found
-}
-
-fn retyped(file: json.Doc, place: Place, value: Str) -> Text {
-  var tree = file.tree()
-  expect tree.put_at(place.steps.map(step => step[..]), json.parse(value).tree())
-  tree.json()
-}
-
-// The program is drawn from its type, so this covers a field that's added later too.
-test "a null in place of any value in a program is refused, with its place" (entry: ProgramEntry) {
-  file = json.parse(json.encode([entry]))
-  for place in places_in(file.root())[1..] {
-    expect read_programs(retyped(file, place, "null")) fails Invalid {
-      message: "line 1: {place.path}: is null",
-    }
-  }
-}
-
-// Amounts are the only numbers that are written with a point. Zeros after them change no value.
-fn expect_amounts_have_two_places(written: Str, problem: fn(Str) -> Text) {
-  file = json.parse(written)
-  for place in places_in(file.root()) {
-    if place.typed.to_float() is none or not place.typed.contains(".") { continue }
-    for quote in ["", `"`] {
-      expect problem(retyped(file, place, "{quote}{place.typed}{quote}")) == problem(written)
-      for zeros in ["0", "0000"] {
-        expect problem(retyped(file, place, "{quote}{place.typed}{zeros}{quote}"))
-          == "line 1: {place.path}: must have at most 2 digits after the point"
-      }
-    }
-  }
-}
-
-test "any amount in a home can have two digits after the point, and no more" (entry: HomeEntry) {
-  expect_amounts_have_two_places(json.encode(entry), home_problem)
-}
-
-test "any amount in a program can have two digits after the point, and no more" (
-  entry: ProgramEntry,
-) {
-  expect_amounts_have_two_places(json.encode([entry]), file => {
-    _ = read_programs(file) catch e { return e.message }
-    "accepted"
-  })
 }

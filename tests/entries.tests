@@ -138,28 +138,6 @@ test "the characters next to the ignored ones still tell names apart" {
   expect_clash("Ana", "A{mark}na", false)
 }
 
-test "a null doesn't widen a disregard" {
-  ana = person("Ana", 38, [income("wages", "9000")])
-  students = plain_program(more: [
-    `"disregards": [{"kinds": ["wages"], "of": {"status": "student"}, "percent": 100}]`,
-  ])
-  expect answer(home([ana]), [students]).contains("Ana: over the limit by $8,000.00 a month")
-
-  (rule, slip, place) = each(
-    (`"student"`, "null", "of.status"),
-    (`"status": "student"`, `"under_age": null`, "of.under_age"),
-    (`["wages"]`, "null", "kinds"),
-  )
-
-  expect answer(home([ana]), [students.replace(rule, slip)])
-    == "refused: line 1: [0].disregards[0].{place}: is null"
-}
-
-test "a program can be named null" {
-  expect answer_alone([plain_program().replace("Aid", "null")])
-    .starts_with("null\n  Ana: may qualify")
-}
-
 test "a soft hyphen or an inner no-break space tells names apart, and an outer one doesn't" {
   expect_clash("Ana Lee", each("Ana\u{ad} Lee", "Ana Lee\u{ad}", "Ana\u{a0}Lee", "Ana  Lee"), false)
   expect_clash("Ana Lee", each("\u{a0}Ana Lee", "Ana Lee\u{a0}"), true)

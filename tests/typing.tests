@@ -44,6 +44,15 @@ pub fn retired_rosa(pension: Str, expenses: List<Text> = []) -> Text {
   home([person("Rosa", 71, [income("pension", pension)])], expenses)
 }
 
+// Ana is on line 2, and `fields` are her further ones, each after a comma.
+pub fn home_with(fields: Str) -> Text {
+  `{"buy_food_together": [], "people": [` + "\n" + `{"name": "Ana", "age": 38` + fields + "}]}"
+}
+
+pub fn home_spending(expenses: Str) -> Text {
+  `{"buy_food_together": [], "people": [{"name": "Ana", "age": 38}], "expenses": ` + expenses + "}"
+}
+
 pub const by_address = `"joins": [{"by": "address"}]`
 
 // `rules` has its limits or its tests, and any further fields.
@@ -82,6 +91,17 @@ pub fn answer_alone(programs: [Text]) -> Text { answer(home([person("Ana", 38)],
 
 pub fn is_refused(typed_home: Str, programs: [Text]) -> Bool {
   answer(typed_home, programs).starts_with("refused: ")
+}
+
+// These two only read the file, and return "accepted" or why it's refused.
+pub fn home_problem(source: Str) -> Text {
+  _ = screener.read_home(source) catch e { return e.message }
+  "accepted"
+}
+
+pub fn programs_problem(source: Str) -> Text {
+  _ = screener.read_programs(source) catch e { return e.message }
+  "accepted"
 }
 
 pub fn expect_phrases(report: Str, phrases: [Str]) {

@@ -66,6 +66,23 @@ test "a slip in either file exits with 1, names the file and prints no report" w
   })
 }
 
+test "a slip in a value exits with 1, and names its file, line and path" with scenarios {
+  with_examples(() => {
+    write_file("null.json", expenses_programs.replace("712", "null"))
+    expect run_command("home.json null.json") == CommandResult {
+      exit_code: 1,
+      stderr: "screener: null.json: line 16: [0].tests[1].deductions[3].cap: is null\n",
+    }
+
+    write_file("point.json", example_home.replace("1100", "1.100"))
+    expect run_command("point.json programs.json") == CommandResult {
+      exit_code: 1,
+      stderr: "screener: point.json: line 8: people[2].incomes[0].amount: must have at most 2 digits"
+        + " after the point\n",
+    }
+  })
+}
+
 test "a missing file or operand exits with 2" with scenarios {
   with_examples(() => {
     expect run_command("home.json x")
@@ -80,22 +97,5 @@ test "a reader that goes away ends the tool with 141" with scenarios {
     process = start_command("home.json programs.json")
     process.close_output()
     expect process.wait_for_exit(1m) == 141
-  })
-}
-
-test "a null rule, or a point between thousands, exits with 1 and says where" with scenarios {
-  with_examples(() => {
-    write_file("null.json", expenses_programs.replace("712", "null"))
-    expect run_command("home.json null.json") == CommandResult {
-      exit_code: 1,
-      stderr: "screener: null.json: line 16: [0].tests[1].deductions[3].cap: is null\n",
-    }
-
-    write_file("point.json", example_home.replace("1100", "1.100"))
-    expect run_command("point.json programs.json") == CommandResult {
-      exit_code: 1,
-      stderr: "screener: point.json: line 8: people[2].incomes[0].amount: must have at most 2 digits"
-        + " after the point\n",
-    }
   })
 }
