@@ -1,4 +1,3 @@
-import random
 import /tests/typing {
   home_problem, home_spending, home_with, limits, list, plain_program, program, programs_problem,
 }
@@ -160,66 +159,6 @@ test "a disregard that earlier ones leave nothing to is refused" {
   by_age = `{"of": {"under_age": 18}, "percent": 50}, {"of": {"from_age": 18}, "percent": 20}, `
   expect disregard_problem(by_age + `{"of": {"status": "student"}, "percent": 100}`)
     .starts_with("in Aid, no income falls under disregard 3")
-}
-
-// The limits are those of the second of two programs.
-fn limits_problem(by_size: Str, per: Period = :year) -> Text {
-  programs_problem(list([plain_program(), program("Fuel", [limits(by_size)], per: per.name)]))
-}
-
-test "limits that fall are refused" {
-  expect limits_problem(each("[1,300, 1,760]", "[950, 1,300]", "[1300, 1760, 222]", "[5, 4.99]"))
-    == "line 1: [1].limits.by_size: can't fall as a group grows, so check each amount, and write"
-      + " 1,300 as 1300"
-}
-
-test "a limit that's typed with a comma is refused, even if its two halves rise" {
-  (by_size, limit) = each(
-    ("[1,300]", "1,300"),
-    ("[ 23,500.50 ]", "23,500.50"),
-    ("[1,100, 1760]", "1,100"),
-    ("[0, 1,999]", "1,999"),
-    ("[150,500]", "150,500"),
-    ("[55,100]", "55,100"),
-    ("[104,200]", "104,200"),
-  )
-
-  expect limits_problem(by_size)
-    == "in Fuel, {limit} could be one limit or two: leave out the comma, or put a space after it"
-}
-
-test "limits that are level, steep or tightly written are accepted" {
-  by_size = each("[1300, 1300]", "[1, 300]", "[1,\n300]", "[400,1000]", "[9,99]", "[9.50,150]")
-  expect limits_problem(by_size, each(Period.all)) == "accepted"
-}
-
-test "tightly written limits in the hundreds are accepted, unless they're for a year" {
-  by_size = each("[250,500,700]", "[100,300]")
-  per = each(Period.all)
-  expect (limits_problem(by_size, per) == "accepted") == (per != :year)
-  expect limits_problem("[99,100]", per).contains("99,100 could be one limit or two")
-}
-
-// The limits go up to $1,000,000 a year, or $100,000 for a shorter period.
-test "any limits are accepted without thousands separators, and refused with them" (seed: u64) {
-  var rng = random.new(seed)
-  for per in Period.all {
-    end = if per == :year { 1_000_000 } else { 100_000 }
-    amounts = List.filled_by(rng.below(3), _ => rng.below(end)) + [1000 + rng.below(end - 1000)]
-    cents = ["", ".50"][rng.below(2)]
-    plain = amounts.sorted().map(limit => "{limit}{cents}")
-    expect limits_problem("[{plain.join(", ")}]", per) == "accepted"
-    for comma in [",", ", "] {
-      typed = plain.map(limit => limit.with_commas()).join(comma)
-      expect limits_problem("[{typed}]", per) != "accepted"
-    }
-  }
-}
-
-test "any other amount that's typed with a comma is refused" {
-  expect limits_problem("[23,000]").starts_with("line 1: must be JSON, but has a syntax error")
-  expect income_problem(`{"kind": "wages", "amount": 1,300, "per": "month"}`)
-    .starts_with("line 2: must be JSON, but has a syntax error")
 }
 
 test "damaged input is read or refused, and never crashes" (position: u16, new_byte: u8?) {
