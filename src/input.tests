@@ -1,5 +1,7 @@
+// Slips in either file, and how their places are named. The tests of a rule that has its own file
+// in tests/, such as those of nulls, are there.
 import /tests/typing {
-  home_problem, home_spending, home_with, limits, list, plain_program, program, programs_problem,
+  home_problem, home_spending, home_with, list, plain_program, programs_problem,
 }
 
 // These are drawn from the files' own types, so a test that takes one covers a field that's added
@@ -11,10 +13,6 @@ pub fn DrawnHome.typed(self) -> Text { json.encode(@entry) }
 pub fn DrawnProgram.typed(self) -> Text { json.encode([@entry]) }
 
 fn income_problem(typed: Str) -> Text { home_problem(home_with(`, "incomes": [` + typed + "]")) }
-
-fn disregard_problem(disregards: Str) -> Text {
-  programs_problem(list([plain_program(more: [`"disregards": [` + disregards + "]"])]))
-}
 
 test "a slip in an income is refused, with its place" {
   (fields, problem) = each(
@@ -104,17 +102,6 @@ test "a slip that takes two entries to see is refused in words too" {
   ) == "Ana is entered twice among those who buy food together"
 }
 
-test "a slip in a disregard is refused, with its place" {
-  (disregard, problem) = each(
-    (`{"kinds": ["gifts"]}`, ": leaves nothing out, so it needs `first` or `percent`"),
-    (`{"kinds": [], "percent": 5}`, ".kinds: can't be empty"),
-    (`{"percent": 101}`, ".percent: must be 0 to 100"),
-    (`{"percent": 5, "of": {"under_age": 0}}`, ".of: describes nobody, since no age fits"),
-  )
-
-  expect disregard_problem(disregard) == "line 1: [0].disregards[0]{problem}"
-}
-
 test "a slip in a program is refused" {
   aid = plain_program()
   expect programs_problem(list([aid])) == "accepted"
@@ -123,42 +110,6 @@ test "a slip in a program is refused" {
   expect programs_problem(list([])) == "there are no programs"
   expect programs_problem(list([plain_program(`"joins": [{"by": "food", "under_age": 3}]`)]))
     .ends_with("can have `under_age` only by parent, guardian or sibling")
-  expect disregard_problem(`{"percent": 5}, {"first": 5}`)
-    .starts_with("in Aid, disregard 1 hides disregard 2")
-}
-
-test "a join that could never apply is refused" {
-  (join, problem) = each(
-    (`"under_age": 0`, "joins nobody, since no one is under 0"),
-    (`"except": {}`, "joins nobody, since `except` describes everyone whom it's for"),
-    (
-      `"under_age": 18, "except": {"under_age": 19}`,
-      "joins nobody, since `except` describes everyone whom it's for",
-    ),
-  )
-
-  expect programs_problem(list([plain_program(`"joins": [{"by": "parent", ` + join + "}]")]))
-    == "line 1: [0].household.joins[0]: {problem}"
-}
-
-test "a program that leaves out everyone whom it serves is refused" {
-  unsaid = List<Text>()
-  served: List<Text> = [`"serves": [{"status": "pregnant"}, {"under_age": 19}]`]
-  (leaves_out, serves, whom) = each(
-    (`{}`, unsaid, "everyone"),
-    (`{"under_age": 60}, {"from_age": 18}`, unsaid, "everyone"),
-    (`{"under_age": 19}`, served, "everyone in entry 2 of `serves`"),
-  )
-
-  household = `"joins": [], "leaves_out": [` + leaves_out + "]"
-  expect programs_problem(list([plain_program(household, serves)]))
-    == "in Aid, `leaves_out` describes {whom}"
-}
-
-test "a disregard that earlier ones leave nothing to is refused" {
-  by_age = `{"of": {"under_age": 18}, "percent": 50}, {"of": {"from_age": 18}, "percent": 20}, `
-  expect disregard_problem(by_age + `{"of": {"status": "student"}, "percent": 100}`)
-    .starts_with("in Aid, no income falls under disregard 3")
 }
 
 test "damaged input is read or refused, and never crashes" (position: u16, new_byte: u8?) {
