@@ -1,31 +1,17 @@
-import ./counting { Counting, Disregard }
-import ./groups { Definition, Join }
-import ./helpers { adult_with, income }
+import ./counting { Disregard }
+import ./helpers { adult_with, aid, income }
 import ./home { Home }
-import ./income_test { IncomeTest, Limits }
-import ./money { Usd }
 import ./people { Income, Person }
-import ./programs { Program }
-
-fn aid(limit: Usd, take disregards: List<Disregard>, take joins: List<Join> = []) -> Program {
-  counting = Counting { per: :month, disregards }
-  Program(
-    "Aid",
-    Definition { joins },
-    IncomeTest { counting, limits: Limits { by_size: [limit, limit] } },
-  )
-}
 
 test "a job's cliffs come nearest first, and a program that can't be judged is set apart" {
   ana = adult_with([income(:wages, 500), income(:self_employment, 1200, :year)])
   home = Home([Person { name: "Ben", age: 40, incomes: [Income { kind: :gifts }] }, ana], [])
-  together: List<Join> = [Join { by: :address }]
   programs = [
-    aid(900, []),
-    aid(100, []),  // Ana is over this one already.
-    aid(700, [Disregard { kinds: [:gifts], percent: 100 }], together),
-    aid(700, [], together),
-    aid(150, [Disregard { kinds: [:wages], percent: 100 }]),
+    aid(limit: 900, joins: []),
+    aid(limit: 100, joins: []),  // Ana is over this one already.
+    aid([Disregard { kinds: [:gifts], percent: 100 }], limit: 700),
+    aid(limit: 700),
+    aid([Disregard { kinds: [:wages], percent: 100 }], limit: 150, joins: []),
   ]
 
   screenings = programs.map(program => program.screen(home))
@@ -40,13 +26,13 @@ test "a job's cliffs come nearest first, and a program that can't be judged is s
 
 test "a group that's exactly at its limit is a cent from a cliff" {
   ana = adult_with([income(:wages, 900)])
-  expect outlook([aid(900, []).screen(Home([ana], []))], 0, ana.jobs()[0]).cliffs
+  expect outlook([aid(limit: 900).screen(Home([ana], []))], 0, ana.jobs()[0]).cliffs
     == [Cliff { program: 0, raise: 1 }]
 }
 
 test "two jobs of one kind each get a cliff in their own pay period" {
   ana = adult_with([income(:wages, 120, :week), income(:wages, 120)])
-  screenings = [aid(900, []).screen(Home([ana], []))]
+  screenings = [aid(limit: 900).screen(Home([ana], []))]
   expect ana.jobs().map(job => outlook(screenings, 0, job).cliffs)
     == [[Cliff { program: 0, raise: 6001 }], [Cliff { program: 0, raise: 26_001 }]]
 }

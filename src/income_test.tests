@@ -1,19 +1,11 @@
 import ./counting { Disregard, Room }
-import ./helpers { adult_with, income }
+import ./helpers { adult_with, income, monthly }
 import ./people { Income, Who }
 import ./verdicts { Excess, Missing, Verdict }
 
 // The verdict of a program that has just this test.
 fn IncomeTest.judge(self, members: [Person]) -> Verdict {
   verdicts.judge([self], Budget { members })
-}
-
-// The limit is $1,000 a month for one person, and $1,500 for two.
-fn monthly(take disregards: List<Disregard> = []) -> IncomeTest {
-  IncomeTest {
-    counting: Counting { per: :month, disregards },
-    limits: Limits { by_size: [1000, 1500] },
-  }
 }
 
 test "a group larger than the table adds the step for each extra person" {

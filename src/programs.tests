@@ -1,14 +1,6 @@
-import ./counting { Counting, Disregard }
+import ./counting { Disregard }
 import ./groups { Join }
-import ./helpers { income }
-import ./income_test { Limits }
-
-fn monthly(take disregards: List<Disregard>) -> IncomeTest {
-  IncomeTest {
-    counting: Counting { per: :month, disregards },
-    limits: Limits { by_size: [1000, 1500] },
-  }
-}
+import ./helpers { aid, income, monthly }
 
 test "a children's program tests the whole family, and skips a group with no child" {
   home = Home(
@@ -26,7 +18,7 @@ test "a children's program tests the whole family, and skips a group with no chi
     leaves_out: [Who { status: :lodger }],
   }
 
-  screening = Program("Health", household, monthly([]), [Who { under_age: 19 }]).screen(home)
+  screening = Program("Health", household, monthly(), [Who { under_age: 19 }]).screen(home)
   expect screening.not_served == [0] and screening.left_out == [1]
   expect screening.groups is [group]
     and group.members == [2, 3]
@@ -39,14 +31,9 @@ test "a children's program tests the whole family, and skips a group with no chi
 test "a program is for anyone whom one of its descriptions fits" {
   people = [0, 5, 6, 59, 60].map(age => Person { name: "Age {age}", age })
   serves: Serves = [Who { under_age: 6 }, Who { from_age: 60 }]
-  screening =
-    Program("Meals", Definition { joins: [] }, monthly([]), serves).screen(Home(people, []))
+  screening = Program("Meals", Definition { joins: [] }, monthly(), serves).screen(Home(people, []))
   expect screening.groups.map(group => group.served) == [[0], [1], [4]]
   expect screening.not_served == [2, 3]
-}
-
-fn program_with(take disregards: List<Disregard>) -> Program {
-  Program("Food", Definition { joins: [] }, monthly(disregards))
 }
 
 test "a disregard that an earlier one hides is refused" {
@@ -56,8 +43,8 @@ test "a disregard that an earlier one hides is refused" {
     Disregard { of: Who { under_age: 18 }, percent: 100 },
   )
 
-  expect program_with([wages, later]) fails :hidden_disregard(0, 1)
-  expect program_with([
+  expect aid([wages, later]) fails :hidden_disregard(0, 1)
+  expect aid([
     Disregard { first: 20 },
     each(wages, Disregard { percent: 5 }),
   ]) fails :hidden_disregard(0, 1)
@@ -69,24 +56,24 @@ test "disregards that can each have their effect are accepted" {
   children = Disregard { of: Who { under_age: 18 }, percent: 100 }
   teens = Disregard { of: Who { under_age: 20 }, percent: 50 }
   students = Disregard { of: Who { status: :student }, percent: 50 }
-  _ = program_with([children, teens, students, wages, gifts])
-  _ = program_with([wages, Disregard { first: 20 }])
-  _ = program_with([gifts, children])
-  _ = program_with([children, Disregard { ..gifts, of: children.of }])
+  _ = aid([children, teens, students, wages, gifts])
+  _ = aid([wages, Disregard { first: 20 }])
+  _ = aid([gifts, children])
+  _ = aid([children, Disregard { ..gifts, of: children.of }])
 }
 
 test "a disregard is accepted if the earlier ones leave it one age, or one kind" {
   minors = Disregard { of: Who { under_age: 18 }, percent: 50 }
   adults = Disregard { of: Who { from_age: 18 }, percent: 20 }
   rest = Disregard { first: 20 }
-  expect program_with([minors, adults, rest]) fails :unused_disregard(2)
-  expect program_with([minors, Disregard { ..adults, of: Who { from_age: 19 } }, rest]) succeeds
-  expect program_with([minors, Disregard { ..adults, kinds: [:wages] }, rest]) succeeds
+  expect aid([minors, adults, rest]) fails :unused_disregard(2)
+  expect aid([minors, Disregard { ..adults, of: Who { from_age: 19 } }, rest]) succeeds
+  expect aid([minors, Disregard { ..adults, kinds: [:wages] }, rest]) succeeds
 }
 
 test "gifts can be left out for everyone, and $20 of the rest for seniors" {
   gifts = Disregard { kinds: [:gifts], percent: 100 }
-  program = program_with([gifts, Disregard { of: Who { from_age: 60 }, first: 20 }])
+  program = aid([gifts, Disregard { of: Who { from_age: 60 }, first: 20 }])
   rosa = Person { name: "Rosa", age: 71, incomes: [income(:gifts, 500), income(:pension, 1020)] }
   expect program.screen(Home([rosa], [])).groups[0].verdict is :within(found, _)
     and found.totals[0].counted == 100_000
@@ -95,16 +82,16 @@ test "gifts can be left out for everyone, and $20 of the rest for seniors" {
 test "only a disregard of 100% may take a kind from a later one for other people" {
   gifts = Disregard { kinds: [:gifts], percent: 99 }
   seniors = Disregard { of: Who { from_age: 60 }, first: 20 }
-  expect program_with([gifts, seniors]) fails :hidden_disregard(0, 1)
+  expect aid([gifts, seniors]) fails :hidden_disregard(0, 1)
 }
 
 test "disregards of 100% can leave a smaller one unused" {
   minors = Disregard { of: Who { under_age: 18 }, percent: 100 }
   adults = Disregard { of: Who { from_age: 18 }, percent: 100 }
-  expect program_with([minors, adults, Disregard { percent: 20 }]) fails :unused_disregard(2)
+  expect aid([minors, adults, Disregard { percent: 20 }]) fails :unused_disregard(2)
 }
 
-fn named(take name: Name) -> IncomeTest { IncomeTest { ..monthly([]), name } }
+fn named(take name: Name) -> IncomeTest { IncomeTest { ..monthly(), name } }
 
 fn program_of(take tests: Tests) -> Program {
   Program.with_tests("Food", Definition { joins: [] }, tests)
@@ -112,7 +99,7 @@ fn program_of(take tests: Tests) -> Program {
 
 test "several tests need names that can be told apart" {
   expect program_of([named("Gross"), named("Net")]) succeeds
-  expect program_of([named("Gross"), monthly([])]) fails :unnamed_test(1)
+  expect program_of([named("Gross"), monthly()]) fails :unnamed_test(1)
   expect program_of([
     named("Net"),
     named("Gross"),

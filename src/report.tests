@@ -1,21 +1,7 @@
 import ./counting { Counting, Disregard }
-import ./groups { Definition, Join }
-import ./helpers { adult_with, income }
-import ./income_test { IncomeTest, Limits }
+import ./helpers { adult_with, aid, income }
+import ./income_test { Limits }
 import ./people { Income, Who }
-
-// Everyone at the address is one group, and the limit is $1,000 a month for up to three people.
-fn aid(take disregards: List<Disregard> = [], serves: Who = Who {}) -> Program {
-  Program(
-    "Aid",
-    Definition { joins: [Join { by: :address }], leaves_out: [Who { status: :lodger }] },
-    IncomeTest {
-      counting: Counting { per: :month, disregards },
-      limits: Limits { by_size: [1000, 1000, 1000] },
-    },
-    [serves],
-  )
-}
 
 fn section(take people: List<Person>, program: Program = aid()) -> List<Text> {
   home = Home(people, [])
