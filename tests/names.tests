@@ -1,4 +1,7 @@
 // Which names clash, and how the report keeps people's names apart.
+import random
+import screener { Home, Person }
+import /src/draws { random_case, random_person, random_program }
 import ./food_program { food, net }
 import ./typing {
   answer, answer_alone, by_address, home, income, is_refused, limits, person, plain_program,
@@ -81,4 +84,20 @@ test "the characters next to the ignored ones still tell names apart" {
 test "a soft hyphen or an inner no-break space tells names apart, and an outer one doesn't" {
   expect_clash("Ana Lee", each("Ana\u{ad} Lee", "Ana Lee\u{ad}", "Ana\u{a0}Lee", "Ana  Lee"), false)
   expect_clash("Ana Lee", each("\u{a0}Ana Lee", "Ana Lee\u{a0}"), true)
+}
+
+// Only names begin with P, so ", P" finds any comma between two people, whatever line it's on.
+test "a comma in one name turns just the commas between people to semicolons" (seed: u64) {
+  var rng = random.new(~seed)
+  case = random_case(seed)
+  offered = List.filled_by(5, _ => random_program(edit rng))
+  at = rng.below(case.people.size + 1)
+  var people = copy case.people
+  people.insert(at, Person { ..random_person(edit rng, 40, []), name: "Pat" })
+  plain = screener.describe(Home(people, case.food), offered)
+  expect not plain.contains(";")
+
+  people[at].name = "Pat, Jr."
+  expect screener.describe(Home(people, case.food), offered)
+    == plain.replace(", P", "; P").replace("Pat", "Pat, Jr.")
 }
