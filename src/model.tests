@@ -1,16 +1,15 @@
-// Screens random homes under random programs, and compares the answers with a slow model's.
-import random
+// A slow model of the rules, which against_model.tests compares the library with. It works out each
+// answer without the library's code, so that the two can't share a slip.
 import ./cliffs { Cliff, Outlook }
 import ./counting { Counting }
 import ./deductions { ExpenseRule }
-import ./draws { Case, any_amount, filled_in, random_case, random_program, with_raise }
+import ./draws { Case, with_raise }
 import ./expenses { Expense, ExpenseKind }
 import ./home { PersonId }
-import ./income_test { IncomeTest, Limits, Totals }
+import ./income_test { IncomeTest, Totals }
 import ./money { Period, Usd }
 import ./people { Income, Job, Kind, Person, Who }
-import ./programs { Assessment, Program, Screening }
-import ./verdicts { Excess, Headroom, Missing, MissingExpense, Verdict }
+import ./verdicts { Excess, Missing, MissingExpense, Verdict }
 
 fn fits(who: Who, person: Person) -> Bool {
   who.from_age <= person.age < (who.under_age else 1000)
@@ -37,7 +36,7 @@ fn are_joined(case: Case, a: Person, b: Person) -> Bool {
   })
 }
 
-fn model_groups(case: Case) -> List<List<PersonId>> {
+pub fn model_groups(case: Case) -> List<List<PersonId>> {
   var left = List<PersonId>(), groups = List<List<PersonId>>()
   for id, person in case.people {
     if not case.program.household.leaves_out.any(who => fits(who, person)) { left.push(id) }
@@ -56,7 +55,7 @@ fn model_groups(case: Case) -> List<List<PersonId>> {
   groups
 }
 
-fn times_a_year(per: Period) -> Int {
+pub fn times_a_year(per: Period) -> Int {
   match per {
     :week => 52
     :two_weeks => 26
@@ -68,7 +67,7 @@ fn times_a_year(per: Period) -> Int {
 
 // Goes through a person's incomes one by one, using up each disregard's allowance. It returns
 // hundredths of a cent a year, and takes each unknown amount to be `guess` cents a year.
-fn model_counted(rules: Counting, person: Person, guess: Int) -> Int {
+pub fn model_counted(rules: Counting, person: Person, guess: Int) -> Int {
   var allowances = rules.disregards.map(rule => rule.first.units * times_a_year(rules.per))
   var total = 0
   for income in person.incomes else Kind.all.map(kind => Income { kind }) {
@@ -90,7 +89,7 @@ fn model_counted(rules: Counting, person: Person, guess: Int) -> Int {
   total
 }
 
-type Answer = within | over | undecided | no_limit
+pub type Answer = within | over | undecided | no_limit
 
 fn model_limit(rules: IncomeTest, size: Int) -> Usd? {
   var limits = rules.limits.by_size.map(limit => limit)
@@ -101,7 +100,7 @@ fn model_limit(rules: IncomeTest, size: Int) -> Usd? {
   limits[size - 1]
 }
 
-const enormous = 1_000_000_000_000
+pub const enormous = 1_000_000_000_000
 
 // The model's unit of money. It has room for a disregard's percentage and five more.
 const per_cent: i128 = 1_000_000_000_000
@@ -120,7 +119,7 @@ fn model_spent(rule: ExpenseRule, person: Person, expenses: List<Expense>?, gues
   total
 }
 
-type Luck = worst | neither | best
+pub type Luck = worst | neither | best
 
 // Returns the income after disregards, and then what's left after each deduction, along with the
 // deductions that were flat. At worst the unknown incomes are enormous, and at best the unknown
@@ -174,7 +173,7 @@ fn model_balances(
   (balances, flats)
 }
 
-fn model_totals(
+pub fn model_totals(
   rules: IncomeTest,
   members: [Person],
   expenses: List<Expense>?,
@@ -193,7 +192,7 @@ fn model_totals(
   }
 }
 
-fn model_tests(case: Case, members: [Person]) -> List<IncomeTest> {
+pub fn model_tests(case: Case, members: [Person]) -> List<IncomeTest> {
   case.program.tests.filter(rules => not members.any(member => fits_one(rules.waived_for, member)))
 }
 
@@ -205,7 +204,7 @@ fn model_excesses(case: Case, members: [Person], luck: Luck) -> List<i128> {
 }
 
 // An answer stands only if it's the same at best and at worst.
-fn model_answer(case: Case, members: [Person]) -> Answer {
+pub fn model_answer(case: Case, members: [Person]) -> Answer {
   if model_tests(case, members).any(rules => model_limit(rules, members.size) is none) {
     return :no_limit
   }
@@ -214,7 +213,7 @@ fn model_answer(case: Case, members: [Person]) -> Answer {
   if model_excesses(case, members, :worst).any(excess => excess > 0) { :undecided } else { :within }
 }
 
-fn model_excess(case: Case, members: [Person]) -> Excess {
+pub fn model_excess(case: Case, members: [Person]) -> Excess {
   least = model_excesses(case, members, :best)
   failed = least.find_where(excess => excess > 0) else panic("the group is over")
   could_be_more = model_excesses(case, members, :worst)[failed] > least[failed]
@@ -231,7 +230,7 @@ fn could_deduct(tests: [IncomeTest], person: Person, kind: ExpenseKind) -> Bool 
     )
 }
 
-fn model_missing_expenses(case: Case, members: [Person]) -> List<MissingExpense> {
+pub fn model_missing_expenses(case: Case, members: [Person]) -> List<MissingExpense> {
   tests = model_tests(case, members)
   possible =
     members.flat_map(member => ExpenseKind.all.map(kind => Expense { person: member.name, kind }))
@@ -249,7 +248,7 @@ fn model_missing_expenses(case: Case, members: [Person]) -> List<MissingExpense>
 }
 
 // An unknown income has to be found out if an enormous amount of it would count.
-fn model_missing(tests: [IncomeTest], members: [Person]) -> List<Missing> {
+pub fn model_missing(tests: [IncomeTest], members: [Person]) -> List<Missing> {
   var missing = List<Missing>()
   for member, person in members {
     incomes = person.incomes else Kind.all.map(kind => Income { kind })
@@ -265,7 +264,7 @@ fn model_missing(tests: [IncomeTest], members: [Person]) -> List<Missing> {
   missing
 }
 
-fn model_jobs(person: Person) -> List<Job> {
+pub fn model_jobs(person: Person) -> List<Job> {
   var jobs = List<Job>()
   for at, income in person.incomes else [] {
     if income.kind is :wages | :self_employment {
@@ -276,7 +275,7 @@ fn model_jobs(person: Person) -> List<Job> {
   if jobs.is_empty() { [Job { income: none, kind: :wages, per: :month }] } else { jobs }
 }
 
-fn answer_of(verdict: Verdict) -> Answer {
+pub fn answer_of(verdict: Verdict) -> Answer {
   match verdict {
     :within(..) => :within
     :over(..) => :over
@@ -285,101 +284,8 @@ fn answer_of(verdict: Verdict) -> Answer {
   }
 }
 
-fn answer_after_raise(case: Case, id: PersonId, job: Job, cents: Int) -> Answer {
-  groups = Case { ..case, people: with_raise(case.people, id, job, cents) }.screen().groups
-  group = groups.first_where(group => group.members.has(id)) else panic("they were assessed before")
-  answer_of(group.verdict)
-}
-
-fn check_headrooms(case: Case, group: Assessment, headrooms: [Headroom]) {
-  expect headrooms.map(headroom => (group.members[headroom.member], headroom.job))
-    == group.members.flat_map(id => model_jobs(case.people[id]).map(job => (id, job)))
-
-  for headroom in headrooms {
-    id = group.members[headroom.member]
-    match headroom.room {
-      :up_to(most) => {
-        expect answer_after_raise(case, id, headroom.job, Int(most)) == :within
-        expect answer_after_raise(case, id, headroom.job, Int(most) + 1) == :over
-      }
-      :at_least(most) => {
-        expect answer_after_raise(case, id, headroom.job, Int(most)) == :within
-        expect answer_after_raise(case, id, headroom.job, Int(most) + 1) == :undecided
-      }
-      :unlimited => expect answer_after_raise(case, id, headroom.job, 1 << 50) == :within
-    }
-  }
-}
-
-fn check_verdict(case: Case, group: Assessment) {
-  members = group.members.map(id => case.people[id])
-  tests = model_tests(case, members)
-  expect group.tests.map(at => case.program.tests[at]) == tests
-  expect answer_of(group.verdict) == model_answer(case, members)
-  :within(found, _) | :over(found, _) | :undecided(found) = group.verdict else return
-  expect found.totals == tests.map(rules => model_totals(rules, members, case.expenses, :neither))
-  expect found.missing == model_missing(tests, members)
-  expect found.missing_expenses == model_missing_expenses(case, members)
-  if group.verdict is :over(_, excess) { expect excess == model_excess(case, members) }
-  if group.verdict is :within(_, headrooms) { check_headrooms(case, group, headrooms) }
-}
-
-fn is_served(case: Case, id: PersonId) -> Bool {
+pub fn is_served(case: Case, id: PersonId) -> Bool {
   case.program.serves.any(who => fits(who, case.people[id]))
-}
-
-fn check_screening(case: Case) -> Screening {
-  screening = case.screen()
-  households = model_groups(case)
-  expect screening.groups.map(group => group.members)
-    == households.filter(members => members.any(id => is_served(case, id)))
-  expect screening.not_served
-    == households.filter(members => not members.any(id => is_served(case, id))).join([])
-  expect screening.left_out == List<PersonId>
-    .filled_by(case.people.size, id => id)
-    .filter(id => not households.any(members => members.has(id)))
-
-  for group in screening.groups {
-    expect group.served == group.members.filter(id => is_served(case, id))
-    check_verdict(case, group)
-  }
-
-  screening
-}
-
-test "screenings match the model" (seed: u64) { _ = check_screening(random_case(seed)) }
-
-test "the random cases often reach each answer, and each kind of group" {
-  set_time_limit(120s)
-  screenings = List.filled_by(1000, seed => check_screening(random_case(u64(seed))))
-  groups = screenings.flat_map(screening => screening.groups)
-  for answer in Answer.all {
-    expect groups.count(group => answer_of(group.verdict) == answer) >= 30
-  }
-
-  expect screenings.count(screening => not screening.not_served.is_empty()) >= 30
-  expect screenings.count(screening => not screening.left_out.is_empty()) >= 30
-  expect groups.count(group => group.served != group.members) >= 30
-  expect groups.count(group => group.members.size >= 8) >= 10
-  expect groups.count(group => group.tests.is_empty()) >= 10
-  expect groups.count(group => group.verdict is :over(_, excess) and excess.failed > 0) >= 10
-  expect groups.count(group => group.verdict is :undecided(found) and found.missing == []) >= 10
-  expect groups.count(
-    group => group.verdict is :over(found, excess) and excess.could_be_more and found.missing == []
-  ) >= 10
-  expect groups.count(
-    group => group.verdict is :within(_, [first, ..]) and first.room is :at_least(_)
-  ) >= 30
-  expect groups.count(
-    group => group.verdict is :over(found, _) | :undecided(found) and found.missing.size >= 3
-  ) >= 10
-
-  totals = groups.flat_map(group => {
-    if group.verdict is :within(found, _) | :over(found, _) { found.totals } else { [] }
-  })
-
-  expect totals.count(each => each.flat.any(at => each.deducted[at] > 0)) >= 30
-  expect totals.count(each => each.flat.any(at => each.deducted[at] == 0)) >= 10
 }
 
 // Searches for the least raise after which the group isn't within, without working out any
@@ -397,7 +303,7 @@ fn model_cliff(case: Case, members: [PersonId], earner: PersonId, job: Job) -> I
 }
 
 // The cases are one home under several programs.
-fn model_outlook(cases: [Case], earner: PersonId, job: Job) -> Outlook {
+pub fn model_outlook(cases: [Case], earner: PersonId, job: Job) -> Outlook {
   var outlook = Outlook { cliffs: [], undecided: [] }
   for program, case in cases {
     households = model_groups(case)
@@ -418,86 +324,4 @@ fn model_outlook(cases: [Case], earner: PersonId, job: Job) -> Outlook {
   }
 
   outlook
-}
-
-// Moves the limit to what's counted for the first group, which chance would hardly ever do.
-fn at_its_limit(case: Case) -> Case {
-  households = model_groups(case)
-  members = households.first() else return case
-  counting = case.program.tests[0].counting
-  counted = members.sum(id => model_counted(counting, case.people[id], 0))
-  limit = Usd.units(counted.ceil_div(100 * times_a_year(counting.per)))
-  rules = IncomeTest { counting, limits: Limits { by_size: [limit], each_extra_person: 0 } }
-  Case { ..case, program: Program("Aid", case.program.household, rules, case.program.serves) }
-}
-
-// Returns the outlooks that it checked.
-fn check_outlooks(seed: u64) -> List<Outlook> {
-  var rng = random.new(~seed), outlooks = List<Outlook>()
-  first = random_case(seed)
-  cases = [first, at_its_limit(first)]
-    + List.filled_by(3, _ => Case { ..first, program: random_program(edit rng) })
-  screenings = cases.map(case => case.screen())
-  for earner, person in first.people {
-    for job in model_jobs(person) {
-      outlook = cliffs.outlook(screenings, earner, job)
-      expect outlook == model_outlook(cases, earner, job)
-      outlooks.push(outlook)
-    }
-  }
-
-  outlooks
-}
-
-test "each job's cliffs match the model" (seed: u64) { _ = check_outlooks(seed) }
-
-test "the random outlooks often have several cliffs, or one that's a cent away" {
-  set_time_limit(120s)
-  outlooks = List.filled_by(200, seed => check_outlooks(u64(seed))).join([])
-  expect outlooks.count(outlook => outlook.cliffs.size >= 3) >= 30
-  expect outlooks.count(outlook => outlook.cliffs.any(cliff => cliff.raise == 1)) >= 30
-  expect outlooks.count(outlook => outlook.cliffs.any(cliff => not cliff.is_certain)) >= 30
-  expect outlooks.count(outlook => outlook.undecided.size >= 2) >= 30
-}
-
-test "within and over stand, whatever the unknowns turn out to be" (seed: u64) {
-  var rng = random.new(~seed)
-  case = random_case(seed)
-  for _ in 0..5 {
-    again = filled_in(edit rng, case).screen().groups
-    for at, group in case.screen().groups {
-      expect again[at].verdict is not :undecided(_)
-      expect group.verdict is :undecided(_)
-        or answer_of(again[at].verdict) == answer_of(group.verdict)
-    }
-  }
-}
-
-fn figure(headroom: Headroom) -> i128 {
-  if headroom.room is :up_to(most) | :at_least(most) { most } else { enormous }
-}
-
-test "a further expense never hurts its person's group, or changes another's" (seed: u64) {
-  var rng = random.new(~seed)
-  case = random_case(seed)
-  listed = case.expenses else return
-  for kind in ExpenseKind.all {
-    payer = rng.below(case.people.size)
-    further = Expense {
-      person: case.people[payer].name,
-      kind,
-      amount: any_amount(edit rng),
-      per: :month,
-    }
-
-    again = Case { ..case, expenses: listed + [further] }.screen().groups
-    for at, group in case.screen().groups {
-      if not group.members.has(payer) { expect again[at] == group }
-      if again[at].verdict is :over(..) { expect group.verdict is :over(..) }
-      :within(_, before) = group.verdict else continue
-      for job, headroom in before {
-        expect again[at].verdict is :within(_, after) and figure(after[job]) >= figure(headroom)
-      }
-    }
-  }
 }
