@@ -1,4 +1,4 @@
-// What the people in a home have to pay.
+// A home's expenses. Each is entered under one person, who needn't be the one who pays it.
 import ./money { Period, Usd }
 import ./people { Name, Person, Who }
 
@@ -9,7 +9,7 @@ pub type ExpenseKind = shelter | care | medical | support
 pub data Expense { person: Name, kind: ExpenseKind, amount: Usd? = none, per: Period? = none }
   where amount is none or per is not none, "has an amount, so it needs `per`"
 
-internal fn Expense.is_paid_by(self, members: [Person]) -> Bool {
+internal fn Expense.is_entered_under(self, members: [Person]) -> Bool {
   claim result == any member in members { member.name == @person }
 
   members.any(member => member.name == @person)

@@ -226,7 +226,7 @@ pub spec fn Definition.can_split_off(self, home: Home, side: [PersonId]) -> Bool
 }
 
 // Incomes and expenses play no part in who is grouped with whom.
-pub proof fn incomes_do_not_regroup(
+pub proof fn money_does_not_regroup(
   rules: Definition,
   before: Home,
   after: Home,

@@ -116,12 +116,12 @@ internal fn Home.budget_of(self, ids: [PersonId]) -> Budget {
   claim identical(result.members, ids.map(id => @people[id]))
   claim (result.expenses is none) == (@expenses is none)
   claim if @expenses is some(all) and result.expenses is some(own) {
-    own == all.filter(expense => expense.is_paid_by(result.members))
+    own == all.filter(expense => expense.is_entered_under(result.members))
   }
 
   members = ids.map(id => @people[id])
   listed = @expenses else return Budget { members }
-  Budget { members, expenses: listed.filter(expense => expense.is_paid_by(members)) }
+  Budget { members, expenses: listed.filter(expense => expense.is_entered_under(members)) }
 }
 
 fn find_food_lists(people: [Person], ids: Map<Text, PersonId>, lists: [List<Name>]) -> List<Size?>

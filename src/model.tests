@@ -236,10 +236,10 @@ pub fn model_missing_expenses(case: Case, members: [Person]) -> List<MissingExpe
     members.flat_map(member => ExpenseKind.all.map(kind => Expense { person: member.name, kind }))
   var missing = List<MissingExpense>()
   for expense in case.expenses else possible {
-    payer = members.first_where(member => member.name == expense.person) else continue
-    if expense.amount is none and could_deduct(tests, payer, expense.kind) {
+    person = members.first_where(member => member.name == expense.person) else continue
+    if expense.amount is none and could_deduct(tests, person, expense.kind) {
       missing.push_unique(
-        if case.expenses is none { :whole_list } else { :amount(payer.name, expense.kind) }
+        if case.expenses is none { :whole_list } else { :amount(person.name, expense.kind) }
       )
     }
   }

@@ -1,5 +1,7 @@
-// What a family can rely on after they've been told a verdict. Each promise compares two verdicts,
-// from before and after their incomes or expenses change. Nothing here is built into the program.
+// What one group can rely on, in terms of its yearly totals. Some promises are about a single
+// verdict's figures, and others compare the verdicts from before and after its incomes or expenses
+// change. screening_promises.stet carries them to a whole home. Nothing here is built into the
+// program.
 import ./counting { Counting, more_counts_for_more }
 import ./deductions { ExpenseRule, Guess }
 import ./expenses { Budget, Expense }
@@ -44,6 +46,7 @@ pub proof fn headroom_is_exact(
   }
 }
 
+// A job whose pay is unknown gets no figure, in a group that's missing no income that could count.
 pub proof fn unknown_pay_has_any_room(tests: [IncomeTest], budget: Budget, headroom: Headroom) {
   require is_headroom(tests, budget, headroom),
     every rules in tests { rules.is_all_known(budget.members) }
@@ -78,7 +81,8 @@ pub proof fn unknowns_cannot_change_a_verdict(
   }
 }
 
-pub proof fn larger_expenses_never_hurt(
+// A group whose expenses add up to more is no worse off.
+pub proof fn larger_totals_never_worsen_a_verdict(
   tests: [IncomeTest],
   before: Budget,
   after: Budget,
@@ -104,7 +108,13 @@ pub proof fn larger_expenses_never_hurt(
   }
 }
 
-pub proof fn flat_amount_is_deducted(rules: IncomeTest, budget: Budget, totals: Totals, at: Size) {
+// Any totals that are right for a group keep the promises below.
+pub proof fn totals_keep_flat_promises(
+  rules: IncomeTest,
+  budget: Budget,
+  totals: Totals,
+  at: Size,
+) {
   require rules.are_totals(budget, totals), at < rules.deductions.size, budget.members.size > 0
 
   claim keeps_flat_promises(rules, budget, totals, at)

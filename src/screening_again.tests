@@ -27,9 +27,9 @@ test "a further expense never hurts its person's group, or changes another's" (s
   case = random_case(seed)
   listed = case.expenses else return
   for kind in ExpenseKind.all {
-    payer = rng.below(case.people.size)
+    id = rng.below(case.people.size)
     further = Expense {
-      person: case.people[payer].name,
+      person: case.people[id].name,
       kind,
       amount: any_amount(edit rng),
       per: :month,
@@ -37,7 +37,7 @@ test "a further expense never hurts its person's group, or changes another's" (s
 
     again = Case { ..case, expenses: listed + [further] }.screen().groups
     for at, group in case.screen().groups {
-      if not group.members.has(payer) { expect again[at] == group }
+      if not group.members.has(id) { expect again[at] == group }
       if again[at].verdict is :over(..) { expect group.verdict is :over(..) }
       :within(_, before) = group.verdict else continue
       for job, headroom in before {

@@ -1,17 +1,17 @@
-// Carries the promises in promises.stet from one group's yearly totals to what a caseworker does:
-// change an entered amount, and screen the whole home again. Nothing here is built into the
-// program.
+// What a caseworker can rely on when they screen a whole home. Some promises are about a single
+// screening, and others about changing an entered amount and screening again. Most rest on those in
+// promises.stet, which are about one group's yearly totals. Nothing here is built into the program.
 import ./cliffs { is_for_job, outlook, room_for }
 import ./deductions { ExpenseRule, known_cost }
 import ./expenses { Budget, Expense }
-import ./groups { incomes_do_not_regroup }
+import ./groups { money_does_not_regroup }
 import ./home { Home, PersonId }
 import ./income_test { unknown_expenses_can_only_help }
 import ./people { Income, Job, Kind, Name, Person }
 import ./programs { Assessment, Program, Screening }
 import ./promises {
-  are_same_people, could_turn_out, earns_more, flat_amount_is_deducted, headroom_is_exact,
-  is_no_worse, keeps_flat_promises, larger_expenses_never_hurt, same_people_are_covered,
+  are_same_people, could_turn_out, earns_more, totals_keep_flat_promises, headroom_is_exact,
+  is_no_worse, keeps_flat_promises, larger_totals_never_worsen_a_verdict, same_people_are_covered,
   spends_more, total_could_turn_out, unknown_pay_has_any_room, unknowns_cannot_change_a_verdict,
 }
 import ./verdicts { Headroom, is_verdict }
@@ -87,7 +87,7 @@ pub proof fn entered_raise_meets_headroom(
     spec was = before.budget_of(group.members)
     spec now = after.budget_of(group.members)
     assessed_again(program, before, after, group)
-    same_payers(was.members, now.members, before.expenses else [])
+    same_people_have_same_expenses(was.members, now.members, before.expenses else [])
     raise_adds_to_the_year(before.people[earner], after.people[earner], headroom.job, raise)
     if second.groups.first_where(each => is_same_group(group, each)) is some(again) {
       headroom_is_exact(
@@ -237,16 +237,16 @@ pub proof fn entered_unknowns_change_no_verdict(
 
 // Enter a larger amount for one expense, and its person's group is no worse off. Every other group
 // is told just what it was, down to its totals.
-pub proof fn larger_expense_hurts_nobody(
+pub proof fn entered_larger_expense_hurts_no_group(
   program: Program,
   before: Home,
   after: Home,
   at: Size,
-  payer: Name,
+  person: Name,
   group: Assessment,
 ) {
   require before.differs_only_in_money(after), identical(after.people, before.people)
-  require is_enlarged(before.expenses, after.expenses, at, payer)
+  require is_enlarged(before.expenses, after.expenses, at, person)
 
   claim if program.screen(before) returns first
       and program.screen(after) returns second
@@ -255,7 +255,7 @@ pub proof fn larger_expense_hurts_nobody(
       is_same_group(group, again)
         and is_no_worse(group.verdict, again.verdict)
         and (again.verdict == group.verdict
-          or any id in group.members { before.people[id].name == payer })
+          or any id in group.members { before.people[id].name == person })
     }
   }
 
@@ -265,9 +265,9 @@ pub proof fn larger_expense_hurts_nobody(
     spec was = before.budget_of(group.members)
     spec now = after.budget_of(group.members)
     assessed_again(program, before, after, group)
-    enlarging_only_adds(before.expenses, after.expenses, at, payer, was, now)
+    enlarging_only_adds(before.expenses, after.expenses, at, person, was, now)
     if second.groups.first_where(each => is_same_group(group, each)) is some(again) {
-      larger_expenses_never_hurt(
+      larger_totals_never_worsen_a_verdict(
         program.tests_at(group.tests),
         was,
         now,
@@ -299,7 +299,7 @@ pub proof fn no_expense_gets_the_flat_amount(
     found.totals[tested].deducted[at] == flat.units and found.totals[tested].flat.has(at)
   }
 
-  flat_amounts_are_deducted(program, home, group, tested, at)
+  screening_keeps_flat_promises(program, home, group, tested, at)
   if program.screen(home) returns screening
       and screening.groups.has(group)
       and program.tests_at(group.tests).get(tested) is some(rules)
@@ -309,7 +309,7 @@ pub proof fn no_expense_gets_the_flat_amount(
 }
 
 // A flat amount is never added on top, and a deduction without one takes what it would have anyway.
-pub proof fn flat_amounts_are_deducted(
+pub proof fn screening_keeps_flat_promises(
   program: Program,
   home: Home,
   group: Assessment,
@@ -329,7 +329,7 @@ pub proof fn flat_amounts_are_deducted(
       and group.verdict is :within(found, _) | :over(found, _) | :undecided(found)
       and program.tests_at(group.tests).get(tested) is some(rules)
       and at < rules.deductions.size {
-    flat_amount_is_deducted(rules, home.budget_of(group.members), found.totals[tested], at)
+    totals_keep_flat_promises(rules, home.budget_of(group.members), found.totals[tested], at)
   }
 }
 
@@ -414,15 +414,15 @@ spec fn are_filled_in(before: List<Expense>?, after: List<Expense>?) -> Bool {
   }
 }
 
-// One of the payer's known expenses now costs at least as much a year, and no other has changed.
-spec fn is_enlarged(before: List<Expense>?, after: List<Expense>?, at: Size, payer: Name) -> Bool {
+// One of this person's known expenses now costs at least as much a year, and no other has changed.
+spec fn is_enlarged(before: List<Expense>?, after: List<Expense>?, at: Size, person: Name) -> Bool {
   was = before else return false
   now = after else return false
   at < was.size
     and now.size == was.size
     and (every i in 0..was.size { i == at or now[i] == was[i] })
-    and was[at].person == payer
-    and now[at].person == payer
+    and was[at].person == person
+    and now[at].person == person
     and now[at].kind == was[at].kind
     and was[at].amount is not none
     and now[at].amount is not none
@@ -432,7 +432,8 @@ spec fn is_enlarged(before: List<Expense>?, after: List<Expense>?, at: Size, pay
 // The budget has just its members' share of the home's expenses.
 spec fn is_share(entered: List<Expense>?, budget: Budget) -> Bool {
   all = entered else return budget.expenses is none
-  budget.expenses is some(own) and own == all.filter(expense => expense.is_paid_by(budget.members))
+  budget.expenses is some(own)
+    and own == all.filter(expense => expense.is_entered_under(budget.members))
 }
 
 proof fn only_own_expenses_count(rule: ExpenseRule, entered: List<Expense>?, budget: Budget) {
@@ -453,13 +454,17 @@ proof fn no_such_expense_is_nothing(home: Home, group: Assessment, rule: Expense
   }
 }
 
-proof fn same_payers(was: List<Person>, now: List<Person>, all: [Expense]) {
+proof fn same_people_have_same_expenses(was: List<Person>, now: List<Person>, all: [Expense]) {
   require are_same_people(was, now)
 
-  claim all.filter(expense => expense.is_paid_by(now))
-    == all.filter(expense => expense.is_paid_by(was))
+  claim all.filter(expense => expense.is_entered_under(now))
+    == all.filter(expense => expense.is_entered_under(was))
 
-  filter_same(all, expense => expense.is_paid_by(now), expense => expense.is_paid_by(was))
+  filter_same(
+    all,
+    expense => expense.is_entered_under(now),
+    expense => expense.is_entered_under(was),
+  )
 }
 
 proof fn filling_in_expenses_only_adds(rule: ExpenseRule, before: Budget, after: Budget) {
@@ -475,15 +480,15 @@ proof fn enlarging_only_adds(
   before: List<Expense>?,
   after: List<Expense>?,
   at: Size,
-  payer: Name,
+  person: Name,
   was: Budget,
   now: Budget,
 ) {
-  require is_enlarged(before, after, at, payer), is_share(before, was), is_share(after, now)
+  require is_enlarged(before, after, at, person), is_share(before, was), is_share(after, now)
   require identical(now.members, was.members)
 
   claim spends_more(was, now)
-  claim identical(now, was) or any member in was.members { member.name == payer }
+  claim identical(now, was) or any member in was.members { member.name == person }
 
   prove every rule: ExpenseRule {
     rule.known(now) >= rule.known(was) and rule.has_unknown(now) == rule.has_unknown(was)
@@ -523,7 +528,7 @@ proof fn assessed_again(program: Program, before: Home, after: Home, group: Asse
     prove every members in program.household.form_groups(after) {
       if members.has(one) { members == group.members }
     } by {
-      incomes_do_not_regroup(program.household, before, after, group.members, members, one)
+      money_does_not_regroup(program.household, before, after, group.members, members, one)
     }
 
     prove program.household.form_groups(after).has(group.members)
