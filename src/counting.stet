@@ -83,9 +83,9 @@ fn Counting.known_in_pool(self, person: Person, pool: Pool) -> Cents {
   total
 }
 
-// What's counted of the incomes whose amounts are known. It's the whole of what's counted only if
-// `missing_kinds` is empty, and otherwise it's the least that the whole could be.
-internal fn Counting.least_counted(self, person: Person) -> Parts {
+// What the disregards leave of the incomes whose amounts are known, before any deduction. Unless
+// `missing_kinds` is empty, more could be counted.
+internal fn Counting.after_disregards(self, person: Person) -> Parts {
   claim result == @counted(person)
 
   var total: Parts = 0
@@ -99,10 +99,10 @@ internal fn Counting.least_counted(self, person: Person) -> Parts {
 }
 
 // The incomes whose amounts are known, with nothing disregarded.
-pub fn least_income(person: Person) -> Parts {
+pub fn known_income(person: Person) -> Parts {
   claim result == known_parts(person)
 
-  Counting { per: :year, disregards: [] }.least_counted(person)
+  100 * Kind.all.sum(kind => person.known_yearly(kind))
 }
 
 // Whether no amount of this kind of income would be counted for this person.

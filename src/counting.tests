@@ -4,20 +4,20 @@ fn a_month(amount: Usd) -> Parts { amount.units * 1200 }
 
 test "with no disregards, all income is counted" {
   ana = adult_with([income(:wages, 300, :week), income(:gifts, 120, :year)])
-  expect monthly().counting.least_counted(ana) == a_month(1310)
+  expect monthly().counting.after_disregards(ana) == a_month(1310)
 }
 
 test "the first part comes off before the percentage, and only from its own kinds" {
   rules = monthly([Disregard { kinds: [:wages], first: 90, percent: 20 }]).counting
-  expect rules.least_counted(adult_with([income(:wages, 1090)])) == a_month(800)
-  expect rules.least_counted(adult_with([income(:wages, 40), income(:pension, 500)]))
+  expect rules.after_disregards(adult_with([income(:wages, 1090)])) == a_month(800)
+  expect rules.after_disregards(adult_with([income(:wages, 40), income(:pension, 500)]))
     == a_month(500)
 }
 
 test "two jobs share one allowance" {
   rules = monthly([Disregard { kinds: [:wages, :self_employment], first: 90 }]).counting
   ana = adult_with([income(:wages, 60), income(:self_employment, 60)])
-  expect rules.least_counted(ana) == a_month(30)
+  expect rules.after_disregards(ana) == a_month(30)
 }
 
 test "an income falls under the earliest disregard that fits" {
@@ -27,13 +27,13 @@ test "an income falls under the earliest disregard that fits" {
   ]).counting
 
   worker = adult_with([income(:wages, 1000)])
-  expect rules.least_counted(Person { ..worker, age: 17 }) == 0
-  expect rules.least_counted(Person { ..worker, age: 18 }) == a_month(800)
+  expect rules.after_disregards(Person { ..worker, age: 17 }) == 0
+  expect rules.after_disregards(Person { ..worker, age: 18 }) == a_month(800)
 }
 
 test "a fraction of a cent isn't rounded away" {
   rules = monthly([Disregard { percent: 99 }]).counting
-  expect rules.least_counted(adult_with([income(:wages, 0.01, :year)])) == 1
+  expect rules.after_disregards(adult_with([income(:wages, 0.01, :year)])) == 1
 }
 
 test "an unknown amount is missing unless all of it is disregarded" {

@@ -1,6 +1,6 @@
 // Tests a group's counted income against the limit for its size.
 import json { Json }
-import ./counting { Counting, Parts, Room, known_parts, larger_raise_adds_more, least_income }
+import ./counting { Counting, Parts, Room, known_parts, larger_raise_adds_more, known_income }
 import ./deductions { Deduction, Guess }
 import ./expenses { Budget }
 import ./money { BySize, Cents, Usd }
@@ -61,8 +61,9 @@ pub data Worksheet {
   // How much more income could be counted before the deductions. It's negative if the totals are
   // over.
   spare: Parts,
-  // These two suppose that the unknown expenses are enormous. Then any income may pass.
-  least_counted: Cents,
+  // These two are `totals.counted` and `spare` if the unknown expenses are enormous. There's no
+  // `most_spare` if any income would then pass.
+  least_after_deductions: Cents,
   most_spare: Parts?,
 }
 
@@ -76,8 +77,8 @@ internal fn IncomeTest.work_out(self, budget: Budget) -> Worksheet? {
   limit = try @limits.for_size(budget.members.size)
   var counted: Parts = 0, income: Parts = 0
   for member in budget.members {
-    counted += @counting.least_counted(member)
-    income += least_income(member)
+    counted += @counting.after_disregards(member)
+    income += known_income(member)
   }
 
   prove income == budget.members.sum(member => known_parts(member))
@@ -97,7 +98,7 @@ internal fn IncomeTest.work_out(self, budget: Budget) -> Worksheet? {
     },
     is_income_known: budget.members.all(member => @counting.knows_all_of(member)),
     spare: largest - counted,
-    least_counted: @round_up(net_income(at_best, counted)),
+    least_after_deductions: @round_up(net_income(at_best, counted)),
     most_spare,
   }
 }
@@ -220,7 +221,7 @@ internal spec fn IncomeTest.is_worksheet(self, budget: Budget, sheet: Worksheet)
   @are_totals(budget, sheet.totals)
     and sheet.is_income_known == @is_all_known(budget.members)
     and @is_spare(budget, :nothing, sheet.spare)
-    and @is_rounded_up(sheet.least_counted, @net(budget, 0, :enormous))
+    and @is_rounded_up(sheet.least_after_deductions, @net(budget, 0, :enormous))
     and @is_spare(budget, :enormous, sheet.most_spare)
 }
 
@@ -310,14 +311,14 @@ pub proof fn larger_raise_leaves_more(
 
 // What the figures say of the verdict.
 internal spec fn IncomeTest.agrees_with(self, budget: Budget, sheet: Worksheet) -> Bool {
-  least = sheet.least_counted - sheet.totals.limit
+  least = sheet.least_after_deductions - sheet.totals.limit
   excess = @excess(budget, 0, :nothing)
   (sheet.spare >= 0) == (excess <= 0)
     and (sheet.totals.counted <= sheet.totals.limit) == (excess <= 0)
     and (least > 0) == @surely_fails(budget)
     and @is_rounded_up(least, @excess(budget, 0, :enormous))
-    and sheet.least_counted <= sheet.totals.counted
-    and (sheet.least_counted < sheet.totals.counted) == (excess > @in_grains(least))
+    and sheet.least_after_deductions <= sheet.totals.counted
+    and (sheet.least_after_deductions < sheet.totals.counted) == (excess > @in_grains(least))
     and sheet.spare <= (sheet.most_spare else sheet.spare)
 }
 

@@ -72,10 +72,10 @@ pub fn judge(tests: [IncomeTest], budget: Budget) -> Verdict {
     missing_expenses: find_missing_expenses(tests, budget),
   }
 
-  if sheets.find_where(sheet => sheet.least_counted > sheet.totals.limit) is some(failed) {
+  if sheets.find_where(sheet => sheet.least_after_deductions > sheet.totals.limit) is some(failed) {
     sheet = sheets[failed]
-    least = sheet.least_counted - sheet.totals.limit
-    could_be_more = not sheet.is_income_known or sheet.totals.counted > sheet.least_counted
+    least = sheet.least_after_deductions - sheet.totals.limit
+    could_be_more = not sheet.is_income_known or sheet.totals.counted > sheet.least_after_deductions
     return :over(found, Excess { failed, least, could_be_more })
   }
 
