@@ -16,6 +16,7 @@ import ./src/money
 import ./src/people
 import ./src/programs
 import ./src/report
+import ./src/room
 import ./src/verdicts
 
 // The home.
@@ -59,7 +60,7 @@ pub type Conflict = programs.Conflict
 // The answers.
 pub type Cents = money.Cents
 pub type Job = people.Job
-pub type Room = counting.Room
+pub type Room = room.Room
 pub type Totals = income_test.Totals
 pub type Missing = verdicts.Missing
 pub type MissingExpense = verdicts.MissingExpense

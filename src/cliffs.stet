@@ -1,9 +1,9 @@
 // Follows one job across all the programs, to show where a raise would end each eligibility.
-import ./counting { Room }
 import ./home { PersonId }
 import ./money { Cents }
 import ./people { Job }
 import ./programs { Assessment, Screening }
+import ./room { Room }
 import ./verdicts { Headroom }
 
 // `program` is a position among the screenings, and `raise` is the smallest that puts the earner's
@@ -19,14 +19,14 @@ pub fn outlook(screenings: [Screening], earner: PersonId, job: Job) -> Outlook {
   claim every cliff in result.cliffs {
     cliff.program < screenings.size
       and room_for(screenings[cliff.program], earner, job) is some(room)
-      and room is :up_to(most) | :at_least(most)
+      and room.figure() is some(most)
       and cliff.raise == most + 1
       and cliff.is_certain == (room is :up_to(_))
   }
 
   // No cliff is dropped. Each is listed once, and the nearest comes first.
   claim every program, screening in screenings {
-    if room_for(screening, earner, job) is some(:up_to(_) | :at_least(_)) {
+    if room_for(screening, earner, job) is some(room) and room != :unlimited {
       any cliff in result.cliffs { cliff.program == program }
     }
   }
@@ -52,7 +52,7 @@ pub fn outlook(screenings: [Screening], earner: PersonId, job: Job) -> Outlook {
         headroom = headrooms.first_where(
           each => group.members[each.member] == earner and each.job == job
         ) else panic("the job is one of the earner's")
-        if headroom.room is :up_to(most) | :at_least(most) {
+        if headroom.room.figure() is some(most) {
           cliffs.push(Cliff { program, raise: most + 1, is_certain: headroom.room is :up_to(_) })
         }
       }

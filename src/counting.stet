@@ -2,6 +2,7 @@
 import json { Json }
 import ./money { Cents, Period, Usd }
 import ./people { Income, Job, Kind, Person, Who }
+import ./room { Room }
 
 pub type Percent = Int where 0 <= it <= 100
 pub type Kinds = List<Kind> where not it.is_empty(), "can't be empty"
@@ -123,24 +124,30 @@ internal fn Counting.knows_all_of(self, person: Person) -> Bool {
   @missing_kinds(person).first() is none
 }
 
-// How much more a job could pay, for each of its own pay periods. It's :at_least if the answer for
-// a cent more depends on an unknown expense.
-pub type Room = up_to(Cents) | at_least(Cents) | unlimited
-
-// The largest raise that adds no more than `spare` to what's counted.
-pub fn Counting.room(self, person: Person, job: Job, spare: Parts) -> Room {
+// The largest raise that adds no more than `spare` to what's counted, for each of the job's pay
+// periods. Returns none if no amount of its pay is counted.
+internal fn Counting.raise_within(self, person: Person, job: Job, spare: Parts) -> Cents? {
   require spare >= 0
 
-  claim @is_room(person, job, spare, result)
+  claim @is_raise_within(person, job, spare, result)
 
   pool = @pool_of(person, job.kind)
   percent = @percent_counted(pool)
-  if percent == 0 { return :unlimited }
+  if percent == 0 { return none }
   unused = @allowance(pool) - @known_in_pool(person, pool)
   most = largest_raise(unused, percent, spare, job.per)
   proof raise_past_allowance(self, person, job, most)
   proof raise_past_allowance(self, person, job, most + 1)
-  :up_to(most)
+  most
+}
+
+// The same as a Room, for the library's callers.
+pub fn Counting.room(self, person: Person, job: Job, spare: Parts) -> Room {
+  require spare >= 0
+
+  claim result is :up_to(_) | :unlimited and @is_raise_within(person, job, spare, result.figure())
+
+  :up_to(@raise_within(person, job, spare) else return :unlimited)
 }
 
 // `unused` is what's left of the allowance each year, which is negative once income has passed it.
@@ -189,13 +196,15 @@ pub spec fn Counting.added_by(self, person: Person, job: Job, raise: Int) -> Int
   @share(pool, cents + raise * job.per.times_a_year) - @share(pool, cents)
 }
 
-pub spec fn Counting.is_room(self, person: Person, job: Job, spare: Int, room: Room) -> Bool {
-  match room {
-    :up_to(most) =>
-      most >= 0 and @added_by(person, job, most) <= spare < @added_by(person, job, most + 1)
-    :at_least(_) => false
-    :unlimited => @ignores(person, job.kind)
-  }
+pub spec fn Counting.is_raise_within(
+  self,
+  person: Person,
+  job: Job,
+  spare: Int,
+  raise: Int?,
+) -> Bool {
+  most = raise else return @ignores(person, job.kind)
+  most >= 0 and @added_by(person, job, most) <= spare < @added_by(person, job, most + 1)
 }
 
 // A raise first fills what's left of the allowance, and a percentage of the rest is counted.

@@ -52,3 +52,9 @@ test "someone who wasn't asked is missing every kind that could count" {
   expect rules.missing_kinds(mia) == Kind.all.filter(kind => kind != :wages)
   expect monthly([Disregard { percent: 100 }]).counting.missing_kinds(mia).is_empty()
 }
+
+test "a caller can ask for the room that a spare amount leaves a job" {
+  ana = adult_with([income(:wages, 1000)])
+  (percent, room) = each((20, Room.up_to(12_500)), (100, Room.unlimited))
+  expect monthly([Disregard { percent }]).counting.room(ana, ana.jobs()[0], a_month(100)) == room
+}

@@ -1,6 +1,6 @@
 // Tests a group's counted income against the limit for its size.
 import json { Json }
-import ./counting { Counting, Parts, Room, known_parts, larger_raise_adds_more, known_income }
+import ./counting { Counting, Parts, known_parts, larger_raise_adds_more, known_income }
 import ./deductions { Deduction, Guess }
 import ./expenses { Budget }
 import ./money { BySize, Cents, Usd }
@@ -9,6 +9,7 @@ import ./offsets {
   leaves_no_more, left_after, net_income, terms_of,
 }
 import ./people { Job, Kind, Name, Person, Who }
+import ./room { Room }
 
 // `by_size` begins with the limit for one person. Past its end, each further person adds
 // `each_extra_person`, and without that a larger group has no limit to be tested against.
@@ -158,20 +159,23 @@ internal fn IncomeTest.room(self, sheet: Worksheet, person: Person, job: Job) ->
   require 0 <= sheet.spare <= (sheet.most_spare else sheet.spare)
 
   claim (result == :unlimited) == @counting.ignores(person, job.kind)
-  claim if result is :up_to(most) | :at_least(most) {
-    @counting.is_room(person, job, sheet.spare, :up_to(most))
+  claim if result.figure() is some(most) {
+    @counting.is_raise_within(person, job, sheet.spare, most)
       and (result is :up_to(_))
         == (sheet.most_spare is some(spare) and spare < @counting.added_by(person, job, most + 1))
   }
 
-  :up_to(most) = @counting.room(person, job, sheet.spare) else return :unlimited
+  // The figure goes by the known expenses alone, so it's sure to pass.
+  most = @counting.raise_within(person, job, sheet.spare) else return :unlimited
+
+  // It's exact only if enormous unknown expenses would give the same figure, so ask again for
+  // those. More to spare isn't enough to tell, since it may not come to a cent of this job's pay.
   most_spare = sheet.most_spare else return :at_least(most)
   if most_spare == sheet.spare { return :up_to(most) }
-  at_best = @counting.room(person, job, most_spare)
-  spec best = if at_best is :up_to(cents) { cents } else { 0 }
-  proof larger_raise_adds_more(@counting, person, job, most + 1, best)
-  proof larger_raise_adds_more(@counting, person, job, best + 1, most)
-  if at_best == :up_to(most) { at_best } else { :at_least(most) }
+  at_best = @counting.raise_within(person, job, most_spare)
+  proof larger_raise_adds_more(@counting, person, job, most + 1, at_best else 0)
+  proof larger_raise_adds_more(@counting, person, job, (at_best else 0) + 1, most)
+  if at_best == most { :up_to(most) } else { :at_least(most) }
 }
 
 internal spec fn IncomeTest.has_limit(self, size: Int) -> Bool {

@@ -155,8 +155,8 @@ pub spec fn is_no_worse(first: Verdict, second: Verdict) -> Bool {
 
 spec fn is_no_narrower(was: Headroom, now: Headroom) -> Bool {
   if was.member != now.member or was.job != now.job { return true }
-  :up_to(after) | :at_least(after) = now.room else return true
-  was.room is :up_to(before) | :at_least(before) and before <= after
+  after = now.room.figure() else return true
+  was.room.figure() is some(before) and before <= after
 }
 
 // Any deduction would find known amounts that are at least as large, and the same unknown ones.
@@ -440,7 +440,7 @@ proof fn spending_keeps_the_room(
 
   claim is_no_narrower(was, now)
 
-  if now.room is :up_to(most) | :at_least(most) {
+  if now.room.figure() is some(most) {
     spec earner = before.members[was.member]
     room_divides_raises(tests, before, earner, was.job, was.room, most + 1)
     prove every rules in tests {

@@ -1,12 +1,12 @@
 // Words a screening for a caseworker to read.
 import printf
 import ./cliffs
-import ./counting { Room }
 import ./home { Home, PersonId }
 import ./income_test { IncomeTest, Totals }
 import ./money { Period, dollars }
 import ./people { Job, Kind, Person }
 import ./programs { Assessment, Program, Screening }
+import ./room { Room }
 import ./verdicts { Headroom, Missing, MissingExpense }
 
 pub fn describe(home: Home, programs: [Program]) -> Text {

@@ -3,7 +3,6 @@ import random
 import ./draws { Case, any_amount, filled_in, random_case }
 import ./expenses { Expense, ExpenseKind }
 import ./model { answer_of, enormous }
-import ./verdicts { Headroom }
 
 test "within and over stand, whatever the unknowns turn out to be" (seed: u64) {
   var rng = random.new(~seed)
@@ -16,10 +15,6 @@ test "within and over stand, whatever the unknowns turn out to be" (seed: u64) {
         or answer_of(again[at].verdict) == answer_of(group.verdict)
     }
   }
-}
-
-fn figure(headroom: Headroom) -> i128 {
-  if headroom.room is :up_to(most) | :at_least(most) { most } else { enormous }
 }
 
 test "a further expense never hurts its person's group, or changes another's" (seed: u64) {
@@ -41,7 +36,8 @@ test "a further expense never hurts its person's group, or changes another's" (s
       if again[at].verdict is :over(..) { expect group.verdict is :over(..) }
       :within(_, before) = group.verdict else continue
       for job, headroom in before {
-        expect again[at].verdict is :within(_, after) and figure(after[job]) >= figure(headroom)
+        expect again[at].verdict is :within(_, after)
+          and (after[job].room.figure() else enormous) >= (headroom.room.figure() else enormous)
       }
     }
   }

@@ -1,5 +1,4 @@
 // Gives a group one verdict, from all of the tests that it has to pass.
-import ./counting { Room }
 import ./deductions { Guess }
 import ./expenses { Budget, ExpenseKind }
 import ./income_test {
@@ -8,6 +7,7 @@ import ./income_test {
 }
 import ./money { Cents }
 import ./people { Job, Kind, Name, Person }
+import ./room { Room, narrower }
 
 // `member` is a position among the people who were tested.
 pub data Missing { member: Size, kinds: List<Kind> }
@@ -166,7 +166,7 @@ fn find_room(
 
     own = rules.room(sheets[at], person, job)
     prove is_room([rules], budget, person, job, own) by {
-      if own is :up_to(most) | :at_least(most) {
+      if own.figure() is some(most) {
         spares_are_exact(rules, budget, sheets[at], rules.counting.added_by(person, job, most))
         spares_are_exact(rules, budget, sheets[at], rules.counting.added_by(person, job, most + 1))
       }
@@ -177,13 +177,6 @@ fn find_room(
   }
 
   room
-}
-
-// In a tie, one test that's sure to fail at a cent more settles it.
-fn narrower(one: Room, other: Room) -> Room {
-  :up_to(first) | :at_least(first) = one else return other
-  :up_to(second) | :at_least(second) = other else return one
-  if first < second or (first == second and one is :up_to(_)) { one } else { other }
 }
 
 // All that a verdict says of a group, apart from its findings.
@@ -266,13 +259,11 @@ pub spec fn is_room(
   job: Job,
   room: Room,
 ) -> Bool {
-  match room {
-    :up_to(most) | :at_least(most) => most >= 0
-      and all_pass(tests, budget, person, job, most, :nothing)
-      and not all_pass(tests, budget, person, job, most + 1, :nothing)
-      and (room is :at_least(_)) == all_pass(tests, budget, person, job, most + 1, :enormous)
-    :unlimited => every rules in tests { rules.counting.ignores(person, job.kind) }
-  }
+  most = room.figure() else return every rules in tests { rules.counting.ignores(person, job.kind) }
+  most >= 0
+    and all_pass(tests, budget, person, job, most, :nothing)
+    and not all_pass(tests, budget, person, job, most + 1, :nothing)
+    and (room is :at_least(_)) == all_pass(tests, budget, person, job, most + 1, :enormous)
 }
 
 pub spec fn are_headrooms(tests: [IncomeTest], budget: Budget, headrooms: [Headroom]) -> Bool {
@@ -314,7 +305,7 @@ pub proof fn room_divides_raises(
   spec passes = all_pass(tests, budget, person, job, raise, :nothing)
   spec could_pass = all_pass(tests, budget, person, job, raise, :enormous)
 
-  claim passes == (room is not :up_to(most) | :at_least(most) or raise <= most)
+  claim passes == (room.figure() is not some(most) or raise <= most)
   claim if passes { could_pass }
   claim if room is :up_to(most) and raise > most { not could_pass }
 
@@ -325,7 +316,7 @@ pub proof fn room_divides_raises(
     unknown_expenses_can_only_help(rules, budget, rules.counting.added_by(person, job, raise))
   }
 
-  if room is :up_to(most) | :at_least(most) {
+  if room.figure() is some(most) {
     smaller_raise_passes(tests, budget, person, job, raise, most, :nothing)
     smaller_raise_passes(tests, budget, person, job, most + 1, raise, :nothing)
     smaller_raise_passes(tests, budget, person, job, most + 1, raise, :enormous)
@@ -370,7 +361,7 @@ proof fn narrower_is_room(
 
   spec earlier = tests[..tests.size - 1]
   spec last = tests[tests.size - 1]
-  if narrower(one, other) is :up_to(most) | :at_least(most) {
+  if narrower(one, other).figure() is some(most) {
     room_divides_raises(earlier, budget, person, job, one, most)
     room_divides_raises(earlier, budget, person, job, one, most + 1)
     room_divides_raises([last], budget, person, job, other, most)

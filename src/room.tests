@@ -1,5 +1,5 @@
 // How much more each job could pay, in a group that's within the limit.
-import ./counting { Disregard, Room }
+import ./counting { Disregard }
 import ./helpers { adult_with, income, monthly }
 import ./income_test { IncomeTest }
 import ./people { Income, Person, Who }
