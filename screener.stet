@@ -5,6 +5,7 @@
 pub module
 
 import ./src/cliffs
+import ./src/conflicts
 import ./src/counting
 import ./src/deductions
 import ./src/expenses
@@ -55,7 +56,7 @@ pub type IncomeTest = income_test.IncomeTest
 pub type Tests = programs.Tests
 pub type Serves = programs.Serves
 pub type Program = programs.Program
-pub type Conflict = programs.Conflict
+pub type Conflict = conflicts.Conflict
 
 // The answers.
 pub type Cents = money.Cents
