@@ -1,4 +1,4 @@
-// Screens a home for one assistance program.
+// One assistance program, and how it screens a home. conflicts.stet has the rules that it refuses.
 import ./conflicts { Conflict, check_rules }
 import ./expenses { Budget }
 import ./groups { Definition }
@@ -19,27 +19,22 @@ pub type Program {
   pub readonly serves: Serves,
 }
 
-// A program that has just one test. Its claims are those of `with_tests`.
+// A program that has just one test.
 pub fn Program.new(
   take name: Name,
   take household: Definition,
   take income_test: IncomeTest,
   take serves: Serves = [Who {}],
 ) -> Program fails Conflict {
+  // It ends just as `with_tests` does, so all that's proved of that holds here too.
   claim if succeeds {
-    result.name == old name
-      and result.household == old household
-      and result.tests == [old income_test]
-      and result.serves == old serves
+    Program.with_tests(old name, old household, [old income_test], old serves) returns same
+      and same == result
   }
 
-  spec entered = old household
-  claim if succeeds {
-    every join in entered.joins { not entered.is_unused_parent_join(join) }
-  }
-
-  claim if fails :unused_parent_join(at) {
-    at < entered.joins.size and entered.is_unused_parent_join(entered.joins[at])
+  claim if fails conflict {
+    Program.with_tests(old name, old household, [old income_test], old serves) fails same
+      and same == conflict
   }
 
   Program.with_tests(name, household, [income_test], serves)
@@ -100,19 +95,25 @@ pub fn Program.screen(self, home: Home) -> Screening {
   // Each assessed group is one of the program's households.
   claim every group in result.groups { @household.form_groups(home).has(group.members) }
 
-  // Its verdict goes by its own members' incomes and expenses, and the tests that aren't waived.
+  // It's judged by the tests that aren't waived for its members.
   claim every group in result.groups { group.tests == @tests_for(home.budget_of(group.members)) }
 
+  // The next three overlap, but the promises in screening_promises.stet need each. This one says
+  // what the verdict means, by the group's own incomes and expenses, and most of them rest on it.
   claim every group in result.groups {
     is_verdict(@tests_at(group.tests), home.budget_of(group.members), group.verdict)
   }
 
+  // `is_verdict` leaves out the findings, whose totals the promises on flat amounts are about.
   claim every group in result.groups {
     if group.verdict is :within(found, _) | :over(found, _) | :undecided(found) {
       are_findings(@tests_at(group.tests), home.budget_of(group.members), found)
     }
   }
 
+  // Those two leave some things open, such as which unknown expenses are listed. This one shows
+  // that nothing else plays a part, so another group's expense changes nothing that this one is
+  // told.
   claim every group in result.groups {
     group.verdict == judge(@tests_at(group.tests), home.budget_of(group.members))
   }
