@@ -74,8 +74,8 @@ None.
 - If one test that isn't waived has no limit for a group, none of the tests is shown.
 - An excess has "at least" just if the unknowns could make that figure larger, in the test that's
   named.
-- Each person's unknown expenses of one kind get one line, even if a cap means that they can't matter.
-  `the home's expenses` are only asked for if a deduction could cover some member's.
+- Each person's unknown expenses of one kind get one line, even if a cap means that they can't
+  matter. `the home's expenses` are only asked for if a deduction could cover some member's.
 - A deduction is marked `(flat)` if the flat amount took more than the known expenses would have, or
   if those add up to nothing. So it's marked while the only expense is unknown, and can be
   `$0.00 (flat)`. In a tie with real expenses, it isn't marked.

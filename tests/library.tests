@@ -5,7 +5,6 @@ import screener {
 }
 import ./typing { expense }
 
-// This is the example in README.md.
 test "Ana could earn $77.88 more a week" {
   wages = Income { kind: :wages, amount: 420, per: :week }
   ana = Person { name: "Ana", age: 38, incomes: [wages] }
@@ -26,7 +25,6 @@ test "Ana could earn $77.88 more a week" {
     == [Cliff { program: 0, raise: 7789 }]
 }
 
-// So is this.
 test "a program can be built with several tests" {
   ana = Person {
     name: "Ana",
@@ -52,7 +50,6 @@ test "a program can be built with several tests" {
     and found.totals[1].deducted == [20_400, 50_000]
 }
 
-// And this.
 test "a deduction can be built with a flat amount" {
   ana = Person {
     name: "Ana",
