@@ -487,5 +487,5 @@ thousands, a rule that could never apply, or a name that differs only by zero-wi
 for the rules that they test, and a module's own tests are beside it in src/.
 
 ## Speed
-Time grows with the square of a home's size. 20,000 people under the example programs take about
-8 seconds. With 80,000 expenses, under two programs that deduct them, they take about 14.
+Time grows with the square of a home's size. A home of 20,000 people with 80,000 expenses takes from 8
+to 20 seconds under two or three programs, depending on the machine.
